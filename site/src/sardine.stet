@@ -1,0 +1,22 @@
+// One fish's character and memory. Where it is in the water is kept apart from this.
+import ./lesson { Lesson }
+
+pub const school_size = 200
+
+pub type Id = Int where 0 <= it < school_size
+pub type Boldness = Int where 0 <= it <= 100
+
+// `was_rewarded` says whether it has eaten under its lamp today.
+pub data Sardine { boldness: Boldness, lesson: Lesson? = none, was_rewarded: Bool = false }
+
+pub table Temper | label: Str {
+  shy            | "Shy"
+  steady         | "Steady"
+  bold           | "Bold"
+}
+
+pub table temper_of(boldness: Boldness) -> Temper {
+  0..=34  => :shy
+  35..=69 => :steady
+  else    => :bold
+}

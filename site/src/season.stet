@@ -1,0 +1,157 @@
+// The days before a parade: who may be taught, who has been fed, and what each night takes away.
+import ./lesson { Hue, after_bite, after_fading, strength_for }
+import ./sardine { Boldness, Id, Sardine, school_size }
+
+pub const pupils_a_day = 5
+pub const treats_a_day = 3
+pub const nightly_loss = 35
+
+// A fish that has one of today's five places. It keeps that place once it has eaten.
+pub data Pupil { id: Id, is_in_side_tank: Bool = true, has_eaten: Bool = false }
+
+pub type Season {
+  pub readonly sardines: List<Sardine>,
+  pub readonly last_day: Int,
+  pub readonly day: Int = 1,
+  pub readonly pupils: List<Pupil> = [],
+  pub readonly treats: Int = treats_a_day,
+}
+  claim @sardines.size == school_size
+  claim 1 <= @day <= @last_day and 0 <= @treats <= treats_a_day
+  claim @pupils.size <= pupils_a_day
+
+pub fn Season.new(boldness: [Boldness], last_day: Int) -> Season {
+  require boldness.size == school_size and last_day >= 1
+  claim result.day == 1 and result.pupils.is_empty()
+  claim every fish in result.sardines { fish.lesson is none }
+
+  Season { sardines: boldness.map(level => Sardine { boldness: level }), last_day }
+}
+
+pub fn Season.is_netted(self, id: Id) -> Bool {
+  @pupils.any(pupil => pupil.id == id and pupil.is_in_side_tank)
+}
+
+pub fn Season.has_place_for(self, id: Id) -> Bool {
+  @pupils.size < pupils_a_day or @pupils.any(pupil => pupil.id == id)
+}
+
+// Whether a fish has been taught today, which uses up one of the day's places for good.
+pub fn Season.was_taught(self, id: Id) -> Bool {
+  @pupils.any(pupil => pupil.id == id and pupil.has_eaten)
+}
+
+// Moves a fish to the side tank, and returns false if the day's places have all gone.
+pub fn Season.net(edit self, id: Id) -> Bool {
+  claim result == old @has_place_for(id)
+  claim if result { @is_netted(id) } else { identical(self, old self) }
+  claim identical(self, Season { ..old self, pupils: @pupils })
+  claim every other: Id { @was_taught(other) == old @was_taught(other) }
+
+  if @pupils.find_where(pupil => pupil.id == id) is some(place) {
+    @pupils[place].is_in_side_tank = true
+    return true
+  }
+
+  if @pupils.size == pupils_a_day { return false }
+  @pupils.push(Pupil { id })
+  true
+}
+
+// Returns a fish to the school. One that hasn't eaten gives its place back.
+pub fn Season.release(edit self, id: Id) {
+  claim not @is_netted(id)
+  claim identical(self, Season { ..old self, pupils: @pupils })
+  claim every other: Id { @was_taught(other) == old @was_taught(other) }
+
+  for edit pupil in @pupils {
+    if pupil.id == id { pupil.is_in_side_tank = false }
+  }
+
+  @pupils.retain(pupil => pupil.id != id or pupil.has_eaten)
+}
+
+// Whether a fish goes for the food under a lamp. In the school, only those that know the lamp do.
+pub fn Season.has_appetite(self, id: Id, hue: Hue) -> Bool {
+  fish = @sardines[id]
+  strength = strength_for(fish.lesson, hue)
+  is_full = strength == lesson.full_strength and fish.was_rewarded
+  not is_full and (strength > 0 or @is_netted(id))
+}
+
+// One fish takes one bite under a lamp. Nothing else ever strengthens a lesson.
+pub fn Season.feed(edit self, id: Id, hue: Hue) {
+  spec before = old @sardines[id]
+  claim if old @has_appetite(id, hue) {
+    @sardines[id]
+      == Sardine { ..before, lesson: after_bite(before.lesson, hue), was_rewarded: true }
+  } else {
+    identical(self, old self)
+  }
+
+  claim every other: Id { other == id or @sardines[other] == old @sardines[other] }
+
+  // Nobody picks up a new lamp without being in the side tank, and using one of the day's places.
+  claim if @sardines[id].lesson?.hue != before.lesson?.hue {
+    old @is_netted(id) and @was_taught(id)
+  }
+
+  claim every other: Id {
+    if old @was_taught(other) { @was_taught(other) }
+  }
+
+  if not @has_appetite(id, hue) { return }
+  @sardines[id].lesson = after_bite(@sardines[id].lesson, hue)
+  @sardines[id].was_rewarded = true
+  if @pupils.find_where(pupil => pupil.id == id and pupil.is_in_side_tank) is some(place) {
+    @pupils[place].has_eaten = true
+  }
+}
+
+// A fish has waited at its lamp and found no food, so it believes in the lamp a little less.
+pub fn Season.disappoint(edit self, id: Id) {
+  claim @sardines[id].lesson == after_fading(old @sardines[id].lesson, 1)
+  claim every other: Id { other == id or @sardines[other] == old @sardines[other] }
+  claim identical(self, Season { ..old self, sardines: @sardines })
+
+  @sardines[id].lesson = after_fading(@sardines[id].lesson, 1)
+}
+
+pub fn Season.take_treat(edit self) -> Bool {
+  claim result == (old @treats > 0)
+  claim identical(self, Season { ..old self, treats: max(old @treats - 1, 0) })
+
+  if @treats == 0 { return false }
+  @treats -= 1
+  true
+}
+
+// A lesson lasts the night only if it was rewarded that day.
+pub fn after_night(fish: Sardine) -> Sardine {
+  claim result.boldness == fish.boldness and not result.was_rewarded
+  claim if fish.was_rewarded {
+    result.lesson == fish.lesson
+  } else {
+    result.lesson == after_fading(fish.lesson, nightly_loss)
+  }
+
+  Sardine {
+    boldness: fish.boldness,
+    lesson: if fish.was_rewarded { fish.lesson } else { after_fading(fish.lesson, nightly_loss) },
+  }
+}
+
+// The last day has no night, since it ends with the parade.
+pub fn Season.sleep(edit self) {
+  claim if old @day == old @last_day {
+    identical(self, old self)
+  } else {
+    @day == old @day + 1
+      and @pupils.is_empty()
+      and @treats == treats_a_day
+      and @sardines == (old @sardines).map(after_night)
+  }
+
+  if @day == @last_day { return }
+  self = Season { sardines: @sardines.map(after_night), last_day: @last_day, day: @day + 1 }
+}

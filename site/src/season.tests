@@ -1,0 +1,75 @@
+import ./lesson { Lesson }
+
+fn three_days() -> Season { Season(List.filled(school_size, Boldness(50)), 3) }
+
+fn teach(edit season: Season, id: Id, hue: Hue) {
+  expect season.net(id)
+  for _ in 0..5 { season.feed(id, hue) }
+  season.release(id)
+}
+
+test "a sixth pupil has to wait for tomorrow, but today's can come back" {
+  var season = three_days()
+  for id in 0..5 { teach(edit season, id, :amber) }
+  expect not season.net(5)
+  expect season.net(4)
+  season.sleep()
+  expect not season.is_netted(4)
+  expect season.net(5)
+}
+
+test "a fish that's put back unfed frees its place" {
+  var season = three_days()
+  for id in 0..5 { expect season.net(id) }
+  season.release(2)
+  expect season.net(9)
+  expect season.pupils.map(pupil => Int(pupil.id)) == [0, 1, 3, 4, 9]
+}
+
+test "food in the big tank teaches nobody a new lamp" {
+  var season = three_days()
+  teach(edit season, 0, :amber)
+  season.feed(0, :rose)
+  season.feed(1, :rose)
+  expect season.sardines[0].lesson == Lesson { hue: :amber, strength: 100 }
+  expect season.sardines[1].lesson is none
+}
+
+test "a lesson fades overnight unless it was rewarded that day" {
+  var season = three_days()
+  for id in 0..2 { teach(edit season, id, :mint) }
+  season.sleep()
+  season.feed(0, :mint)
+  season.sleep()
+  expect season.sardines[..3].map(fish => strength_for(fish.lesson, :mint)) == [100, 65, 0]
+  season.sleep()
+  expect season.day == 3
+}
+
+type Few = Int where 0 <= it < 8
+type Step = lesson(Few, Hue) | net(Few) | release(Few) | feed(Few, Hue) | disappoint(Few) | sleep
+
+test "whatever the keeper does, at most five fish take up a new lamp in a day" (steps: List<Step>) {
+  var season = three_days()
+  var learners = Set<Int>()
+  for step in steps {
+    before = copy season
+    match step {
+      :lesson(id, hue) => if season.net(id) { teach(edit season, id, hue) }
+      :net(id) => _ = season.net(id)
+      :release(id) => season.release(id)
+      :feed(id, hue) => season.feed(id, hue)
+      :disappoint(id) => season.disappoint(id)
+      :sleep => season.sleep()
+    }
+
+    if season.day != before.day { learners = Set<Int>() }
+    for id, fish in season.sardines {
+      if fish.lesson is some(now) and before.sardines[id].lesson?.hue != now.hue {
+        learners.add(id)
+      }
+    }
+
+    expect learners.size <= 5
+  }
+}
