@@ -1,6 +1,6 @@
 import ./vector { Vector }
 
-pub const radius = 90.0
+pub const radius = 75.0
 
 // From the side, a hoop is a gap between two rims. `facing` is the way through, and has length 1.
 pub data Hoop { center: Vector, facing: Vector }

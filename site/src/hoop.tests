@@ -3,9 +3,9 @@ import ./vector { at }
 const upright = Hoop { center: at(100.0, 200.0), facing: at(1.0, 0.0) }
 
 test "a hoop is passed between its rims, in one direction" {
-  expect upright.is_passed(at(98.0, 289.0), at(102.0, 289.0))
-  expect not upright.is_passed(at(98.0, 291.0), at(102.0, 291.0))
-  expect not upright.is_passed(at(98.0, 109.0), at(102.0, 109.0))
+  expect upright.is_passed(at(98.0, 274.0), at(102.0, 274.0))
+  expect not upright.is_passed(at(98.0, 276.0), at(102.0, 276.0))
+  expect not upright.is_passed(at(98.0, 124.0), at(102.0, 124.0))
   expect not upright.is_passed(at(102.0, 200.0), at(98.0, 200.0))
   expect not upright.is_passed(at(90.0, 200.0), at(99.0, 200.0))
 }
@@ -16,13 +16,13 @@ test "a fish that pauses exactly in the hoop passes it once" {
 }
 
 test "a slanting move is judged where it crosses, and not where it ends" {
-  expect upright.is_passed(at(99.0, 285.0), at(109.0, 305.0))
-  expect not upright.is_passed(at(99.0, 295.0), at(109.0, 275.0))
+  expect upright.is_passed(at(99.0, 270.0), at(109.0, 290.0))
+  expect not upright.is_passed(at(99.0, 280.0), at(109.0, 260.0))
 }
 
 test "a tilted hoop has tilted rims" {
   tilted = Hoop { center: at(0.0, 0.0), facing: at(0.6, 0.8) }
-  expect tilted.rims() == [at(-72.0, 54.0), at(72.0, -54.0)]
-  expect tilted.is_passed(at(-67.0, 44.0), at(-61.0, 52.0))
-  expect not tilted.is_passed(at(-83.0, 56.0), at(-77.0, 64.0))
+  expect tilted.rims() == [at(-60.0, 45.0), at(60.0, -45.0)]
+  expect tilted.is_passed(at(-59.0, 38.0), at(-53.0, 46.0))
+  expect not tilted.is_passed(at(-67.0, 44.0), at(-61.0, 52.0))
 }

@@ -1,0 +1,40 @@
+// One timed swim of the route, with the judge watching.
+import ./sardine { school_size }
+import ./show { Show }
+import ./swimmer { Swimmer, ticks_a_second }
+import ./tally { Tally }
+
+pub type Occasion = rehearsal | parade
+
+pub type Run {
+  pub readonly occasion: Occasion,
+  pub readonly tally: Tally,
+  pub readonly ticks_left: Int,
+}
+  claim @tally.passed.size == school_size
+
+pub fn Run.new(show: Show, occasion: Occasion) -> Run {
+  claim every count in result.tally.passed { count == 0 }
+
+  Run {
+    occasion,
+    tally: Tally(show.hoops(), school_size),
+    ticks_left: show.seconds * ticks_a_second,
+  }
+}
+
+pub fn Run.is_over(self) -> Bool { @ticks_left <= 0 }
+pub fn Run.seconds_left(self) -> Int { @ticks_left.ceil_div(ticks_a_second) }
+pub fn Run.finish(edit self) { @ticks_left = 0 }
+
+// Judges one tick, from where every fish was before it and after it.
+pub fn Run.watch(edit self, before: [Swimmer], after: [Swimmer]) {
+  require before.size == school_size and after.size == school_size
+
+  // The tally is final once the run is over.
+  claim if old @is_over() { identical(self, old self) }
+
+  if @is_over() { return }
+  for id in 0..school_size { @tally.watch(id, before[id].position, after[id].position) }
+  @ticks_left = if @tally.total() == school_size { 0 } else { @ticks_left - 1 }
+}
