@@ -17,8 +17,9 @@ pub fn Basin.push_at(self, point: Vector) -> Vector {
   push * firmness
 }
 
-pub fn Basin.inside(self, point: Vector) -> Vector {
-  at(min(max(point.x, 0.0), @width), min(max(point.y, 0.0), @height))
+// The nearest point that's at least `margin` from the glass.
+pub fn Basin.inside(self, point: Vector, margin: F64 = 0.0) -> Vector {
+  at(min(max(point.x, margin), @width - margin), min(max(point.y, margin), @height - margin))
 }
 
 fn off_glass(along: F64, length: F64) -> F64 {

@@ -1,0 +1,201 @@
+// The whole game: two tanks, the fish in them, and the passing of time.
+import random
+import ./basin { Basin }
+import ./lesson { Hue }
+import ./run { Occasion, Run }
+import ./sardine { Boldness, Id, school_size }
+import ./season { Season }
+import ./show { Show, starting_place }
+import ./steering { Lamp }
+import ./swimmer { Swimmer, ticks_a_second }
+import ./tank { Tank, sunflower }
+import ./vector { Vector, at }
+
+pub const side_basin = Basin { width: 330.0, height: 210.0 }
+
+const side_middle = at(side_basin.width, side_basin.height) / 2.0
+const crumbs_in_a_pinch = 9
+const crumbs_in_a_treat = 24
+
+// A fish's id is its place in `swimmers`. The season says which of the two tanks it's in.
+pub type Aquarium {
+  pub readonly show: Show,
+  pub readonly season: Season,
+  pub readonly swimmers: List<Swimmer>,
+  pub readonly main: Tank,
+  pub readonly side: Tank,
+  pub readonly run: Run? = none,
+  pub readonly ticks: Int = 0,
+}
+  claim @swimmers.size == school_size
+
+// Most sardines are middling, and a few are very shy or very bold.
+pub fn new_season(show: Show, seed: Int) -> Season {
+  var rng = random.new(seed)
+  Season(List.filled_by(school_size, _ => Boldness(rng.below(51) + rng.below(51))), show.days)
+}
+
+pub fn Aquarium.new(show: Show, season: Season) -> Aquarium {
+  Aquarium {
+    show,
+    season,
+    swimmers: lined_up(),
+    main: Tank { basin: show.basin(), lamps: show.lamps() },
+    side: Tank {
+      basin: side_basin,
+      lamps: [Lamp { position: side_middle, hue: :amber, is_lit: true }],
+    },
+  }
+}
+
+fn lined_up() -> List<Swimmer> {
+  List.filled_by(school_size, id => Swimmer { position: starting_place + sunflower(id) * 7.0 })
+}
+
+pub fn Aquarium.is_running(self) -> Bool { @run is some(run) and not run.is_over() }
+
+// Once the parade has begun, there are no more lessons, rehearsals or days.
+pub fn Aquarium.has_paraded(self) -> Bool { @run is some(run) and run.occasion == :parade }
+
+pub fn Aquarium.can_prepare(self) -> Bool { not @is_running() and not @has_paraded() }
+
+pub fn Aquarium.netted(self) -> List<Id> {
+  @season.pupils.filter(pupil => pupil.is_in_side_tank).map(pupil => pupil.id)
+}
+
+// Returns false if the fish can't be taught now.
+pub fn Aquarium.net(edit self, id: Id) -> Bool {
+  if not @can_prepare() or @season.is_netted(id) or not @season.net(id) { return false }
+  @swimmers[id] = Swimmer { position: at(60.0, 70.0) + sunflower(@netted().size) * 14.0 }
+  true
+}
+
+// A pupil is put back beside the fish that has the most company, so that it's not left alone.
+pub fn Aquarium.release(edit self, id: Id) {
+  if not @season.is_netted(id) { return }
+  school = @school_in(is_side: false)
+  host = school.max_by(fish => school.count(other => fish.can_see(other))) else return
+  @swimmers[id] = Swimmer { ..host, position: @main.basin.inside(host.position + sunflower(id)) }
+  @season.release(id)
+}
+
+pub fn Aquarium.release_all(edit self) {
+  for id in @netted() { @release(id) }
+  @side.crumbs = []
+}
+
+pub fn Aquarium.lesson_lamp(self) -> Lamp { @side.lamps[0] }
+
+// Old crumbs are cleared, or they'd teach a hue that's no longer showing.
+pub fn Aquarium.choose_lesson(edit self, hue: Hue) {
+  if hue != @lesson_lamp().hue { @side.crumbs = [] }
+  @side.lamps[0].hue = hue
+}
+
+// Brings the side tank's lamp to a point, clear of the glass, and drops food under it.
+pub fn Aquarium.drop_pinch(edit self, point: Vector) {
+  if @netted().is_empty() { return }
+  @side.lamps[0].position = side_basin.inside(point, margin: 45.0)
+  @side.scatter(crumbs_in_a_pinch)
+}
+
+pub fn Aquarium.can_treat(self) -> Bool {
+  @season.treats > 0 and @main.lamps.any(lamp => lamp.is_lit)
+}
+
+pub fn Aquarium.drop_treat(edit self) {
+  if @can_treat() and @season.take_treat() { @main.scatter(crumbs_in_a_treat) }
+}
+
+pub fn Aquarium.switch_lamp(edit self, index: Int) {
+  if edit @main.lamps.get(index) is some(lamp) { lamp.is_lit = not lamp.is_lit }
+}
+
+// Lights one lamp and puts out the rest, or with none puts them all out.
+pub fn Aquarium.light_only(edit self, index: Int?) {
+  for i, edit lamp in @main.lamps { lamp.is_lit = index == i }
+}
+
+// The parade can only be held on the last day, and only once.
+pub fn Aquarium.start(edit self, occasion: Occasion) {
+  if not @can_prepare() or (occasion == :parade and @season.day < @season.last_day) { return }
+  @release_all()
+  @swimmers = lined_up()
+  @light_only(0)
+  @run = Run(@show, occasion)
+}
+
+pub fn Aquarium.finish(edit self) {
+  if edit @run is some(run) { run.finish() }
+  @light_only(none)
+}
+
+pub fn Aquarium.sleep(edit self) {
+  if not @can_prepare() or @season.day == @season.last_day { return }
+  @release_all()
+  @light_only(none)
+  @main.crumbs = []
+  @run = none
+  @season.sleep()
+}
+
+// Moves everything on by one tick, and returns the fish that took a bite.
+pub fn Aquarium.tick(edit self) -> List<Id> {
+  moved = @moved()
+  was_running = @is_running()
+  if edit @run is some(run) { run.watch(@swimmers, moved) }
+  if was_running and not @is_running() { @light_only(none) }
+  @swimmers = moved
+  @ticks += 1
+  @main.settle()
+  @side.settle()
+  if @ticks % ticks_a_second == 0 { @disappoint() }
+  @nibble()
+}
+
+fn Aquarium.school_in(self, is_side: Bool = false) -> List<Swimmer> {
+  var school = List<Swimmer>()
+  for id, fish in @swimmers {
+    if @season.is_netted(id) == is_side { school.push(fish) }
+  }
+
+  school
+}
+
+// Every fish decides from where the others were, so the order of the list gives nobody an edge.
+fn Aquarium.moved(self) -> List<Swimmer> {
+  (school, pupils) = (@school_in(is_side: false), @school_in(is_side: true))
+  List.filled_by(school_size, id => {
+    (fish, sardine) = (@swimmers[id], @season.sardines[id])
+    if @season.is_netted(id) {
+      steering.swim(fish, sardine, pupils, @side.basin, @side.lamps)
+    } else {
+      steering.swim(fish, sardine, school, @main.basin, @main.lamps)
+    }
+  })
+}
+
+fn Aquarium.nibble(edit self) -> List<Id> {
+  var eaters = List<Id>()
+  for id in 0..school_size {
+    edit tank = if @season.is_netted(id) { @side } else { @main }
+    hue = tank.take_crumb(@swimmers[id].position, hue => @season.has_appetite(id, hue))
+      else continue
+    @season.feed(id, hue)
+    eaters.push(id)
+  }
+
+  eaters
+}
+
+// Only the big tank's lamps can let a fish down. The side tank's is always lit.
+pub fn Aquarium.is_let_down(self, id: Id) -> Bool {
+  lesson = @season.sardines[id].lesson else return false
+  not @season.is_netted(id) and @main.is_empty_promise(@swimmers[id].position, lesson.hue)
+}
+
+fn Aquarium.disappoint(edit self) {
+  for id in 0..school_size {
+    if @is_let_down(id) { @season.disappoint(id) }
+  }
+}

@@ -1,0 +1,85 @@
+import ./lesson { Lesson, strength_for }
+
+fn matinee() -> Aquarium { Aquarium(:matinee, new_season(:matinee, 1)) }
+
+fn pass_seconds(edit aquarium: Aquarium, seconds: Int) {
+  for _ in 0..seconds * ticks_a_second { _ = aquarium.tick() }
+}
+
+// Feeds one fish in the side tank until it knows amber in full, and puts it back.
+fn teach(edit aquarium: Aquarium, id: Id) {
+  expect aquarium.net(id)
+  aquarium.drop_pinch(aquarium.swimmers[id].position)
+  pass_seconds(edit aquarium, 1)
+  expect aquarium.season.sardines[id].lesson == Lesson { hue: :amber, strength: 100 }
+  aquarium.release_all()
+}
+
+test "an untrained school swims the same whatever lamps and food there are" {
+  var dark = matinee(), lit = matinee()
+  for index in 0..3 { lit.switch_lamp(index) }
+  lit.drop_treat()
+  pass_seconds(edit dark, 3)
+  pass_seconds(edit lit, 3)
+  expect lit.swimmers == dark.swimmers and lit.swimmers != lined_up()
+  expect lit.season.sardines == dark.season.sardines
+}
+
+test "a pupil learns the side tank's lamp, and nobody else does" {
+  var aquarium = matinee()
+  teach(edit aquarium, 7)
+  expect aquarium.season.sardines.count(fish => fish.lesson is not none) == 1
+  expect aquarium.swimmers.count(other => aquarium.swimmers[7].can_see(other)) > 50
+}
+
+test "changing the lamp clears the food that fell under the old one" {
+  var aquarium = matinee()
+  expect aquarium.net(7)
+  aquarium.drop_pinch(aquarium.swimmers[7].position)
+  aquarium.choose_lesson(:rose)
+  pass_seconds(edit aquarium, 1)
+  expect aquarium.season.sardines[7].lesson is none
+}
+
+test "waiting at an empty lamp costs a point a second, and a treat makes up for it" {
+  var aquarium = matinee()
+  teach(edit aquarium, 7)
+  aquarium.light_only(0)
+  aquarium.swimmers[7].position = aquarium.main.lamps[0].position
+  pass_seconds(edit aquarium, 2)
+  expect strength_for(aquarium.season.sardines[7].lesson, :amber) == 98
+  aquarium.drop_treat()
+  pass_seconds(edit aquarium, 2)
+  expect strength_for(aquarium.season.sardines[7].lesson, :amber) == 100
+  expect aquarium.season.treats == 2
+}
+
+test "a treat isn't used up when no lamp is lit" {
+  var aquarium = matinee()
+  aquarium.drop_treat()
+  expect aquarium.season.treats == 3
+}
+
+test "a run takes the whole school, and nobody can be netted until it's over" {
+  var aquarium = matinee()
+  expect aquarium.net(3)
+  aquarium.start(:rehearsal)
+  expect aquarium.netted().is_empty() and not aquarium.net(3)
+  aquarium.sleep()
+  expect aquarium.season.day == 1
+  aquarium.finish()
+  expect aquarium.net(3)
+}
+
+test "the parade is held once, on the last day" {
+  var aquarium = matinee()
+  aquarium.start(:parade)
+  expect aquarium.run is none
+  aquarium.sleep()
+  aquarium.start(:parade)
+  expect aquarium.is_running()
+  aquarium.finish()
+  aquarium.start(:parade)
+  aquarium.start(:rehearsal)
+  expect not aquarium.is_running() and not aquarium.net(0)
+}

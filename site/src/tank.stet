@@ -1,0 +1,57 @@
+// The things that the keeper puts in a tank: lamps, and the food that falls under them.
+import ./basin { Basin }
+import ./lesson { Hue }
+import ./steering { Lamp }
+import ./swimmer { tick_seconds }
+import ./vector { Vector, from_angle }
+
+pub const glow_radius = 80.0
+pub const crumb_seconds = 4.0
+
+const bite_reach = 16.0
+const golden_angle = 2.399963
+
+// A crumb teaches the hue of the lamp that it fell under.
+pub data Crumb { position: Vector, drift: Vector, hue: Hue, age: F64 = 0.0 }
+
+pub data Tank { basin: Basin, lamps: List<Lamp>, crumbs: List<Crumb> = [] }
+
+// The nth of some points that fill a disc evenly, like the seeds of a sunflower.
+pub fn sunflower(n: Int) -> Vector { from_angle(F64(n) * golden_angle) * (F64(n) + 0.5).sqrt() }
+
+// Scatters crumbs under every lamp that's lit.
+pub fn Tank.scatter(edit self, count: Int) {
+  for lamp in @lamps {
+    if not lamp.is_lit { continue }
+    for n in 0..count {
+      drift = sunflower(n) * 30.0
+      @crumbs.push(Crumb { position: lamp.position, drift, hue: lamp.hue })
+    }
+  }
+}
+
+// Crumbs spread, sink a little and dissolve.
+pub fn Tank.settle(edit self) {
+  for edit crumb in @crumbs {
+    crumb.position = @basin.inside(crumb.position + crumb.drift * tick_seconds)
+    crumb.drift = crumb.drift * 0.9 + Vector { y: 0.5 }
+    crumb.age += tick_seconds
+  }
+
+  @crumbs.retain(crumb => crumb.age < crumb_seconds)
+}
+
+// Removes one crumb that's within reach and wanted, and gives its hue.
+pub fn Tank.take_crumb(edit self, mouth: Vector, is_wanted: fn(Hue) -> Bool) -> Hue? {
+  found = try @crumbs.find_where(
+    crumb => crumb.position.distance_to(mouth) < bite_reach and is_wanted(crumb.hue)
+  )
+  @crumbs.remove(found).hue
+}
+
+// Whether a fish here is in the glow of a lamp of this hue, with no food to be had.
+pub fn Tank.is_empty_promise(self, point: Vector, hue: Hue) -> Bool {
+  lamp = steering.lamp_for(point, hue, @lamps) else return false
+  is_near = lamp.position.distance_to(point) < glow_radius
+  is_near and not @crumbs.any(crumb => crumb.hue == hue)
+}
