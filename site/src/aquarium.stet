@@ -39,7 +39,7 @@ pub fn Aquarium.new(show: Show, season: Season) -> Aquarium {
   Aquarium {
     show,
     season,
-    swimmers: lined_up(),
+    swimmers: lined_up(show),
     main: Tank { basin: show.basin(), lamps: show.lamps() },
     side: Tank {
       basin: side_basin,
@@ -48,8 +48,13 @@ pub fn Aquarium.new(show: Show, season: Season) -> Aquarium {
   }
 }
 
-fn lined_up() -> List<Swimmer> {
-  List.filled_by(school_size, id => Swimmer { position: starting_place + sunflower(id) * 7.0 })
+// The school at the start of the route, facing the first hoop.
+fn lined_up(show: Show) -> List<Swimmer> {
+  heading = show.hoops()[0].facing
+  List.filled_by(school_size, id => Swimmer {
+    position: starting_place + sunflower(id) * 7.0,
+    heading,
+  })
 }
 
 pub fn Aquarium.is_running(self) -> Bool { @run is some(run) and not run.is_over() }
@@ -120,7 +125,7 @@ pub fn Aquarium.light_only(edit self, index: Int?) {
 pub fn Aquarium.start(edit self, occasion: Occasion) {
   if not @can_prepare() or (occasion == :parade and @season.day < @season.last_day) { return }
   @release_all()
-  @swimmers = lined_up()
+  @swimmers = lined_up(@show)
   @light_only(0)
   @run = Run(@show, occasion)
 }

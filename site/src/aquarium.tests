@@ -21,7 +21,7 @@ test "an untrained school swims the same whatever lamps and food there are" {
   lit.drop_treat()
   pass_seconds(edit dark, 3)
   pass_seconds(edit lit, 3)
-  expect lit.swimmers == dark.swimmers and lit.swimmers != lined_up()
+  expect lit.swimmers == dark.swimmers and lit.swimmers != lined_up(:matinee)
   expect lit.season.sardines == dark.season.sardines
 }
 

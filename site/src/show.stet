@@ -15,7 +15,7 @@ const lamp_setback = 140.0
 pub table Show | title: Str | days: Int | seconds: Int {
   matinee      | "Matinee"  | 2         | 40
   duet         | "Duet"     | 3         | 50
-  gala         | "Gala"     | 5         | 65
+  gala         | "Gala"     | 4         | 65
 }
 
 // The lamps in the order of the route, where they hang until the keeper moves them.

@@ -1,0 +1,49 @@
+// These play whole runs, to show that the rules add up to the game that the page describes.
+
+fn total_of(take aquarium: Aquarium) -> Int {
+  while aquarium.is_running() { conduct(edit aquarium) }
+  aquarium.run?.tally.total() else panic("no run was started")
+}
+
+test "five good pupils for each lamp can lead the school round every show" {
+  set_time_limit(120s)
+  for show in Show.all { expect total_of(rehearsing(show, 1)) >= 190 }
+}
+
+test "an untrained school doesn't find the route" {
+  set_time_limit(120s)
+  var aquarium = Aquarium(:matinee, new_season(:matinee, 1))
+  aquarium.start(:rehearsal)
+  expect total_of(aquarium) == 0
+}
+
+// One run can go either way, so this adds up several schools.
+test "shy pupils lead far fewer fish home than bold ones" {
+  set_time_limit(120s)
+  shy = [1, 2, 3].sum(seed => total_of(rehearsing(:matinee, seed, boldness: 10)))
+  bold = [1, 2, 3].sum(seed => total_of(rehearsing(:matinee, seed, boldness: 85)))
+  expect shy * 2 < bold
+}
+
+test "rival lamps split the school" {
+  set_time_limit(120s)
+  var aquarium = rehearsing(:duet, 1)
+  aquarium.switch_lamp(3)
+  for _ in 0..10 * 30 { _ = aquarium.tick() }
+  for lamp in aquarium.main.lamps.filter(lamp => lamp.is_lit) {
+    expect aquarium.swimmers.count(fish => fish.position.distance_to(lamp.position) < 170.0) >= 30
+  }
+}
+
+test "the next lamp wraps round between runs, but a run stops at its last" {
+  var aquarium = Aquarium(:matinee, new_season(:matinee, 1))
+  expect next_lamp(aquarium) == 0
+  aquarium.light_only(2)
+  expect next_lamp(aquarium) == 0
+  aquarium.start(:rehearsal)
+  expect next_lamp(aquarium) == 1
+  aquarium.light_only(2)
+  expect next_lamp(aquarium) is none
+  aquarium.light_only(none)
+  expect next_lamp(aquarium) == 0
+}
