@@ -6,11 +6,21 @@
   color-scheme: dark;
   --radius: 10px;
   --font-heading: "Iowan Old Style", "Palatino Linotype", Palatino, Georgia, "Liberation Serif", serif;
-  --panel: #0a202e;
-  --edge: #1b3b4d;
 }
 
-body { background: #040f18 radial-gradient(120% 70% at 40% 0, #0b2a3b, #040f18) fixed; }
+/* The look's grays are swapped for the blues of an aquarium after dark. */
+:root, .dark {
+  --background: #061622;
+  --card: #0a202e;
+  --popover: #0d2737;
+  --secondary: #17394b;
+  --muted: #102c3b;
+  --muted-foreground: #9cbccb;
+  --accent: #1f4a60;
+  --border: #1b3b4d;
+}
+
+body { min-height: 100dvh; background: radial-gradient(120% 70% at 40% 0, #0b2a3b, #040f18); }
 
 /* The page is no wider than lets the whole tank and its controls fit in the window. */
 .page {
@@ -34,3 +44,48 @@ main { display: grid; grid-template-columns: minmax(0, 1fr) 20.5rem; gap: 1rem; 
 
 canvas { display: block; width: 100%; }
 #main-tank { aspect-ratio: 5 / 3; }
+#side-tank { aspect-ratio: 11 / 7; }
+canvas.pointing { cursor: pointer; }
+
+.stage, aside { display: grid; grid-template-columns: minmax(0, 1fr); gap: 0.625rem; }
+
+.panel {
+  display: grid;
+  grid-template-columns: minmax(0, 1fr);
+  gap: 0.5rem;
+  padding: 0.75rem;
+  background: var(--card);
+  border: 1px solid var(--border);
+  border-radius: 14px;
+}
+
+.controls { display: flex; align-items: center; gap: 0.375rem; }
+.grow { flex: 1; }
+.bulb { flex: none; width: 0.6rem; height: 0.6rem; border-radius: 50%; background: currentColor; box-shadow: 0 0 7px; }
+
+.welcome { gap: 1rem; padding: 1.5rem; font-size: 1rem; }
+.welcome h2 { font: 500 1.75rem/1.15 var(--font-heading); }
+.welcome ol { display: grid; gap: 0.4rem; margin: 0; padding-left: 1.3rem; }
+.welcome b { color: #ffd484; }
+.welcome button { min-height: 2.9rem; font-size: 1.05rem; }
+
+.classroom .glass { border-radius: 9px; box-shadow: 0 0 0 1px #5fb4d044; }
+.vacancy { position: absolute; inset: 0; display: grid; place-content: center; color: #a9cfdd; font: italic 1.05rem var(--font-heading); }
+
+.pupils { display: grid; gap: 2px; margin: 0; padding: 0; list-style: none; outline: none; }
+.pupils li { display: grid; align-items: center; height: 1.85rem; margin: 0; padding-left: 0.5rem; border-radius: 7px; }
+.pupil { grid-template-columns: 7.4rem 1fr auto; gap: 0.25rem; background: #12303f; white-space: nowrap; }
+.pupil.away { background: none; }
+.pupil small { margin-left: 0.4rem; color: #93b4c3; }
+.pupil button { height: 1.85rem; min-height: 0; }
+.vacant { color: #7798a8; font-size: 0.8rem; border: 1px dashed var(--border); }
+
+.meter { display: flex; align-items: center; gap: 0.4rem; }
+.track { flex: 1; min-width: 2rem; height: 6px; overflow: hidden; background: #ffffff1c; border-radius: 3px; }
+.track span { display: block; height: 100%; transition: width 0.25s; }
+.reading { width: 4.2rem; font-size: 0.75rem; color: #b9d4df; font-variant-numeric: tabular-nums; white-space: nowrap; }
+
+@media (max-width: 56rem) {
+  .page { padding-inline: 0.625rem; }
+  main { grid-template-columns: minmax(0, 1fr); }
+}

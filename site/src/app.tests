@@ -1,12 +1,56 @@
-import test_tabs { css, open_tab, wait }
+import test_tabs { TestColor, css, wait }
+import ./helpers { click_in_tank, color_in_tank, open_page, readings, start_teaching, teach }
 
 with test_tabs
 
+const amber = TestColor { r: 255, g: 190, b: 69, a: 255 }
+
 test "the page opens on a trained school, with its first lamp lit" {
-  tab = open_tab("/")
-  tab.set_frame_rate(4)
+  tab = open_page()
   wait(1s)
-  tank = tab.bounding_box(css("#main-tank"))
-  lamp = tab.color_at(css("#main-tank"), tank.width * 510.0 / 1200.0, tank.height * 190.0 / 720.0)
-  expect (lamp.r, lamp.g, lamp.b) == (255, 190, 69)
+  expect color_in_tank(tab, 510.0, 190.0) == amber
+  click_in_tank(tab, 200.0, 350.0)
+  tab.click("Start teaching")
+  expect tab.count(css(".pupil")) == 0 and tab.is_disabled("Feed")
+}
+
+test "a click on the school nets a fish, but one in open water doesn't, and nor does a sixth" {
+  tab = start_teaching()
+  click_in_tank(tab, 800.0, 100.0)
+  expect tab.count(css(".pupil")) == 0
+  for _ in 0..6 { click_in_tank(tab, 150.0, 400.0) }
+  expect readings(tab) == List.filled(5, "Untrained")
+  expect tab.is_visible("You only have time for five pupils a day.")
+  expect tab.is_disabled("Net a bold fish")
+}
+
+test "each net button catches a fish of its temper, and one that's put back unfed frees its place" {
+  tab = start_teaching()
+  for temper in ["shy", "steady", "bold"] { tab.click("Net a {temper} fish") }
+  expect tab.texts(css(".pupil small")).map(text => "{text.cut(' ').0}")
+    == ["Shy", "Steady", "Bold"]
+  tab.click("Return {tab.texts(css(".pupil b"))[1]}")
+  expect tab.texts(css(".pupil small")).map(text => "{text.cut(' ').0}") == ["Shy", "Bold"]
+  expect tab.count(css(".vacant")) == 3
+}
+
+test "feeding teaches the pupils, who keep their places after they've gone back" {
+  set_time_limit(120s)
+  tab = start_teaching()
+  teach(tab, 5)
+  expect readings(tab) == List.filled(5, "Amber 100")
+  expect tab.is_visible("The side tank is empty") and tab.is_disabled("Net a shy fish")
+  tab.click("Net {tab.texts(css(".pupil b"))[0]} again")
+  expect not tab.is_visible("The side tank is empty")
+}
+
+test "the lamp alone teaches nothing, but food dropped in a pupil's path does" {
+  set_time_limit(120s)
+  tab = start_teaching()
+  tab.click("Net a steady fish")
+  wait(1s)
+  expect readings(tab) == ["Untrained"]
+  tab.click(css("#side-tank"))
+  wait(2s)
+  expect readings(tab)[0].starts_with("Amber")
 }

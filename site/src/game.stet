@@ -1,13 +1,26 @@
-// The page's state: the aquarium, and the clock that drives it.
-import ./rules/aquarium { Aquarium }
+// The page's state: the aquarium, the clock that drives it, and what the keeper can do to it.
+import ./rules/aquarium { Aquarium, new_season }
 import ./rules/keeper
+import ./rules/lesson { Hue }
+import ./rules/sardine { Id, Temper }
+import ./rules/show { Show }
 import ./rules/swimmer { tick_seconds }
+import ./rules/vector { Vector }
+import widgets/toasts
 
+// Until the player begins, a practiced keeper is putting on a display.
+pub var is_playing = false
 pub var aquarium = opening_display()
 
 // Seconds that the page has been running, and how many of them no tick has used yet.
 pub var time = 0.0
 pub var lag = 0.0
+
+// When each fish last took a bite.
+pub var bites = Map<Id, F64>()
+
+pub live season = @aquarium.season
+pub live can_prepare = @is_playing and @aquarium.can_prepare()
 
 fn opening_display() -> Aquarium { keeper.rehearsing(:duet, 1) }
 
@@ -23,12 +36,40 @@ task keep_time {
     @lag += seconds
     while @lag >= tick_seconds {
       @lag -= tick_seconds
-      tick()
+      if @is_playing { tick() } else { tick_display() }
     }
   }
 }
 
-fn tick() {
+fn tick_display() {
   if not @aquarium.is_running() { @aquarium = opening_display() }
   keeper.conduct(edit @aquarium)
 }
+
+fn tick() {
+  for id in @aquarium.tick() { @bites[id] = @time }
+}
+
+pub fn begin(show: Show) {
+  @aquarium = Aquarium(show, new_season(show, Random.below(1_000_000)))
+  @is_playing = true
+}
+
+pub fn net(id: Id) {
+  if not @can_prepare { return }
+  if @season.has_place_for(id) {
+    _ = @aquarium.net(id)
+  } else {
+    toasts.show("You only have time for five pupils a day.")
+  }
+}
+
+pub fn net_newcomer(temper: Temper) {
+  if @season.newcomer(temper) is some(id) { net(id) }
+}
+
+pub fn release(id: Id) { @aquarium.release(id) }
+pub fn release_all() { @aquarium.release_all() }
+pub fn choose_lesson(hue: Hue) { @aquarium.choose_lesson(hue) }
+pub fn drop_pinch(point: Vector) { @aquarium.drop_pinch(point) }
+pub fn feed_by_hand() { @aquarium.feed_by_hand() }

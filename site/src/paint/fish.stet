@@ -1,10 +1,10 @@
 import browser
-import ../rules/sardine { Sardine }
+import ../rules/sardine { Id, Sardine }
 import ../rules/swimmer { Swimmer }
-import ./brush { Pen, glow, noise, tint }
+import ./brush { Pen, glow, noise, ring, tint }
 
 // One fish as it's to be drawn. `is_home` is true once it has been counted.
-pub data Figure { id: Int, body: Swimmer, sardine: Sardine, is_home: Bool = false }
+pub data Figure { id: Id, body: Swimmer, sardine: Sardine, is_home: Bool, since_bite: F64? }
 
 // A faint sheen joins the fish up, so that the school reads as one ribbon.
 pub fn paint_ribbon(pen: Pen, figures: [Figure]) {
@@ -37,6 +37,10 @@ pub fn paint_school(pen: Pen, figures: [Figure], time: F64, zoom: F64) {
       0.7 * strength,
     )
     paint(pen, figure, time, zoom * 1.1)
+    if figure.since_bite is some(seconds) and seconds < 0.5 {
+      ripple = tint(lesson.hue.color, 1.0 - seconds * 2.0)
+      ring(pen, figure.body.position, (8.0 + 30.0 * seconds) * zoom, ripple, 2.0)
+    }
   }
 }
 

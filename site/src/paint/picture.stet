@@ -1,16 +1,19 @@
 // Puts the picture of a tank together, from the back to the front.
 import browser
-import ../rules/aquarium { Aquarium }
+import ../rules/aquarium { Aquarium, side_basin }
+import ../rules/names { name_of }
+import ../rules/sardine { Id, temper_of }
 import ../rules/show
 import ../rules/swimmer { Swimmer }
 import ../rules/vector { Vector, at }
-import ./brush { Pen }
+import ./brush { Pen, ring, tag }
 import ./fish { Figure }
 import ./props
 import ./scenery
 
 // The picture goes a little below the water, to leave room for the sand.
 pub const main_size = at(show.water_width, show.water_height + 40.0)
+pub const side_size = at(side_basin.width, side_basin.height)
 
 pub data Frame {
   // Seconds on the clock that sways the kelp and beats the tails.
@@ -20,7 +23,13 @@ pub data Frame {
   lag: F64,
 
   // How much to enlarge lamps and labels, on a small screen.
-  zoom: F64,
+  zoom: F64 = 1.0,
+
+  // When each fish last took a bite, on the same clock.
+  bites: Map<Id, F64>,
+
+  // The fish that the pointer is on.
+  pointed_at: Id? = none,
 }
 
 // Fits a canvas to a number of pixels across, and sets its pen to draw in the tank's units.
@@ -54,6 +63,29 @@ pub fn paint_main(pen: Pen, aquarium: Aquarium, frame: Frame) {
       props.paint_count(pen, hoop, run.tally.through(i + 1), frame.zoom)
     }
   }
+
+  for figure in school {
+    if frame.pointed_at == figure.id { paint_name_tag(pen, figure, frame.zoom) }
+  }
+}
+
+pub fn paint_side(pen: Pen, aquarium: Aquarium, frame: Frame) {
+  pupils = figures(aquarium, frame, is_side: true)
+  scenery.paint(pen, side_size, frame.time)
+  if pupils.is_empty() { return }
+  props.paint_light(pen, aquarium.lesson_lamp(), 120.0, frame.time)
+  props.paint_lamp(pen, aquarium.lesson_lamp(), "", 0.6)
+  props.paint_crumbs(pen, aquarium.side.crumbs)
+  fish.paint_school(pen, pupils, frame.time, 1.7)
+}
+
+fn paint_name_tag(pen: Pen, figure: Figure, zoom: F64) {
+  (place, boldness) = (figure.body.position, figure.sardine.boldness)
+  ring(pen, place, 17.0 * zoom, "#ffffff", 2.0)
+  above = if place.y > 60.0 * zoom { -38.0 } else { 38.0 }
+  label = at(place.x.clamp(100.0 * zoom, main_size.x - 100.0 * zoom), place.y + above * zoom)
+  text = "{name_of(figure.id)} · {temper_of(boldness).label} {boldness}"
+  tag(pen, text, label, 16.0 * zoom, "#f2fbff")
 }
 
 fn figures(aquarium: Aquarium, frame: Frame, is_side: Bool = false) -> List<Figure> {
@@ -65,6 +97,7 @@ fn figures(aquarium: Aquarium, frame: Frame, is_side: Bool = false) -> List<Figu
       body: Swimmer { ..body, position: body.position + body.heading * (body.speed * frame.lag) },
       sardine: aquarium.season.sardines[id],
       is_home: aquarium.run is some(run) and run.tally.passed[id] == run.tally.hoops.size,
+      since_bite: frame.bites.get(id).map(time => frame.time - time),
     })
   }
 

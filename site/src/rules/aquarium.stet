@@ -68,6 +68,13 @@ pub fn Aquarium.netted(self) -> List<Id> {
   @season.pupils.filter(pupil => pupil.is_in_side_tank).map(pupil => pupil.id)
 }
 
+// The fish in the big tank that's nearest to a point, if any is within reach.
+pub fn Aquarium.fish_near(self, point: Vector, reach: F64) -> Id? {
+  sardine.all_ids()
+    .filter(id => not @season.is_netted(id) and @swimmers[id].position.distance_to(point) < reach)
+    .min_by(id => @swimmers[id].position.distance_to(point).ordered_bits())
+}
+
 // Returns false if the fish can't be taught now.
 pub fn Aquarium.net(edit self, id: Id) -> Bool {
   if not @can_prepare() or @season.is_netted(id) or not @season.net(id) { return false }
@@ -102,6 +109,13 @@ pub fn Aquarium.drop_pinch(edit self, point: Vector) {
   if @netted().is_empty() { return }
   @side.lamps[0].position = side_basin.inside(point, margin: 45.0)
   @side.scatter(crumbs_in_a_pinch)
+}
+
+// Drops a pinch in the path of the pupil that has most to learn.
+pub fn Aquarium.feed_by_hand(edit self) {
+  hue = @lesson_lamp().hue
+  id = @netted().min_by(id => lesson.strength_for(@season.sardines[id].lesson, hue)) else return
+  @drop_pinch(@swimmers[id].position + @swimmers[id].heading * 35.0)
 }
 
 pub fn Aquarium.can_treat(self) -> Bool {

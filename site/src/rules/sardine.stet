@@ -6,6 +6,8 @@ pub const school_size = 200
 pub type Id = Int where 0 <= it < school_size
 pub type Boldness = Int where 0 <= it <= 100
 
+pub fn all_ids() -> List<Id> { List.filled_by(school_size, id => Id(id)) }
+
 // `was_rewarded` says whether it has eaten under its lamp today.
 pub data Sardine { boldness: Boldness, lesson: Lesson? = none, was_rewarded: Bool = false }
 

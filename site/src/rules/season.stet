@@ -1,6 +1,6 @@
 // The days before a parade: who may be taught, who has been fed, and what each night takes away.
 import ./lesson { Hue, after_bite, after_fading, strength_for }
-import ./sardine { Boldness, Id, Sardine, school_size }
+import ./sardine { Boldness, Id, Sardine, Temper, school_size, temper_of }
 
 pub const pupils_a_day = 5
 pub const treats_a_day = 3
@@ -39,6 +39,15 @@ pub fn Season.has_place_for(self, id: Id) -> Bool {
 // Whether a fish has been taught today, which uses up one of the day's places for good.
 pub fn Season.was_taught(self, id: Id) -> Bool {
   @pupils.any(pupil => pupil.id == id and pupil.has_eaten)
+}
+
+// An untrained fish of some temper that isn't a pupil already.
+pub fn Season.newcomer(self, temper: Temper) -> Id? {
+  sardine.all_ids().first_where(id => {
+    fish = @sardines[id]
+    is_pupil = @pupils.any(pupil => pupil.id == id)
+    fish.lesson is none and temper_of(fish.boldness) == temper and not is_pupil
+  })
 }
 
 // Moves a fish to the side tank, and returns false if the day's places have all gone.

@@ -1,20 +1,47 @@
+// The big tank's canvas, and what the pointer does there.
 import ../game
-import ../paint/picture { Frame }
+import ../paint/picture { Frame, main_size }
+import ../rules/sardine { Id }
+import ../rules/vector { Vector, at }
 import browser
 
 const narrow_window = 700
+const net_reach = 45.0
+
+var pointer: Vector? = none
+var pointed_at: Id? = none
+
+fn zoom() -> F64 { if Window.size().0 < narrow_window { 2.0 } else { 1.0 } }
 
 fn animate(canvas: HTMLCanvasElement) {
   pen = canvas.get_context("2d", alpha: false) else return
   loop {
-    (width, _) = Window.size()
-    is_narrow = width < narrow_window
-    share = if is_narrow { 1.0 } else { 0.8 }
-    picture.prepare(pen, picture.main_size, F64(width) * share * window.device_pixel_ratio)
-    frame = Frame { time: game.time, lag: game.lag, zoom: if is_narrow { 2.0 } else { 1.0 } }
+    @pointed_at = fish_at_pointer()
+    picture.prepare(pen, main_size, F64(canvas.client_width) * window.device_pixel_ratio)
+    frame = Frame { time: game.time, lag: game.lag, zoom: zoom(), bites: game.bites, pointed_at: @pointed_at }
     picture.paint_main(pen, game.aquarium, frame)
     _ = await Window.next_frame()
   }
+}
+
+// The pointer stays on one fish for as long as that's within reach, so that its name can be read.
+fn fish_at_pointer() -> Id? {
+  point = try @pointer
+  if not game.can_prepare { return none }
+  reach = net_reach * zoom()
+  if @pointed_at is some(id) and not game.season.is_netted(id) {
+    if game.aquarium.swimmers[id].position.distance_to(point) < reach { return id }
+  }
+
+  game.aquarium.fish_near(point, reach)
+}
+
+fn follow(event: PointerEvent) { @pointer = at(event.x, event.y) * (main_size.x / event.width) }
+
+fn press(event: PointerEvent) {
+  if event.button != 0 { return }
+  follow(event)
+  if fish_at_pointer() is some(id) { game.net(id) }
 }
 
 pub view MainTank() {
@@ -22,6 +49,10 @@ pub view MainTank() {
     id="main-tank"
     role="img"
     aria-label="The big tank, with a school of sardines and a route of hoops"
+    class.pointing={@pointed_at is not none}
     on.mount={await animate(element)}
+    on.pointerdown={press(event)}
+    on.pointermove={follow(event)}
+    on.pointerleave={@pointer = none}
   ></canvas>
 }

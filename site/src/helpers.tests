@@ -1,0 +1,47 @@
+// Steps that several of the page's tests take.
+import test_tabs { BrowserTab, TestColor, css, open_tab, wait }
+
+// The game runs at the same speed at any frame rate, so a low one only saves drawing.
+pub fn open_page() -> BrowserTab {
+  tab = open_tab("/")
+  tab.resize(1280, 800)
+  tab.set_frame_rate(4)
+  tab
+}
+
+pub fn start_teaching() -> BrowserTab {
+  tab = open_page()
+  tab.click("Start teaching")
+  tab
+}
+
+pub fn readings(tab: BrowserTab) -> List<Text> { tab.texts(css(".pupil .reading")) }
+
+// Nets some bold fish, and feeds them until they know the chosen lamp in full.
+pub fn teach(tab: BrowserTab, count: Int) {
+  for _ in 0..count { tab.click("Net a bold fish") }
+  for _ in 0..12 {
+    if readings(tab).all(reading => reading.ends_with(" 100")) { break }
+    tab.click("Feed")
+    wait(1s)
+  }
+
+  tab.click("Return them to the school")
+}
+
+// These take a point in the big tank's own units, which are 1,200 across.
+pub fn point_in_tank(tab: BrowserTab, x: F64, y: F64) {
+  scale = tab.bounding_box(css("#main-tank")).width / 1200.0
+  tab.point_at(css("#main-tank"), x * scale, y * scale)
+}
+
+pub fn click_in_tank(tab: BrowserTab, x: F64, y: F64) {
+  point_in_tank(tab, x, y)
+  tab.pointer_down()
+  tab.pointer_up()
+}
+
+pub fn color_in_tank(tab: BrowserTab, x: F64, y: F64) -> TestColor {
+  scale = tab.bounding_box(css("#main-tank")).width / 1200.0
+  tab.color_at(css("#main-tank"), x * scale, y * scale)
+}

@@ -1,0 +1,96 @@
+// The side tank, and today's five pupils.
+import ../game
+import ../paint/picture { Frame, side_size }
+import ../rules/lesson { Hue }
+import ../rules/names { name_of }
+import ../rules/sardine { Temper, temper_of }
+import ../rules/season { Pupil, pupils_a_day }
+import ../rules/vector { at }
+import ./meter { Meter }
+import browser
+import icons { Icon }
+
+live is_in_use = not game.aquarium.netted().is_empty()
+live places_left = pupils_a_day - game.season.pupils.size
+live chosen_hue = game.aquarium.lesson_lamp().hue
+
+fn animate(canvas: HTMLCanvasElement) {
+  pen = canvas.get_context("2d", alpha: false) else return
+  loop {
+    picture.prepare(pen, side_size, F64(canvas.client_width) * window.device_pixel_ratio)
+    picture.paint_side(pen, game.aquarium, Frame { time: game.time, lag: game.lag, bites: game.bites })
+    _ = await Window.next_frame()
+  }
+}
+
+pub view Classroom() {
+  <section class="panel classroom" aria-label="Side tank">
+    <div class="glass">
+      <canvas
+        id="side-tank"
+        role="img"
+        aria-label="The side tank"
+        class.pointing={@is_in_use}
+        on.mount={await animate(element)}
+        on.pointerup={game.drop_pinch(at(event.x, event.y) * (side_size.x / event.width))}
+      ></canvas>
+      if not @is_in_use { <p class="vacancy">"The side tank is empty"</p> }
+    </div>
+    <div class="controls">
+      <div class="segmented" role="group" aria-label="Lamp to teach">
+        for hue in game.aquarium.show.hues() { <HueButton hue={hue}/> }
+      </div>
+      <button class="small grow" disabled={not @is_in_use} on.click={game.feed_by_hand()}>"Feed"</button>
+    </div>
+    <ol class="pupils" aria-label="Today's pupils" tabindex="-1">
+      for pupil in game.season.pupils key pupil.id { <PupilRow pupil={pupil}/> }
+      for _ in 0..@places_left { <li class="vacant">"Free place"</li> }
+    </ol>
+    <div class="controls" role="group" aria-label="Net a fish">
+      <span class="muted">"Net"</span>
+      for temper in Temper.all {
+        <button
+          class="small grow"
+          aria-label="Net a {temper.name} fish"
+          disabled={not game.can_prepare or @places_left == 0 or game.season.newcomer(temper) is none}
+          on.click={game.net_newcomer(temper)}
+        >
+          {temper.label}
+        </button>
+      }
+    </div>
+    <button disabled={not @is_in_use} on.click={game.release_all()}>"Return them to the school"</button>
+  </section>
+}
+
+view HueButton(hue: Hue) {
+  <button class="small" aria-pressed={@chosen_hue == hue} on.click={game.choose_lesson(hue)}>
+    <span class="bulb" style.color={hue.color}></span>
+    {hue.label}
+  </button>
+}
+
+view PupilRow(pupil: Pupil) {
+  live fish = game.season.sardines[pupil.id]
+  live name = name_of(pupil.id)
+
+  <li class="pupil" class.away={not pupil.is_in_side_tank}>
+    <span><b>{@name}</b><small>"{temper_of(@fish.boldness).label} {@fish.boldness}"</small></span>
+    <Meter lesson={@fish.lesson}/>
+    if pupil.is_in_side_tank {
+      <button class="ghost icon small" aria-label="Return {@name}" data-tip="Return to the school" on.click={game.release(pupil.id)}>
+        <Icon name={icons.log_out}/>
+      </button>
+    } else {
+      <button
+        class="ghost icon small"
+        aria-label="Net {@name} again"
+        data-tip="Net again"
+        disabled={not game.can_prepare}
+        on.click={game.net(pupil.id)}
+      >
+        <Icon name={icons.undo_2}/>
+      </button>
+    }
+  </li>
+}
