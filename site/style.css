@@ -10,14 +10,14 @@
 
 /* The look's grays are swapped for the blues of an aquarium after dark. */
 :root, .dark {
-  --background: #061622;
-  --card: #0a202e;
-  --popover: #0d2737;
-  --secondary: #17394b;
-  --muted: #102c3b;
-  --muted-foreground: #9cbccb;
-  --accent: #1f4a60;
-  --border: #1b3b4d;
+  --background: light-dark(#fff, #061622);
+  --card: light-dark(#fff, #0a202e);
+  --popover: light-dark(#fff, #0d2737);
+  --secondary: light-dark(#e6f0f4, #17394b);
+  --muted: light-dark(#f2f7f9, #102c3b);
+  --muted-foreground: light-dark(#47626f, #9cbccb);
+  --accent: light-dark(#dbe9ef, #1f4a60);
+  --border: light-dark(#d3e1e7, #1b3b4d);
 }
 
 body { min-height: 100dvh; background: radial-gradient(120% 70% at 40% 0, #0b2a3b, #040f18); }
@@ -62,6 +62,22 @@ canvas.pointing { cursor: pointer; }
 .controls { display: flex; align-items: center; gap: 0.375rem; }
 .grow { flex: 1; }
 .bulb { flex: none; width: 0.6rem; height: 0.6rem; border-radius: 50%; background: currentColor; box-shadow: 0 0 7px; }
+
+.prompt { display: flex; align-items: center; gap: 1.25rem; min-height: 3rem; }
+
+.scoreboard { display: flex; flex: none; gap: 1.25rem; margin: 0 0 0 auto; text-align: right; }
+.scoreboard dt { font-size: 0.68rem; letter-spacing: 0.08em; text-transform: uppercase; color: var(--muted-foreground); }
+.scoreboard dd { margin: 0; font-size: 1.5rem; font-weight: 600; line-height: 1.1; font-variant-numeric: tabular-nums; }
+.scoreboard small { font-size: 0.8rem; font-weight: 400; color: var(--muted-foreground); }
+#total { min-width: 5.5rem; }
+.urgent dd { color: #ff9d8a; }
+
+.switchboard { display: flex; flex-wrap: wrap; align-items: center; padding: 0.5rem 0.75rem; }
+.switchboard > button { min-height: 2.5rem; }
+.run { min-width: 7.5rem; }
+.switch { display: grid; place-content: center; width: 2.5rem; height: 2.5rem; font-weight: 700; border: 2px solid; border-radius: 50%; }
+.switch[aria-pressed="true"] { background: currentColor; box-shadow: 0 0 14px -1px; }
+.switch[aria-pressed="true"] span { color: #10202a; }
 
 .welcome { gap: 1rem; padding: 1.5rem; font-size: 1rem; }
 .welcome h2 { font: 500 1.75rem/1.15 var(--font-heading); }

@@ -2,19 +2,28 @@
 import widgets/toasts
 import widgets/tooltips
 import ./game
+import ./keys
 import ./views/classroom { Classroom }
 import ./views/main_tank { MainTank }
+import ./views/scoreboard { Scoreboard }
+import ./views/switchboard { Switchboard }
 import ./views/welcome { Welcome }
 
 view Page() {
-  <div class="page dark">
+  <div class="page dark" on.keydown={keys.press(event)}>
     <header><h1>"Teach Five Sardines"</h1></header>
     <main>
       <div class="stage">
+        <div class="prompt">
+          if game.aquarium.run is some(run) { <Scoreboard run={run}/> }
+        </div>
         <div class="glass"><MainTank/></div>
+        if game.is_playing { <Switchboard/> }
       </div>
       <aside>
-        if game.is_playing { <Classroom/> } else { <Welcome/> }
+        if game.is_playing {
+          <Classroom/>
+        } else { <Welcome/> }
       </aside>
     </main>
     <toasts.ToastList/>

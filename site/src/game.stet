@@ -2,6 +2,7 @@
 import ./rules/aquarium { Aquarium, new_season }
 import ./rules/keeper
 import ./rules/lesson { Hue }
+import ./rules/run { Occasion }
 import ./rules/sardine { Id, Temper }
 import ./rules/show { Show }
 import ./rules/swimmer { tick_seconds }
@@ -21,6 +22,8 @@ pub var bites = Map<Id, F64>()
 
 pub live season = @aquarium.season
 pub live can_prepare = @is_playing and @aquarium.can_prepare()
+pub live is_running = @is_playing and @aquarium.is_running()
+pub live next_lamp = keeper.next_lamp(@aquarium)
 
 fn opening_display() -> Aquarium { keeper.rehearsing(:duet, 1) }
 
@@ -73,3 +76,13 @@ pub fn release_all() { @aquarium.release_all() }
 pub fn choose_lesson(hue: Hue) { @aquarium.choose_lesson(hue) }
 pub fn drop_pinch(point: Vector) { @aquarium.drop_pinch(point) }
 pub fn feed_by_hand() { @aquarium.feed_by_hand() }
+
+pub fn switch_lamp(index: Int) { @aquarium.switch_lamp(index) }
+pub fn drop_treat() { @aquarium.drop_treat() }
+
+pub fn light_next() {
+  if @next_lamp is some(next) { @aquarium.light_only(next) }
+}
+
+pub fn start(occasion: Occasion) { @aquarium.start(occasion) }
+pub fn finish() { @aquarium.finish() }

@@ -45,3 +45,5 @@ pub fn color_in_tank(tab: BrowserTab, x: F64, y: F64) -> TestColor {
   scale = tab.bounding_box(css("#main-tank")).width / 1200.0
   tab.color_at(css("#main-tank"), x * scale, y * scale)
 }
+
+pub fn lit_lamps(tab: BrowserTab) -> List<Text> { tab.texts(css(`.switch[aria-pressed="true"]`)) }

@@ -50,7 +50,7 @@ pub fn paint_main(pen: Pen, aquarium: Aquarium, frame: Frame) {
   (hoops, lamps) = (aquarium.show.hoops(), aquarium.main.lamps)
   school = figures(aquarium, frame, is_side: false)
   scenery.paint(pen, main_size, frame.time)
-  props.paint_route(pen, show.starting_place, hoops)
+  props.paint_route(pen, show.starting_place, hoops, lamps)
   for lamp in lamps { props.paint_light(pen, lamp, 230.0, frame.time) }
   fish.paint_ribbon(pen, school)
   for i, hoop in hoops { props.paint_hoop(pen, hoop, lamps[i], is_near_half: false) }

@@ -9,21 +9,12 @@ import math { pi }
 
 pub const lamp_radius = 15.0
 
-// Dots lead from the start through every hoop, and an arrow in each shows the way through.
-pub fn paint_route(pen: Pen, start: Vector, hoops: [Hoop]) {
-  pen.stroke_style = "#cdeefa38"
-  pen.line_width = 2.5
+// Dots lead from the start through each hoop to its lamp, and an arrow shows the way through.
+pub fn paint_route(pen: Pen, start: Vector, hoops: [Hoop], lamps: [Lamp]) {
+  var stops: List<Vector> = [start]
+  for i, hoop in hoops { stops.extend([hoop.center, lamps[i].position]) }
   pen.set_line_dash([0.1, 13.0])
-  pen.begin_path()
-  pen.move_to(start.x, start.y)
-  var lead = start
-  for hoop in hoops {
-    approach = hoop.center - hoop.facing * 110.0
-    pen.bezier_curve_to(lead.x, lead.y, approach.x, approach.y, hoop.center.x, hoop.center.y)
-    lead = hoop.center + hoop.facing * 190.0
-  }
-
-  pen.stroke()
+  line(pen, stops, "#cdeefa47", 2.5)
   pen.set_line_dash(List<F64>())
   for hoop in hoops {
     (ahead, aside) = (hoop.facing * 5.0, hoop.facing.sideways() * 9.0)

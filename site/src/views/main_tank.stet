@@ -5,20 +5,27 @@ import ../rules/sardine { Id }
 import ../rules/vector { Vector, at }
 import browser
 
-const narrow_window = 700
+const narrow_tank = 560
 const net_reach = 45.0
+const lamp_reach = 28.0
 
 var pointer: Vector? = none
 var pointed_at: Id? = none
+var zoom = 1.0
 
-fn zoom() -> F64 { if Window.size().0 < narrow_window { 2.0 } else { 1.0 } }
+live lamp_at_pointer = if game.is_playing and @pointer is some(point) {
+  game.aquarium.main.lamps.find_where(lamp => lamp.position.distance_to(point) < lamp_reach * @zoom)
+} else {
+  none
+}
 
 fn animate(canvas: HTMLCanvasElement) {
   pen = canvas.get_context("2d", alpha: false) else return
   loop {
+    @zoom = if canvas.client_width < narrow_tank { 2.0 } else { 1.0 }
     @pointed_at = fish_at_pointer()
     picture.prepare(pen, main_size, F64(canvas.client_width) * window.device_pixel_ratio)
-    frame = Frame { time: game.time, lag: game.lag, zoom: zoom(), bites: game.bites, pointed_at: @pointed_at }
+    frame = Frame { time: game.time, lag: game.lag, zoom: @zoom, bites: game.bites, pointed_at: @pointed_at }
     picture.paint_main(pen, game.aquarium, frame)
     _ = await Window.next_frame()
   }
@@ -27,8 +34,8 @@ fn animate(canvas: HTMLCanvasElement) {
 // The pointer stays on one fish for as long as that's within reach, so that its name can be read.
 fn fish_at_pointer() -> Id? {
   point = try @pointer
-  if not game.can_prepare { return none }
-  reach = net_reach * zoom()
+  if not game.can_prepare or @lamp_at_pointer is not none { return none }
+  reach = net_reach * @zoom
   if @pointed_at is some(id) and not game.season.is_netted(id) {
     if game.aquarium.swimmers[id].position.distance_to(point) < reach { return id }
   }
@@ -41,6 +48,7 @@ fn follow(event: PointerEvent) { @pointer = at(event.x, event.y) * (main_size.x 
 fn press(event: PointerEvent) {
   if event.button != 0 { return }
   follow(event)
+  if @lamp_at_pointer is some(index) { game.switch_lamp(index) }
   if fish_at_pointer() is some(id) { game.net(id) }
 }
 
@@ -49,7 +57,7 @@ pub view MainTank() {
     id="main-tank"
     role="img"
     aria-label="The big tank, with a school of sardines and a route of hoops"
-    class.pointing={@pointed_at is not none}
+    class.pointing={@pointed_at is not none or @lamp_at_pointer is not none}
     on.mount={await animate(element)}
     on.pointerdown={press(event)}
     on.pointermove={follow(event)}

@@ -1,0 +1,55 @@
+// The controls under the big tank.
+import icons { Icon }
+import ../game
+
+pub view Switchboard() {
+  <section class="panel switchboard" aria-label="Lamps">
+    <div class="controls">
+      for i, lamp in game.aquarium.main.lamps key i {
+        <button
+          class="plain switch"
+          aria-label="Lamp {i + 1}, {lamp.hue.name}"
+          aria-pressed={lamp.is_lit}
+          style.color={lamp.hue.color}
+          on.click={game.switch_lamp(i)}
+        >
+          <span>"{i + 1}"</span>
+        </button>
+      }
+    </div>
+    <button
+      id="next-lamp"
+      class="grow"
+      aria-label="Next lamp"
+      disabled={game.next_lamp is none}
+      on.click={game.light_next()}
+    >
+      <Icon name={icons.lightbulb}/>
+      "Next lamp"
+      if game.is_running { <kbd class="wide-only">"Space"</kbd> }
+    </button>
+    <button
+      data-tip="Rewards the trained fish at each lit lamp"
+      data-tip-keys="T"
+      disabled={not game.aquarium.can_treat()}
+      on.click={game.drop_treat()}
+    >
+      <Icon name={icons.shrimp}/>
+      "Treat ({game.season.treats} left)"
+    </button>
+    if game.is_running {
+      <button class="run" on.click={game.finish()}>
+        <Icon name={icons.flag}/>"Finish"
+      </button>
+    } else {
+      <button class="run" disabled={not game.can_prepare} on.click={rehearse()}>
+        <Icon name={icons.play}/>"Rehearse"
+      </button>
+    }
+  </section>
+}
+
+fn rehearse() {
+  game.start(:rehearsal)
+  Window.focus("next-lamp")
+}
