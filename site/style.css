@@ -79,6 +79,38 @@ canvas.pointing { cursor: pointer; }
 .switch[aria-pressed="true"] { background: currentColor; box-shadow: 0 0 14px -1px; }
 .switch[aria-pressed="true"] span { color: #10202a; }
 
+.calendar h2 { font: 500 1.35rem var(--font-heading); }
+.teams { display: grid; gap: 0.1rem; margin: 0; padding: 0; list-style: none; font-size: 0.83rem; }
+.teams li { display: flex; align-items: center; gap: 0.5rem; margin: 0; }
+.teams small { margin-left: auto; font-size: 0.75rem; }
+
+.night {
+  position: absolute;
+  inset: 0;
+  display: grid;
+  place-content: center;
+  font: italic 3rem var(--font-heading);
+  background: #020a12f0;
+  pointer-events: none;
+  animation: night 1.6s both;
+}
+@keyframes night { from, to { opacity: 0; } 15%, 60% { opacity: 1; } }
+
+/* The verdict shares a cell with the tank, which grows to hold it on a small screen. */
+.viewport { display: grid; place-items: center; }
+.viewport > * { grid-area: 1 / 1; }
+.viewport > .glass { width: 100%; }
+.verdict { z-index: 1; width: min(24rem, 100%); gap: 0.75rem; padding: 1.5rem; text-align: center; background: #071a26e6; outline: none; }
+.verdict h2 { font: italic 500 1.8rem/1.1 var(--font-heading); }
+.verdict > .stars { justify-content: center; font-size: 2rem; }
+.stars { display: inline-flex; color: #557585; }
+.stars svg { display: block; width: 1em; height: 1em; }
+.earned { color: #ffd166; }
+.earned svg { fill: currentColor; }
+.funnel { display: grid; gap: 0.2rem; margin: 0; padding: 0; list-style: none; font-size: 0.85rem; }
+.funnel li { display: flex; align-items: center; gap: 0.6rem; margin: 0; }
+.funnel b { width: 2rem; text-align: right; }
+
 .welcome { gap: 1rem; padding: 1.5rem; font-size: 1rem; }
 .welcome h2 { font: 500 1.75rem/1.15 var(--font-heading); }
 .welcome ol { display: grid; gap: 0.4rem; margin: 0; padding-left: 1.3rem; }

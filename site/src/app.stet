@@ -1,12 +1,15 @@
 // Teach Five Sardines: train a few fish, and see whether they can lead the rest.
+import widgets/dialog
 import widgets/toasts
 import widgets/tooltips
 import ./game
 import ./keys
+import ./views/calendar { Calendar, Night }
 import ./views/classroom { Classroom }
 import ./views/main_tank { MainTank }
 import ./views/scoreboard { Scoreboard }
 import ./views/switchboard { Switchboard }
+import ./views/verdict { Verdict }
 import ./views/welcome { Welcome }
 
 view Page() {
@@ -17,15 +20,22 @@ view Page() {
         <div class="prompt">
           if game.aquarium.run is some(run) { <Scoreboard run={run}/> }
         </div>
-        <div class="glass"><MainTank/></div>
+        <div class="viewport">
+          <div class="glass"><MainTank/><Night/></div>
+          if game.aquarium.run is some(run) and run.occasion == :parade and run.is_over() {
+            <Verdict tally={run.tally}/>
+          }
+        </div>
         if game.is_playing { <Switchboard/> }
       </div>
       <aside>
         if game.is_playing {
+          <Calendar/>
           <Classroom/>
         } else { <Welcome/> }
       </aside>
     </main>
+    <dialog.ConfirmDialog/>
     <toasts.ToastList/>
     <tooltips.Tooltips/>
   </div>

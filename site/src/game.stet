@@ -86,3 +86,11 @@ pub fn light_next() {
 
 pub fn start(occasion: Occasion) { @aquarium.start(occasion) }
 pub fn finish() { @aquarium.finish() }
+
+// The night takes a moment, so that a double click can't sleep through two days.
+pub action sleep_overnight() {
+  skip if running
+
+  @aquarium.sleep()
+  await sleep(1600ms)
+}

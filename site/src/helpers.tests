@@ -47,3 +47,10 @@ pub fn color_in_tank(tab: BrowserTab, x: F64, y: F64) -> TestColor {
 }
 
 pub fn lit_lamps(tab: BrowserTab) -> List<Text> { tab.texts(css(`.switch[aria-pressed="true"]`)) }
+
+pub fn end_day(tab: BrowserTab) {
+  tab.click("End the day")
+  wait(1750ms)
+}
+
+pub fn teams(tab: BrowserTab) -> List<Text> { tab.texts(css(".teams li > :not(.bulb)")) }

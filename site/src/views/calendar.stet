@@ -1,0 +1,77 @@
+// The day, how the training stands, and the way on to tomorrow or to the parade.
+import icons { Icon }
+import widgets/dialog
+import ../game
+import ../rules/report { Leaders }
+
+live is_last_day = game.season.day == game.season.last_day
+live teams = game.aquarium.show.hues().map(hue => report.leaders(game.season, hue))
+
+action start_parade() {
+  skip if running
+
+  if @teams.first_where(team => team.count == 0) is some(team) {
+    is_sure = await dialog.confirm(
+      "No fish knows the {team.hue.name} lamp",
+      detail: "There's only one parade. Start it anyway?",
+      accept: "Start anyway",
+      decline: "Not yet",
+    )
+    if not is_sure { return }
+  }
+
+  game.start(:parade)
+  Window.focus("next-lamp")
+}
+
+pub view Calendar() {
+  <section class="panel calendar" aria-label="The day">
+    <div class="controls">
+      <h2 class="grow">"Day {game.season.day} of {game.season.last_day}"</h2>
+      if @is_last_day {
+        <button
+          class="primary"
+          disabled={not game.can_prepare or game.sleep_overnight.running}
+          on.click={start_parade()}
+        >
+          <Icon name={icons.party_popper}/>
+          "Start the parade"
+        </button>
+      } else {
+        <button
+          disabled={not game.can_prepare or game.sleep_overnight.running}
+          on.click={game.sleep_overnight()}
+        >
+          <Icon name={icons.moon}/>
+          "End the day"
+        </button>
+      }
+    </div>
+    <ul class="teams" aria-label="Trained fish">
+      for team in @teams key team.hue { <Team team={team}/> }
+    </ul>
+  </section>
+}
+
+view Team(team: Leaders) {
+  <li>
+    <span class="bulb" style.color={team.hue.color}></span>
+    if team.count == 0 {
+      <span class="muted">"No fish knows {team.hue.name}"</span>
+    } else {
+      <span>"{team.count} {team.hue.name}, strength {team.strength}"</span>
+    }
+    if team.unrewarded > 0 and not @is_last_day {
+      <small class="warning">"{team.unrewarded} will fade tonight"</small>
+    }
+  </li>
+}
+
+// The tank goes dark for a moment between one day and the next.
+pub view Night() {
+  if game.sleep_overnight.running {
+    <p class="night">
+      if @is_last_day { "Parade day" } else { "Day {game.season.day}" }
+    </p>
+  }
+}

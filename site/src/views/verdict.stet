@@ -1,0 +1,51 @@
+// The final tally, over the tank once the parade has ended.
+import ../game
+import ../rules/report
+import ../rules/sardine { school_size }
+import ../rules/show { Show }
+import ../rules/tally { Tally }
+import icons { Icon }
+
+table headline(total: Int) -> Str {
+  200 => "Every last sardine"
+  else => ["The school had other plans", "A ragged procession", "A fine parade", "One silver ribbon"][report.stars(total)]
+}
+
+pub view Stars(total: Int) {
+  live earned = report.stars(total)
+
+  <span class="stars" role="img" aria-label={@earned.with_noun("star", "stars")}>
+    for n in 0..3 { <span class.earned={n < @earned}><Icon name={icons.star}/></span> }
+  </span>
+}
+
+pub view Verdict(tally: Tally) {
+  live total = tally.total()
+
+  <section class="panel verdict" id="verdict" aria-label="The final tally" tabindex="-1" autofocus>
+    <Stars total={@total}/>
+    <h2>{headline(@total)}</h2>
+    <p><b>"{@total} of {school_size}"</b>" passed every hoop in order."</p>
+    <ol class="funnel">
+      for i, lamp in game.aquarium.main.lamps key i {
+        through = tally.through(i + 1)
+        <li>
+          <span>"Hoop {i + 1}"</span>
+          <span class="track">
+            <span style.width="{through * 100 / school_size}%" style.background-color={lamp.hue.color}></span>
+          </span>
+          <b>"{through}"</b>
+        </li>
+      }
+    </ol>
+    if report.star_totals.first_where(needed => needed > @total) is some(needed) {
+      <p class="muted">"The next star takes {needed}."</p>
+    }
+    <div class="controls">
+      <button class="grow" on.click={game.begin(game.aquarium.show)}>"Play again"</button>
+      if Show.all.get(Int(game.aquarium.show) + 1) is some(next) {
+        <button class="primary grow" on.click={game.begin(next)}>"On to the {next.title}"</button>
+      }
+    </div>
+  </section>
+}
