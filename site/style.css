@@ -13,10 +13,10 @@
   --background: light-dark(#fff, #061622);
   --card: light-dark(#fff, #0a202e);
   --popover: light-dark(#fff, #0d2737);
-  --secondary: light-dark(#e6f0f4, #17394b);
+  --secondary: light-dark(#e6f0f4, #143243);
   --muted: light-dark(#f2f7f9, #102c3b);
   --muted-foreground: light-dark(#47626f, #9cbccb);
-  --accent: light-dark(#dbe9ef, #1f4a60);
+  --accent: light-dark(#e6f0f4, #16374a);
   --border: light-dark(#d3e1e7, #1b3b4d);
 }
 
@@ -64,6 +64,8 @@ canvas.pointing { cursor: pointer; }
 .bulb { flex: none; width: 0.6rem; height: 0.6rem; border-radius: 50%; background: currentColor; box-shadow: 0 0 7px; }
 
 .prompt { display: flex; align-items: center; gap: 1.25rem; min-height: 3rem; }
+
+#advice { font-size: 1rem; line-height: 1.3; color: #d6ebf4; }
 
 .scoreboard { display: flex; flex: none; gap: 1.25rem; margin: 0 0 0 auto; text-align: right; }
 .scoreboard dt { font-size: 0.68rem; letter-spacing: 0.08em; text-transform: uppercase; color: var(--muted-foreground); }

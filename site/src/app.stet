@@ -4,6 +4,7 @@ import widgets/toasts
 import widgets/tooltips
 import ./game
 import ./keys
+import ./rules/advice { advice }
 import ./views/calendar { Calendar, Night }
 import ./views/classroom { Classroom }
 import ./views/main_tank { MainTank }
@@ -18,6 +19,13 @@ view Page() {
     <main>
       <div class="stage">
         <div class="prompt">
+          <p id="advice" role="status">
+            if game.is_playing {
+              {advice(game.aquarium)}
+            } else {
+              "A practiced keeper is rehearsing."
+            }
+          </p>
           if game.aquarium.run is some(run) { <Scoreboard run={run}/> }
         </div>
         <div class="viewport">
@@ -32,7 +40,9 @@ view Page() {
         if game.is_playing {
           <Calendar/>
           <Classroom/>
-        } else { <Welcome/> }
+        } else {
+          <Welcome/>
+        }
       </aside>
     </main>
     <dialog.ConfirmDialog/>

@@ -1,5 +1,7 @@
 import test_tabs { TestColor, css, wait }
-import ./helpers { click_in_tank, color_in_tank, open_page, readings, start_teaching, teach }
+import ./helpers {
+  click_in_tank, color_in_tank, end_day, follow_advice, open_page, readings, start_teaching, teach,
+}
 
 with test_tabs
 
@@ -53,4 +55,21 @@ test "the lamp alone teaches nothing, but food dropped in a pupil's path does" {
   tab.click(css("#side-tank"))
   wait(2s)
   expect readings(tab)[0].starts_with("Amber")
+}
+
+test "a keeper who does what the page says wins the matinee, and the figures agree" {
+  set_time_limit(5m)
+  tab = start_teaching()
+  teach(tab, 5)
+  end_day(tab)
+  teach(tab, 5)
+  tab.click("Start the parade")
+  follow_advice(tab)
+  wait(3s)
+  if tab.is_visible("Finish") { tab.click("Finish") }
+  through = tab.texts(css(".funnel b")).filter_map(count => count.to_int())
+  expect through.size == 3 and 200 >= through[0] >= through[1] >= through[2] >= 160
+  expect tab.texts(css("#total")) == ["{through[2]} of 200"]
+  expect tab.texts(css(".verdict p b")) == ["{through[2]} of 200"]
+  expect tab.count(css(".verdict .earned")) == if through[2] >= 190 { 3 } else { 2 }
 }

@@ -54,3 +54,11 @@ pub fn end_day(tab: BrowserTab) {
 }
 
 pub fn teams(tab: BrowserTab) -> List<Text> { tab.texts(css(".teams li > :not(.bulb)")) }
+
+// Changes lamps whenever the page says to, until the run is over or the last hoop has been cleared.
+pub fn follow_advice(tab: BrowserTab) {
+  while tab.is_visible("Finish") and not tab.has_text(css("#advice"), "That's the last hoop") {
+    if tab.has_text(css("#advice"), "now!") { tab.press("space") }
+    wait(250ms)
+  }
+}

@@ -1,6 +1,9 @@
 // The controls under the big tank.
 import icons { Icon }
 import ../game
+import ../rules/keeper
+
+live is_time_to_change = game.is_running and game.next_lamp is not none and keeper.has_cleared_hoop(game.aquarium)
 
 pub view Switchboard() {
   <section class="panel switchboard" aria-label="Lamps">
@@ -20,6 +23,7 @@ pub view Switchboard() {
     <button
       id="next-lamp"
       class="grow"
+      class.primary={@is_time_to_change}
       aria-label="Next lamp"
       disabled={game.next_lamp is none}
       on.click={game.light_next()}

@@ -1,0 +1,86 @@
+// One sentence or two on what to do next.
+import ./aquarium { Aquarium }
+import ./keeper
+import ./lesson { Hue }
+import ./names { name_of }
+import ./report
+import ./run { Run }
+import ./season { pupils_a_day }
+
+pub fn advice(aquarium: Aquarium) -> Text {
+  if aquarium.is_running() { return while_running(aquarium) }
+  if aquarium.has_paraded() { return "The parade is over." }
+  if not aquarium.netted().is_empty() { return while_teaching(aquarium) }
+  if aquarium.main.lamps.any(lamp => lamp.is_lit and is_known(aquarium, lamp.hue)) {
+    return "Fish that find no food at their lamp slowly forget it. Drop a treat as they arrive, or put it out."
+  }
+
+  if aquarium.run is some(run) { after_rehearsal(run) } else { between_lessons(aquarium) }
+}
+
+fn is_known(aquarium: Aquarium, hue: Hue) -> Bool { report.leaders(aquarium.season, hue).count > 0 }
+
+fn while_running(aquarium: Aquarium) -> Text {
+  lamps = aquarium.main.lamps
+  lit = lamps.find_where(lamp => lamp.is_lit) else return "Every lamp is out, so nobody is leading."
+  if lamps.count(lamp => lamp.is_lit) > 1 {
+    return "More than one lamp is lit. The school may split between them."
+  }
+
+  if keeper.has_cleared_hoop(aquarium) {
+    next = keeper.next_lamp(aquarium)
+      else return "That's the last hoop. Wait for any stragglers, and then finish."
+    return "They're through. Light lamp {next + 1} now!"
+  }
+
+  hue = lamps[lit].hue
+  if not is_known(aquarium, hue) {
+    return "No fish knows {hue.name}, so nobody is heading for lamp {lit + 1}."
+  }
+
+  "Keep lamp {lit + 1} lit until the tail of the school is through its hoop."
+}
+
+fn while_teaching(aquarium: Aquarium) -> Text {
+  (season, hue) = (aquarium.season, aquarium.lesson_lamp().hue)
+  for id in aquarium.netted() {
+    if season.sardines[id].lesson is some(known) and known.hue != hue {
+      return "{name_of(id)} knows {known.hue.name}, and will forget it if fed under {hue.name}."
+    }
+  }
+
+  if not aquarium.netted().any(id => season.has_appetite(id, hue)) {
+    return "They've learned that {hue.name} means food. Return them to the school."
+  }
+
+  if aquarium.netted().any(id => season.was_taught(id)) {
+    return "They're starting to chase the lamp. Keep feeding until every bar is full."
+  }
+
+  places = pupils_a_day - season.pupils.size
+  lead_in = if places > 0 { "Net up to {places} more. Then click" } else { "Click" }
+  "{lead_in} in the side tank, to drop food in their path under the {hue.name} lamp."
+}
+
+fn after_rehearsal(run: Run) -> Text {
+  loss = report.worst_loss(run.tally) else return "A perfect rehearsal. Every sardine came home."
+  "The biggest loss was {loss.count} fish at hoop {loss.hoop}. Rehearse as often as you like."
+}
+
+fn between_lessons(aquarium: Aquarium) -> Text {
+  season = aquarium.season
+  if season.pupils.size == pupils_a_day {
+    return "That's today's five. Rehearse, and see whether the school will follow them."
+  }
+
+  if not aquarium.show.hues().any(hue => is_known(aquarium, hue)) {
+    return "Click a sardine to net it. Bold ones lead well, but can leave the school behind."
+  }
+
+  if aquarium.show.hues().first_where(hue => not is_known(aquarium, hue)) is some(hue) {
+    return "No fish knows {hue.name} yet. Net some pupils, and choose {hue.label} under the side tank."
+  }
+
+  places = pupils_a_day - season.pupils.size
+  "There's time for {places.with_noun("more pupil", "more pupils")} today. More leaders hold the school better."
+}

@@ -1,0 +1,31 @@
+import ./aquarium { new_season }
+
+test "the advice follows a lesson from the net to the school" {
+  var aquarium = Aquarium(:duet, new_season(:duet, 1))
+  expect advice(aquarium).starts_with("Click a sardine")
+  expect aquarium.net(0)
+  expect advice(aquarium).starts_with("Net up to 4 more.")
+  aquarium.drop_pinch(aquarium.swimmers[0].position)
+  _ = aquarium.tick()
+  expect advice(aquarium).starts_with("They're starting to chase the lamp.")
+  for _ in 0..30 { _ = aquarium.tick() }
+  expect advice(aquarium).starts_with("They've learned that amber means food.")
+  aquarium.choose_lesson(:rose)
+  expect advice(aquarium) == "Abel knows amber, and will forget it if fed under rose."
+  aquarium.release_all()
+  expect advice(aquarium).starts_with("No fish knows rose yet.")
+  aquarium.light_only(0)
+  expect advice(aquarium).starts_with("Fish that find no food")
+}
+
+test "the advice says why a run is going wrong" {
+  var aquarium = Aquarium(:duet, new_season(:duet, 1))
+  aquarium.start(:rehearsal)
+  expect advice(aquarium) == "No fish knows amber, so nobody is heading for lamp 1."
+  aquarium.switch_lamp(1)
+  expect advice(aquarium).starts_with("More than one lamp is lit.")
+  aquarium.light_only(none)
+  expect advice(aquarium).starts_with("Every lamp is out")
+  aquarium.finish()
+  expect advice(aquarium).starts_with("The biggest loss was 200 fish at hoop 1.")
+}
