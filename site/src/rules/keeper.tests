@@ -17,6 +17,20 @@ test "an untrained school doesn't find the route" {
   expect total_of(aquarium) == 0
 }
 
+test "a school that's left alone cruises in line, and doesn't collapse into a swarm" {
+  set_time_limit(120s)
+  var aquarium = Aquarium(:matinee, new_season(:matinee, 1))
+  var order = 0.0
+  for _ in 0..20 {
+    for _ in 0..30 { _ = aquarium.tick() }
+    east = aquarium.swimmers.sum(fish => fish.heading.x)
+    south = aquarium.swimmers.sum(fish => fish.heading.y)
+    order += east.hypot(south) / 200.0
+  }
+
+  expect order / 20.0 > 0.7
+}
+
 // One run can go either way, so this adds up several schools.
 test "shy pupils lead far fewer fish home than bold ones" {
   set_time_limit(120s)

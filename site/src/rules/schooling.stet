@@ -4,7 +4,6 @@ import ./swimmer { Swimmer, Urge, sight }
 import ./vector { Vector }
 
 const elbow_room = 16.0
-const alignment = 0.25
 const cohesion = 2.0
 
 // A follower hurries less than the fish that it copies, so excitement dies out with distance.
@@ -23,8 +22,11 @@ pub fn company(fish: Swimmer, boldness: F64, neighbors: [Swimmer]) -> Urge {
 
   if total == 0.0 { return Urge {} }
   pull = cohesion * (1.0 - 0.5 * boldness) / sight
-  Urge { direction: heading * alignment + middle * pull, hurry: hurry * contagion } / total
+  Urge { direction: heading * alignment(hurry / total) + middle * pull, hurry: hurry * contagion } / total
 }
+
+// A calm school keeps in line and cruises. Any stir loosens it, so that it can be turned.
+fn alignment(stir: F64) -> F64 { 0.25 + 0.25 * closeness(stir, 0.005) }
 
 // A fish mostly watches those ahead of it, and above all any that dashes off as if it knew
 // something. That's how five can lead two hundred.
