@@ -16,7 +16,7 @@
   --secondary: light-dark(#e6f0f4, #143243);
   --muted: light-dark(#f2f7f9, #102c3b);
   --muted-foreground: light-dark(#47626f, #9cbccb);
-  --accent: light-dark(#e6f0f4, #16374a);
+  --accent: light-dark(#e6f0f4, #153547);
   --border: light-dark(#d3e1e7, #1b3b4d);
 }
 
@@ -31,7 +31,8 @@ body { min-height: 100dvh; background: radial-gradient(120% 70% at 40% 0, #0b2a3
 }
 
 .page > header { display: flex; align-items: center; gap: 0.5rem 1.5rem; min-height: 3.75rem; }
-h1 { margin: 0; font: italic 500 1.7rem/1.1 var(--font-heading); color: #eaf6fb; }
+h2, p { margin: 0; }
+h1 { margin: 0 auto 0 0; font: italic 500 1.7rem/1.1 var(--font-heading); color: #eaf6fb; }
 
 main { display: grid; grid-template-columns: minmax(0, 1fr) 20.5rem; gap: 1rem; align-items: start; }
 
@@ -63,6 +64,11 @@ canvas.pointing { cursor: pointer; }
 .grow { flex: 1; }
 .bulb { flex: none; width: 0.6rem; height: 0.6rem; border-radius: 50%; background: currentColor; box-shadow: 0 0 7px; }
 
+.playbill { display: flex; gap: 0.25rem; }
+.playbill button { gap: 0.4rem; }
+.playbill [aria-current="true"] { color: var(--foreground); background: var(--secondary); }
+.playbill .stars { font-size: 0.7rem; }
+
 .prompt { display: flex; align-items: center; gap: 1.25rem; min-height: 3rem; }
 
 #advice { font-size: 1rem; line-height: 1.3; color: #d6ebf4; }
@@ -74,7 +80,7 @@ canvas.pointing { cursor: pointer; }
 #total { min-width: 5.5rem; }
 .urgent dd { color: #ff9d8a; }
 
-.switchboard { display: flex; flex-wrap: wrap; align-items: center; padding: 0.5rem 0.75rem; }
+.switchboard { position: relative; display: flex; flex-wrap: wrap; align-items: center; padding: 0.5rem 0.75rem; }
 .switchboard > button { min-height: 2.5rem; }
 .run { min-width: 7.5rem; }
 .switch { display: grid; place-content: center; width: 2.5rem; height: 2.5rem; font-weight: 700; border: 2px solid; border-radius: 50%; }
@@ -98,11 +104,7 @@ canvas.pointing { cursor: pointer; }
 }
 @keyframes night { from, to { opacity: 0; } 15%, 60% { opacity: 1; } }
 
-/* The verdict shares a cell with the tank, which grows to hold it on a small screen. */
-.viewport { display: grid; place-items: center; }
-.viewport > * { grid-area: 1 / 1; }
-.viewport > .glass { width: 100%; }
-.verdict { z-index: 1; width: min(24rem, 100%); gap: 0.75rem; padding: 1.5rem; text-align: center; background: #071a26e6; outline: none; }
+.verdict { gap: 1rem; padding: 2rem 1.25rem 1.25rem; text-align: center; outline: none; }
 .verdict h2 { font: italic 500 1.8rem/1.1 var(--font-heading); }
 .verdict > .stars { justify-content: center; font-size: 2rem; }
 .stars { display: inline-flex; color: #557585; }

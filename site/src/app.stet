@@ -8,6 +8,7 @@ import ./rules/advice { advice }
 import ./views/calendar { Calendar, Night }
 import ./views/classroom { Classroom }
 import ./views/main_tank { MainTank }
+import ./views/playbill { Playbill }
 import ./views/scoreboard { Scoreboard }
 import ./views/switchboard { Switchboard }
 import ./views/verdict { Verdict }
@@ -15,7 +16,10 @@ import ./views/welcome { Welcome }
 
 view Page() {
   <div class="page dark" on.keydown={keys.press(event)}>
-    <header><h1>"Teach Five Sardines"</h1></header>
+    <header>
+      <h1>"Teach Five Sardines"</h1>
+      <Playbill/>
+    </header>
     <main>
       <div class="stage">
         <div class="prompt">
@@ -28,20 +32,17 @@ view Page() {
           </p>
           if game.aquarium.run is some(run) { <Scoreboard run={run}/> }
         </div>
-        <div class="viewport">
-          <div class="glass"><MainTank/><Night/></div>
-          if game.aquarium.run is some(run) and run.occasion == :parade and run.is_over() {
-            <Verdict tally={run.tally}/>
-          }
-        </div>
+        <div class="glass"><MainTank/><Night/></div>
         if game.is_playing { <Switchboard/> }
       </div>
       <aside>
-        if game.is_playing {
+        if not game.is_playing {
+          <Welcome/>
+        } else if game.final_tally is some(tally) {
+          <Verdict tally={tally}/>
+        } else {
           <Calendar/>
           <Classroom/>
-        } else {
-          <Welcome/>
         }
       </aside>
     </main>

@@ -72,4 +72,7 @@ test "a keeper who does what the page says wins the matinee, and the figures agr
   expect tab.texts(css("#total")) == ["{through[2]} of 200"]
   expect tab.texts(css(".verdict p b")) == ["{through[2]} of 200"]
   expect tab.count(css(".verdict .earned")) == if through[2] >= 190 { 3 } else { 2 }
+  expect tab.attribute(helpers.show_button("Matinee"), "data-tip")
+      ?.ends_with("Your best is {through[2]}.")
+    == true
 }

@@ -1,4 +1,5 @@
 // The page's state: the aquarium, the clock that drives it, and what the keeper can do to it.
+import ./logbook { Bookmark }
 import ./rules/aquarium { Aquarium, new_season }
 import ./rules/keeper
 import ./rules/lesson { Hue }
@@ -7,6 +8,7 @@ import ./rules/sardine { Id, Temper }
 import ./rules/show { Show }
 import ./rules/swimmer { tick_seconds }
 import ./rules/vector { Vector }
+import widgets/dialog
 import widgets/toasts
 
 // Until the player begins, a practiced keeper is putting on a display.
@@ -25,6 +27,11 @@ pub live can_prepare = @is_playing and @aquarium.can_prepare()
 pub live is_running = @is_playing and @aquarium.is_running()
 pub live next_lamp = keeper.next_lamp(@aquarium)
 
+pub live final_tally = if @aquarium.has_paraded() and not @is_running { @aquarium.run?.tally } else { none }
+
+// A run waits while a question is on the screen.
+live is_paused = @is_running and choose_show.running
+
 fn opening_display() -> Aquarium { keeper.rehearsing(:duet, 1) }
 
 task keep_time {
@@ -35,6 +42,7 @@ task keep_time {
     // A hidden tab gets no frames, so a long gap counts as a short one.
     seconds = min(now - last_frame, 250.0) / 1000.0
     last_frame = now
+    if @is_paused { continue }
     @time += seconds
     @lag += seconds
     while @lag >= tick_seconds {
@@ -56,6 +64,44 @@ fn tick() {
 pub fn begin(show: Show) {
   @aquarium = Aquarium(show, new_season(show, Random.below(1_000_000)))
   @is_playing = true
+}
+
+pub fn resume(saved: Bookmark) {
+  @aquarium = Aquarium(saved.show, saved.season)
+  @aquarium.release_all()
+  @is_playing = true
+}
+
+// Begins a show, but asks first if that would throw away some training.
+pub action choose_show(show: Show) {
+  skip if running
+
+  if logbook.bookmark is some(saved) {
+    is_sure = await dialog.confirm(
+      "Start the {show.title} with a new school?",
+      detail: "Your training for the {saved.show.title} will be lost.",
+      accept: "Start afresh",
+      is_destructive: true,
+    )
+    if not is_sure { return }
+  }
+
+  begin(show)
+}
+
+// Nothing is saved during the parade, so a page that's closed then comes back to just before it.
+task save_progress {
+  run while @is_playing and not @aquarium.has_paraded()
+  restart on @season
+
+  logbook.keep(if @season.has_begun() { Bookmark { show: @aquarium.show, season: @season } } else { none })
+}
+
+task save_result {
+  run while @final_tally is not none
+
+  if @final_tally is some(tally) { logbook.record(@aquarium.show, tally.total()) }
+  logbook.keep(none)
 }
 
 pub fn net(id: Id) {

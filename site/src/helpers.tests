@@ -62,3 +62,5 @@ pub fn follow_advice(tab: BrowserTab) {
     wait(250ms)
   }
 }
+
+pub fn show_button(title: Str) -> Text { css(".playbill button", text: title) }

@@ -1,4 +1,5 @@
 // What a sardine remembers, how food strengthens that, and how it fades.
+import json { Json }
 
 pub table Hue | label: Str | color: Literal {
   amber       | "Amber"    | "#ffbe45"
@@ -13,6 +14,8 @@ pub type Strength = Int where 1 <= it <= full_strength
 
 // A fish remembers one lamp at a time. An untrained fish has no lesson at all.
 pub data Lesson { hue: Hue, strength: Strength }
+pub Lesson is Json
+pub Hue is Json
 
 // How well a fish knows the lamp of this hue, from 0 to 100.
 pub fn strength_for(lesson: Lesson?, hue: Hue) -> Int {

@@ -1,4 +1,5 @@
 // One fish's character and memory. Where it is in the water is kept apart from this.
+import json { Json }
 import ./lesson { Lesson }
 
 pub const school_size = 200
@@ -10,6 +11,7 @@ pub fn all_ids() -> List<Id> { List.filled_by(school_size, id => Id(id)) }
 
 // `was_rewarded` says whether it has eaten under its lamp today.
 pub data Sardine { boldness: Boldness, lesson: Lesson? = none, was_rewarded: Bool = false }
+pub Sardine is Json
 
 pub table Temper | label: Str {
   shy            | "Shy"

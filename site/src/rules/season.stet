@@ -1,4 +1,5 @@
 // The days before a parade: who may be taught, who has been fed, and what each night takes away.
+import json { Json }
 import ./lesson { Hue, after_bite, after_fading, strength_for }
 import ./sardine { Boldness, Id, Sardine, Temper, school_size, temper_of }
 
@@ -8,6 +9,7 @@ pub const nightly_loss = 35
 
 // A fish that has one of today's five places. It keeps that place once it has eaten.
 pub data Pupil { id: Id, is_in_side_tank: Bool = true, has_eaten: Bool = false }
+pub Pupil is Json
 
 pub type Season {
   pub readonly sardines: List<Sardine>,
@@ -19,6 +21,11 @@ pub type Season {
   claim @sardines.size == school_size
   claim 1 <= @day <= @last_day and 0 <= @treats <= treats_a_day
   claim @pupils.size <= pupils_a_day
+  // allow(slow-guard): the claim above keeps the list to five.
+  claim every later in 0..@pupils.size {
+    every earlier in 0..later { @pupils[earlier].id != @pupils[later].id }
+  }
+pub Season is Json
 
 pub fn Season.new(boldness: [Boldness], last_day: Int) -> Season {
   require boldness.size == school_size and last_day >= 1
@@ -27,6 +34,9 @@ pub fn Season.new(boldness: [Boldness], last_day: Int) -> Season {
 
   Season { sardines: boldness.map(level => Sardine { boldness: level }), last_day }
 }
+
+// Whether there's any work here to lose.
+pub fn Season.has_begun(self) -> Bool { @day > 1 or @pupils.any(pupil => pupil.has_eaten) }
 
 pub fn Season.is_netted(self, id: Id) -> Bool {
   @pupils.any(pupil => pupil.id == id and pupil.is_in_side_tank)

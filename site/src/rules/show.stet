@@ -1,4 +1,5 @@
 // The three shows, and the route of each.
+import json { Json }
 import ./basin { Basin }
 import ./hoop { Hoop }
 import ./lesson { Hue }
@@ -17,6 +18,8 @@ pub table Show | title: Str | days: Int | seconds: Int {
   duet         | "Duet"     | 3         | 50
   gala         | "Gala"     | 4         | 65
 }
+
+pub Show is Json
 
 // The lamps in the order of the route, where they hang until the keeper moves them.
 pub fn Show.lamps(self) -> List<Lamp> {

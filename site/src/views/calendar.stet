@@ -3,6 +3,7 @@ import icons { Icon }
 import widgets/dialog
 import ../game
 import ../rules/report { Leaders }
+import ../rules/season { pupils_a_day }
 
 live is_last_day = game.season.day == game.season.last_day
 live teams = game.aquarium.show.hues().map(hue => report.leaders(game.season, hue))
@@ -30,7 +31,9 @@ pub view Calendar() {
       <h2 class="grow">"Day {game.season.day} of {game.season.last_day}"</h2>
       if @is_last_day {
         <button
-          class="primary"
+          class.primary={
+            game.season.pupils.count(pupil => not pupil.is_in_side_tank) == pupils_a_day
+          }
           disabled={not game.can_prepare or game.sleep_overnight.running}
           on.click={start_parade()}
         >

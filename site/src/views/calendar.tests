@@ -36,7 +36,7 @@ test "a parade with no leaders asks first, and then there's no second try" {
   expect tab.texts(css(".verdict p"))
     == ["0 of 200 passed every hoop in order.", "The next star takes 100."]
   expect tab.is_visible(role(:img, "0 stars"))
-  expect tab.is_disabled("Start the parade") and tab.is_disabled("Rehearse")
+  expect not tab.is_visible("Start the parade") and tab.is_disabled("Rehearse")
   tab.click("On to the Duet")
   expect tab.is_visible("Day 1 of 3") and tab.count(css(".switch")) == 4
 }

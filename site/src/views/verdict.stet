@@ -1,28 +1,20 @@
-// The final tally, over the tank once the parade has ended.
+// The final tally, once the parade has ended.
 import ../game
 import ../rules/report
 import ../rules/sardine { school_size }
 import ../rules/show { Show }
 import ../rules/tally { Tally }
-import icons { Icon }
+import ./stars { Stars }
 
 table headline(total: Int) -> Str {
   200 => "Every last sardine"
   else => ["The school had other plans", "A ragged procession", "A fine parade", "One silver ribbon"][report.stars(total)]
 }
 
-pub view Stars(total: Int) {
-  live earned = report.stars(total)
-
-  <span class="stars" role="img" aria-label={@earned.with_noun("star", "stars")}>
-    for n in 0..3 { <span class.earned={n < @earned}><Icon name={icons.star}/></span> }
-  </span>
-}
-
 pub view Verdict(tally: Tally) {
   live total = tally.total()
 
-  <section class="panel verdict" id="verdict" aria-label="The final tally" tabindex="-1" autofocus>
+  <section class="panel verdict" aria-label="The final tally" tabindex="-1" autofocus>
     <Stars total={@total}/>
     <h2>{headline(@total)}</h2>
     <p><b>"{@total} of {school_size}"</b>" passed every hoop in order."</p>

@@ -1,4 +1,5 @@
 import ../game
+import ../logbook
 
 pub view Welcome() {
   <section class="panel welcome">
@@ -10,6 +11,10 @@ pub view Welcome() {
       <li><b>"Light"</b>" the route, one lamp at a time."</li>
     </ol>
     <p class="muted">"In this school, only the ten colored fish have had a lesson."</p>
-    <button class="primary" on.click={game.begin(:matinee)}>"Start teaching"</button>
+    if logbook.bookmark is some(saved) {
+      <button class="primary" on.click={game.resume(saved)}>"Continue the {saved.show.title}, day {saved.season.day}"</button>
+    } else {
+      <button class="primary" on.click={game.begin(:matinee)}>"Start teaching"</button>
+    }
   </section>
 }

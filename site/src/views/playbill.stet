@@ -1,0 +1,27 @@
+// The three shows, each with the stars of its best parade.
+import ../game
+import ../logbook
+import ../rules/show { Show }
+import ./stars { Stars }
+
+fn summary(show: Show) -> Text {
+  colors = show.hues().size.with_noun("color", "colors")
+  best = logbook.best.get(show).map(total => " Your best is {total}.") else ""
+  "{show.lamps().size} hoops, {colors}, {show.days} days.{best}"
+}
+
+pub view Playbill() {
+  <nav class="playbill" aria-label="Shows">
+    for show in Show.all {
+      <button
+        class="ghost"
+        aria-current={if game.is_playing and game.aquarium.show == show { "true" } else { "false" }}
+        data-tip={summary(show)}
+        on.click={game.choose_show(show)}
+      >
+        {show.title}
+        <Stars total={logbook.best.get(show) else 0}/>
+      </button>
+    }
+  </nav>
+}
