@@ -137,6 +137,11 @@ canvas.pointing { cursor: pointer; }
 .track span { display: block; height: 100%; transition: width 0.25s; }
 .reading { width: 4.2rem; font-size: 0.75rem; color: #b9d4df; font-variant-numeric: tabular-nums; white-space: nowrap; }
 
+dialog h2 { font: 500 1.5rem var(--font-heading); }
+dialog.roster { width: min(40rem, 100vw - 1rem); max-width: none; }
+.roster-body { display: grid; grid-template-columns: minmax(0, 1fr); gap: 0.75rem; }
+.roster .meter { min-width: 7rem; }
+
 @media (max-width: 56rem) {
   .page { padding-inline: 0.625rem; }
   main { grid-template-columns: minmax(0, 1fr); }

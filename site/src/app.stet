@@ -9,6 +9,7 @@ import ./views/calendar { Calendar, Night }
 import ./views/classroom { Classroom }
 import ./views/main_tank { MainTank }
 import ./views/playbill { Playbill }
+import ./views/roster { Roster }
 import ./views/scoreboard { Scoreboard }
 import ./views/switchboard { Switchboard }
 import ./views/verdict { Verdict }
@@ -46,6 +47,7 @@ view Page() {
         }
       </aside>
     </main>
+    if game.overlay == :roster { <Roster/> }
     <dialog.ConfirmDialog/>
     <toasts.ToastList/>
     <tooltips.Tooltips/>

@@ -11,6 +11,8 @@ import ./rules/vector { Vector }
 import widgets/dialog
 import widgets/toasts
 
+pub type Overlay = roster
+
 // Until the player begins, a practiced keeper is putting on a display.
 pub var is_playing = false
 pub var aquarium = opening_display()
@@ -22,6 +24,8 @@ pub var lag = 0.0
 // When each fish last took a bite.
 pub var bites = Map<Id, F64>()
 
+pub var overlay: Overlay? = none
+
 pub live season = @aquarium.season
 pub live can_prepare = @is_playing and @aquarium.can_prepare()
 pub live is_running = @is_playing and @aquarium.is_running()
@@ -29,8 +33,8 @@ pub live next_lamp = keeper.next_lamp(@aquarium)
 
 pub live final_tally = if @aquarium.has_paraded() and not @is_running { @aquarium.run?.tally } else { none }
 
-// A run waits while a question is on the screen.
-live is_paused = @is_running and choose_show.running
+// A run waits while a dialog covers it.
+live is_paused = @is_running and (choose_show.running or @overlay is not none)
 
 fn opening_display() -> Aquarium { keeper.rehearsing(:duet, 1) }
 
@@ -65,6 +69,8 @@ pub fn begin(show: Show) {
   @aquarium = Aquarium(show, new_season(show, Random.below(1_000_000)))
   @is_playing = true
 }
+
+pub fn show_overlay(chosen: Overlay?) { @overlay = chosen }
 
 pub fn resume(saved: Bookmark) {
   @aquarium = Aquarium(saved.show, saved.season)

@@ -58,6 +58,10 @@ pub view Classroom() {
           {temper.label}
         </button>
       }
+      <button class="small" data-tip="Choose from all two hundred" on.click={game.show_overlay(:roster)}>
+        <Icon name={icons.list}/>
+        "Roster"
+      </button>
     </div>
     <button disabled={not @is_in_use} on.click={game.release_all()}>"Return them to the school"</button>
   </section>

@@ -1,0 +1,82 @@
+// Every fish in the school, to sort, search and choose pupils from.
+import fields
+import icons { Icon }
+import extra/data_table { Query }
+import widgets/dialog
+import ../game
+import ../rules/names { name_of }
+import ../rules/sardine { Id, temper_of }
+import ../rules/season { pupils_a_day }
+import ./meter { Meter }
+
+data Entry { id: Int, name: Text, boldness: Int, lamp: Text, strength: Int }
+Entry is fields.Fields
+
+fn entry_for(id: Id) -> Entry {
+  fish = game.season.sardines[id]
+  Entry {
+    id,
+    name: name_of(id),
+    boldness: fish.boldness,
+    lamp: fish.lesson?.hue.label else "Untrained",
+    strength: fish.lesson?.strength else 0,
+  }
+}
+
+pub view Roster() {
+  var query = Query { page_size: 10 }
+
+  live entries = sardine.all_ids().map(id => entry_for(id))
+  live columns = [
+    data_table.column("name", "Name"),
+    data_table.column("boldness", "Boldness"),
+    data_table.column("strength", "Lesson", also_shows: ["lamp"]),
+    data_table.actions_column("Net"),
+  ]
+  live table = data_table.table(
+    @entries,
+    entry => "{entry.id}",
+    @columns,
+    @query,
+    default_sort: "-boldness",
+    on.query: @query = value,
+  )
+  live places = pupils_a_day - game.season.pupils.size
+
+  <dialog.Dialog class="roster" aria-label="Roster" on.close={game.show_overlay(none)}>
+    <div class="roster-body">
+      <div class="controls">
+        <h2>"Roster"</h2>
+        <p class="muted grow" role="status">"{@places.with_noun("place", "places")} left today"</p>
+        <button class="ghost icon" aria-label="Close" on.click={game.show_overlay(none)}>
+          <Icon name={icons.x}/>
+        </button>
+      </div>
+      <data_table.Search table={@table} label="Search by name or lamp"/>
+      <data_table.Table table={@table} label="Sardines" cards={false}>
+        view cell(entry, field) { <Cell id={Id(entry.id)} field={field}/> }
+      </data_table.Table>
+      <data_table.Footer table={@table}/>
+    </div>
+  </dialog.Dialog>
+}
+
+view Cell(id: Id, field: Str) {
+  live fish = game.season.sardines[id]
+  live is_netted = game.season.is_netted(id)
+
+  match field {
+    "name" => <b>{name_of(id)}</b>
+    "boldness" => "{temper_of(@fish.boldness).label} {@fish.boldness}"
+    "strength" => <Meter lesson={@fish.lesson}/>
+    else => <button
+      class="small"
+      class.primary={@is_netted}
+      aria-label="{if @is_netted { "Put back" } else { "Net" }} {name_of(id)}"
+      disabled={not game.can_prepare or not game.season.has_place_for(id)}
+      on.click={if @is_netted { game.release(id) } else { game.net(id) }}
+    >
+      if @is_netted { "Put back" } else { "Net" }
+    </button>
+  }
+}
