@@ -44,7 +44,7 @@ main { display: grid; grid-template-columns: minmax(0, 1fr) 20.5rem; gap: 1rem; 
 }
 
 canvas { display: block; width: 100%; }
-#main-tank { aspect-ratio: 5 / 3; }
+#main-tank { aspect-ratio: 5 / 3; touch-action: none; }
 #side-tank { aspect-ratio: 11 / 7; }
 canvas.pointing { cursor: pointer; }
 
@@ -145,4 +145,19 @@ dialog.roster { width: min(40rem, 100vw - 1rem); max-width: none; }
 @media (max-width: 56rem) {
   .page { padding-inline: 0.625rem; }
   main { grid-template-columns: minmax(0, 1fr); }
+}
+
+@media (max-width: 36rem) {
+  .page > header { flex-wrap: wrap; gap: 0.25rem; padding-top: 0.5rem; }
+  h1 { font-size: 1.4rem; }
+  .playbill { order: 1; width: 100%; }
+  .playbill button { flex: 1; padding-inline: 0.25rem; }
+  .prompt { gap: 0.75rem; min-height: 4.2rem; }
+  #advice { font-size: 0.85rem; }
+  .scoreboard { gap: 0.5rem; }
+  .scoreboard dd { font-size: 1.2rem; }
+  #total { min-width: 4.6rem; }
+  .switchboard > * { flex: 1 1 40%; }
+  .switchboard > .controls { flex-basis: 100%; justify-content: center; }
+  #next-lamp { flex-basis: 100%; }
 }

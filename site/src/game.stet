@@ -33,6 +33,8 @@ pub live next_lamp = keeper.next_lamp(@aquarium)
 
 pub live final_tally = if @aquarium.has_paraded() and not @is_running { @aquarium.run?.tally } else { none }
 
+live lamp_places = @aquarium.main.lamps.map(lamp => lamp.position)
+
 // A run waits while a dialog covers it.
 live is_paused = @is_running and (choose_show.running or @overlay is not none)
 
@@ -74,6 +76,7 @@ pub fn show_overlay(chosen: Overlay?) { @overlay = chosen }
 
 pub fn resume(saved: Bookmark) {
   @aquarium = Aquarium(saved.show, saved.season)
+  for index, place in saved.lamp_places { @aquarium.hang_lamp(index, place) }
   @aquarium.release_all()
   @is_playing = true
 }
@@ -98,9 +101,10 @@ pub action choose_show(show: Show) {
 // Nothing is saved during the parade, so a page that's closed then comes back to just before it.
 task save_progress {
   run while @is_playing and not @aquarium.has_paraded()
-  restart on @season
+  restart on @season, @lamp_places
 
-  logbook.keep(if @season.has_begun() { Bookmark { show: @aquarium.show, season: @season } } else { none })
+  bookmark = Bookmark { show: @aquarium.show, season: @season, lamp_places: @lamp_places }
+  logbook.keep(if @season.has_begun() { bookmark } else { none })
 }
 
 task save_result {
@@ -130,6 +134,7 @@ pub fn drop_pinch(point: Vector) { @aquarium.drop_pinch(point) }
 pub fn feed_by_hand() { @aquarium.feed_by_hand() }
 
 pub fn switch_lamp(index: Int) { @aquarium.switch_lamp(index) }
+pub fn hang_lamp(index: Int, point: Vector) { @aquarium.hang_lamp(index, point) }
 pub fn drop_treat() { @aquarium.drop_treat() }
 
 pub fn light_next() {

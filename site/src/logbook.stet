@@ -3,8 +3,9 @@ import json { Json }
 import storage
 import ./rules/season { Season }
 import ./rules/show { Show }
+import ./rules/vector { Vector }
 
-pub data Bookmark { show: Show, season: Season }
+pub data Bookmark { show: Show, season: Season, lamp_places: List<Vector> = [] }
 pub Bookmark is Json
 
 data Progress { bookmark: Bookmark? = none }

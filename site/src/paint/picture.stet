@@ -1,6 +1,6 @@
 // Puts the picture of a tank together, from the back to the front.
 import browser
-import ../rules/aquarium { Aquarium, side_basin }
+import ../rules/aquarium { Aquarium, cord_length, side_basin }
 import ../rules/names { name_of }
 import ../rules/sardine { Id, temper_of }
 import ../rules/show
@@ -30,6 +30,9 @@ pub data Frame {
 
   // The fish that the pointer is on.
   pointed_at: Id? = none,
+
+  // The lamp that's being dragged.
+  held_lamp: Int? = none,
 }
 
 // Fits a canvas to a number of pixels across, and sets its pen to draw in the tank's units.
@@ -52,6 +55,10 @@ pub fn paint_main(pen: Pen, aquarium: Aquarium, frame: Frame) {
   scenery.paint(pen, main_size, frame.time)
   props.paint_route(pen, show.starting_place, hoops, lamps)
   for lamp in lamps { props.paint_light(pen, lamp, 230.0, frame.time) }
+  if frame.held_lamp is some(index) and aquarium.show.lamps().get(index) is some(home) {
+    ring(pen, home.position, cord_length, "#cdeefa47", 1.5)
+  }
+
   fish.paint_ribbon(pen, school)
   for i, hoop in hoops { props.paint_hoop(pen, hoop, lamps[i], is_near_half: false) }
   fish.paint_school(pen, school, frame.time, frame.zoom.sqrt())

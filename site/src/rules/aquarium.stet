@@ -13,6 +13,9 @@ import ./vector { Vector, at }
 
 pub const side_basin = Basin { width: 330.0, height: 210.0 }
 
+// How far a lamp can be moved from its usual place.
+pub const cord_length = 130.0
+
 const side_middle = at(side_basin.width, side_basin.height) / 2.0
 const crumbs_in_a_pinch = 9
 const crumbs_in_a_treat = 24
@@ -128,6 +131,13 @@ pub fn Aquarium.drop_treat(edit self) {
 
 pub fn Aquarium.switch_lamp(edit self, index: Int) {
   if edit @main.lamps.get(index) is some(lamp) { lamp.is_lit = not lamp.is_lit }
+}
+
+// Hangs a lamp as near to a point as its cord and the glass allow.
+pub fn Aquarium.hang_lamp(edit self, index: Int, point: Vector) {
+  home = @show.lamps().get(index)?.position else return
+  reach = min(home.distance_to(point), cord_length)
+  @main.lamps[index].position = @main.basin.inside(home + (point - home).unit() * reach, margin: 40.0)
 }
 
 // Lights one lamp and puts out the rest, or with none puts them all out.

@@ -1,6 +1,9 @@
+import json { Json }
+
 // A position, a direction or a push in the plane, with y pointing down.
 pub data Vector { x: F64 = 0.0, y: F64 = 0.0 }
 pub Vector is vector
+pub Vector is Json
 
 pub fn at(x: F64, y: F64) -> Vector { Vector { x, y } }
 pub fn from_angle(angle: F64) -> Vector { at(angle.cos(), angle.sin()) }

@@ -1,9 +1,10 @@
 // The big tank's canvas, and what the pointer does there.
+import browser
+import extra/gestures
 import ../game
 import ../paint/picture { Frame, main_size }
 import ../rules/sardine { Id }
 import ../rules/vector { Vector, at }
-import browser
 
 const narrow_tank = 560
 const net_reach = 45.0
@@ -11,6 +12,10 @@ const lamp_reach = 28.0
 
 var pointer: Vector? = none
 var pointed_at: Id? = none
+var pointers = gestures.Pointers()
+var held_lamp: Int? = none
+
+// Lamps and labels are drawn larger in a small tank, and are easier to hit.
 var zoom = 1.0
 
 live lamp_at_pointer = if game.is_playing and @pointer is some(point) {
@@ -25,7 +30,14 @@ fn animate(canvas: HTMLCanvasElement) {
     @zoom = if canvas.client_width < narrow_tank { 2.0 } else { 1.0 }
     @pointed_at = fish_at_pointer()
     picture.prepare(pen, main_size, F64(canvas.client_width) * window.device_pixel_ratio)
-    frame = Frame { time: game.time, lag: game.lag, zoom: @zoom, bites: game.bites, pointed_at: @pointed_at }
+    frame = Frame {
+      time: game.time,
+      lag: game.lag,
+      zoom: @zoom,
+      bites: game.bites,
+      pointed_at: @pointed_at,
+    }
+
     picture.paint_main(pen, game.aquarium, frame)
     _ = await Window.next_frame()
   }
@@ -34,7 +46,7 @@ fn animate(canvas: HTMLCanvasElement) {
 // The pointer stays on one fish for as long as that's within reach, so that its name can be read.
 fn fish_at_pointer() -> Id? {
   point = try @pointer
-  if not game.can_prepare or @lamp_at_pointer is not none { return none }
+  if not game.can_prepare or @lamp_at_pointer is not none or @held_lamp is not none { return none }
   reach = net_reach * @zoom
   if @pointed_at is some(id) and not game.season.is_netted(id) {
     if game.aquarium.swimmers[id].position.distance_to(point) < reach { return id }
@@ -43,13 +55,42 @@ fn fish_at_pointer() -> Id? {
   game.aquarium.fish_near(point, reach)
 }
 
-fn follow(event: PointerEvent) { @pointer = at(event.x, event.y) * (main_size.x / event.width) }
+fn follow(event: PointerEvent) {
+  @pointer = at(event.x, event.y) * (main_size.x / event.width)
+}
 
+// A press on a lamp may turn out to be a tap that switches it, or a drag that moves it.
 fn press(event: PointerEvent) {
   if event.button != 0 { return }
   follow(event)
-  if @lamp_at_pointer is some(index) { game.switch_lamp(index) }
-  if fish_at_pointer() is some(id) { game.net(id) }
+  @pointers.press(event)
+  @held_lamp = if @pointers.count() == 1 { @lamp_at_pointer } else { none }
+}
+
+fn move(event: PointerEvent) {
+  follow(event)
+  is_drag = @pointers.move(event) is not none
+  if is_drag and @held_lamp is some(index) and @pointer is some(point) {
+    game.hang_lamp(index, point)
+  }
+}
+
+fn lift(event: PointerEvent) {
+  if @pointers.lift(event) {
+    if @held_lamp is some(index) {
+      game.switch_lamp(index)
+    } else if fish_at_pointer() is some(id) {
+      game.net(id)
+    }
+  }
+
+  @held_lamp = none
+}
+
+fn cancel(event: PointerEvent) {
+  @pointers.cancel(event)
+  @held_lamp = none
+  @pointer = none
 }
 
 pub view MainTank() {
@@ -60,7 +101,9 @@ pub view MainTank() {
     class.pointing={@pointed_at is not none or @lamp_at_pointer is not none}
     on.mount={await animate(element)}
     on.pointerdown={press(event)}
-    on.pointermove={follow(event)}
+    on.pointermove={move(event)}
+    on.pointerup={lift(event)}
+    on.pointercancel={cancel(event)}
     on.pointerleave={@pointer = none}
   ></canvas>
 }

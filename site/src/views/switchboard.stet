@@ -3,7 +3,8 @@ import icons { Icon }
 import ../game
 import ../rules/keeper
 
-live is_time_to_change = game.is_running and game.next_lamp is not none and keeper.has_cleared_hoop(game.aquarium)
+live is_time_to_change =
+  game.is_running and game.next_lamp is not none and keeper.has_cleared_hoop(game.aquarium)
 
 pub view Switchboard() {
   <section class="panel switchboard" aria-label="Lamps">
