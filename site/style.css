@@ -138,6 +138,10 @@ canvas.pointing { cursor: pointer; }
 .reading { width: 4.2rem; font-size: 0.75rem; color: #b9d4df; font-variant-numeric: tabular-nums; white-space: nowrap; }
 
 dialog h2 { font: 500 1.5rem var(--font-heading); }
+.help { width: min(42rem, 100vw - 1rem); max-width: none; }
+.topics { display: grid; grid-template-columns: auto 1fr; gap: 0.6rem 1rem; margin: 0.75rem 0 1rem; }
+.topics dt { font: italic 1.1rem/1.2 var(--font-heading); color: #ffd484; }
+.topics dd { margin: 0; }
 dialog.roster { width: min(40rem, 100vw - 1rem); max-width: none; }
 .roster-body { display: grid; grid-template-columns: minmax(0, 1fr); gap: 0.75rem; }
 .roster .meter { min-width: 7rem; }

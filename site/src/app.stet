@@ -1,4 +1,5 @@
 // Teach Five Sardines: train a few fish, and see whether they can lead the rest.
+import icons { Icon }
 import widgets/dialog
 import widgets/toasts
 import widgets/tooltips
@@ -7,6 +8,7 @@ import ./keys
 import ./rules/advice { advice }
 import ./views/calendar { Calendar, Night }
 import ./views/classroom { Classroom }
+import ./views/help { Help }
 import ./views/main_tank { MainTank }
 import ./views/playbill { Playbill }
 import ./views/roster { Roster }
@@ -20,6 +22,11 @@ view Page() {
     <header>
       <h1>"Teach Five Sardines"</h1>
       <Playbill/>
+      <div class="controls">
+        <button class="ghost icon" aria-label="How to play" data-tip="How to play" on.click={game.show_overlay(:help)}>
+          <Icon name={icons.circle_question_mark}/>
+        </button>
+      </div>
     </header>
     <main>
       <div class="stage">
@@ -48,6 +55,7 @@ view Page() {
       </aside>
     </main>
     if game.overlay == :roster { <Roster/> }
+    if game.overlay == :help { <Help/> }
     <dialog.ConfirmDialog/>
     <toasts.ToastList/>
     <tooltips.Tooltips/>

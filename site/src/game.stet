@@ -11,7 +11,7 @@ import ./rules/vector { Vector }
 import widgets/dialog
 import widgets/toasts
 
-pub type Overlay = roster
+pub type Overlay = roster | help
 
 // Until the player begins, a practiced keeper is putting on a display.
 pub var is_playing = false

@@ -8,14 +8,16 @@ var listener = shortcuts.Listener()
 
 live lamp_count = game.aquarium.main.lamps.size
 
-// Outside a run, Space is left to press whichever button has the focus.
 pub live commands = [
-  Command { id: Key.next_lamp, label: "Light the next lamp", keys: if game.is_running { "space" } else { "" } },
+  Command { id: Key.next_lamp, label: "Next lamp, in a run", keys: "space" },
   Command { id: Key.treat, label: "Drop a treat", keys: "t" },
 ] + List.filled_by(@lamp_count, i => Command { id: Key.lamp(i), label: "Switch lamp {i + 1}", keys: "{i + 1}" })
 
 pub fn press(event: KeyEvent) {
   if not game.is_playing { return }
+
+  // Outside a run, Space is left to press whichever button has the focus.
+  if event.key == " " and not game.is_running { return }
   key = @listener.press(event, @commands) else return
   if event.repeat { return }
   match key {

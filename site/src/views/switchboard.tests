@@ -51,3 +51,21 @@ test "there are three treats a day, and each needs a lit lamp" {
   for _ in 0..3 { tab.press("t") }
   expect tab.is_disabled("Treat (0 left)")
 }
+
+test "a rehearsal waits while the help is open, and its keys do nothing there" {
+  tab = start_teaching()
+  tab.click("Rehearse")
+  tab.click("How to play")
+  tab.press("2")
+  wait(2s)
+  tab.press("escape")
+  expect tab.texts(css("#clock")) == ["40 s"] and lit_lamps(tab) == ["1"]
+  wait(1500ms)
+  expect tab.texts(css("#clock")) == ["39 s"]
+}
+
+test "outside a run, Space presses the button that has the focus" {
+  tab = start_teaching()
+  tab.press_in("Net a bold fish", "space")
+  expect tab.count(css(".pupil")) == 1 and lit_lamps(tab).is_empty()
+}
