@@ -6,6 +6,7 @@ import widgets/tooltips
 import ./game
 import ./keys
 import ./rules/advice { advice }
+import ./sound
 import ./views/calendar { Calendar, Night }
 import ./views/classroom { Classroom }
 import ./views/help { Help }
@@ -23,7 +24,21 @@ view Page() {
       <h1>"Teach Five Sardines"</h1>
       <Playbill/>
       <div class="controls">
-        <button class="ghost icon" aria-label="How to play" data-tip="How to play" on.click={game.show_overlay(:help)}>
+        <button
+          class="ghost icon"
+          aria-label="Sound"
+          data-tip="Sound"
+          aria-pressed={sound.is_on}
+          on.click={sound.toggle()}
+        >
+          <Icon name={if sound.is_on { icons.volume_2 } else { icons.volume_x }}/>
+        </button>
+        <button
+          class="ghost icon"
+          aria-label="How to play"
+          data-tip="How to play"
+          on.click={game.show_overlay(:help)}
+        >
           <Icon name={icons.circle_question_mark}/>
         </button>
       </div>

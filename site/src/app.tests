@@ -76,3 +76,12 @@ test "a keeper who does what the page says wins the matinee, and the figures agr
       ?.ends_with("Your best is {through[2]}.")
     == true
 }
+
+test "sound is off at first, and a lesson goes on as usual with it on" {
+  set_time_limit(120s)
+  tab = start_teaching()
+  expect tab.attribute("Sound", "aria-pressed") == "false"
+  tab.click("Sound")
+  teach(tab, 1)
+  expect tab.attribute("Sound", "aria-pressed") == "true" and readings(tab) == ["Amber 100"]
+}

@@ -2,12 +2,13 @@
 import ./logbook { Bookmark }
 import ./rules/aquarium { Aquarium, new_season }
 import ./rules/keeper
-import ./rules/lesson { Hue }
+import ./rules/lesson { Hue, gain_per_bite }
 import ./rules/run { Occasion }
 import ./rules/sardine { Id, Temper }
 import ./rules/show { Show }
 import ./rules/swimmer { tick_seconds }
 import ./rules/vector { Vector }
+import ./sound
 import widgets/dialog
 import widgets/toasts
 
@@ -64,7 +65,18 @@ fn tick_display() {
 }
 
 fn tick() {
-  for id in @aquarium.tick() { @bites[id] = @time }
+  before = @aquarium.run?.tally.passed else []
+  for id in @aquarium.tick() {
+    @bites[id] = @time
+    sound.chime((@aquarium.season.sardines[id].lesson?.strength else 0) / gain_per_bite)
+  }
+
+  // Each hoop rings a little higher than the one before.
+  if @aquarium.run is some(run) {
+    for id, passed in before {
+      if run.tally.passed[id] > passed { sound.chime(passed + id % 3) }
+    }
+  }
 }
 
 pub fn begin(show: Show) {
