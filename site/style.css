@@ -16,7 +16,8 @@
   --secondary: light-dark(#e6f0f4, #143243);
   --muted: light-dark(#f2f7f9, #102c3b);
   --muted-foreground: light-dark(#47626f, #9cbccb);
-  --accent: light-dark(#e6f0f4, #153547);
+  --accent: light-dark(#e6f0f4, #1c455a);
+  --input: light-dark(#5f7a87, #86a7b7);
   --border: light-dark(#d3e1e7, #1b3b4d);
 }
 
@@ -139,16 +140,19 @@ canvas.pointing { cursor: pointer; }
 
 dialog h2 { font: 500 1.5rem var(--font-heading); }
 .help { width: min(42rem, 100vw - 1rem); max-width: none; }
+.help .shortcuts { display: grid; grid-template-columns: 1fr 1fr; column-gap: 2rem; }
 .topics { display: grid; grid-template-columns: auto 1fr; gap: 0.6rem 1rem; margin: 0.75rem 0 1rem; }
 .topics dt { font: italic 1.1rem/1.2 var(--font-heading); color: #ffd484; }
 .topics dd { margin: 0; }
 dialog.roster { width: min(40rem, 100vw - 1rem); max-width: none; }
 .roster-body { display: grid; grid-template-columns: minmax(0, 1fr); gap: 0.75rem; }
 .roster .meter { min-width: 7rem; }
+.roster h2 { margin-right: 0.5rem; }
 
 @media (max-width: 56rem) {
   .page { padding-inline: 0.625rem; }
   main { grid-template-columns: minmax(0, 1fr); }
+  aside { width: min(28rem, 100%); margin-inline: auto; }
 }
 
 @media (max-width: 36rem) {
@@ -164,4 +168,7 @@ dialog.roster { width: min(40rem, 100vw - 1rem); max-width: none; }
   .switchboard > * { flex: 1 1 40%; }
   .switchboard > .controls { flex-basis: 100%; justify-content: center; }
   #next-lamp { flex-basis: 100%; }
+  dialog.roster { padding-inline: 0.875rem; }
+  .roster .meter { min-width: 0; }
+  .roster .track { display: none; }
 }

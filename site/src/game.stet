@@ -17,6 +17,7 @@ pub type Overlay = roster | help
 // Until the player begins, a practiced keeper is putting on a display.
 pub var is_playing = false
 pub var aquarium = opening_display()
+var seconds_at_finish = 0.0
 
 // Seconds that the page has been running, and how many of them no tick has used yet.
 pub var time = 0.0
@@ -59,8 +60,14 @@ task keep_time {
   }
 }
 
+// The display starts over soon after its first fish has come home.
 fn tick_display() {
-  if not @aquarium.is_running() { @aquarium = opening_display() }
+  if (@aquarium.run?.tally.total() else 0) > 0 { @seconds_at_finish += tick_seconds }
+  if @seconds_at_finish > 7.0 or not @aquarium.is_running() {
+    @aquarium = opening_display()
+    @seconds_at_finish = 0.0
+  }
+
   keeper.conduct(edit @aquarium)
 }
 
@@ -153,7 +160,13 @@ pub fn light_next() {
   if @next_lamp is some(next) { @aquarium.light_only(next) }
 }
 
-pub fn start(occasion: Occasion) { @aquarium.start(occasion) }
+// The keys and the eyes both need to be on the big tank, which may have been scrolled away.
+pub fn start(occasion: Occasion) {
+  @aquarium.start(occasion)
+  Window.focus("next-lamp")
+  Window.scroll_into_view("advice")
+}
+
 pub fn finish() { @aquarium.finish() }
 
 // The night takes a moment, so that a double click can't sleep through two days.

@@ -42,6 +42,10 @@ pub fn paint_school(pen: Pen, figures: [Figure], time: F64, zoom: F64) {
       ring(pen, figure.body.position, (8.0 + 30.0 * seconds) * zoom, ripple, 2.0)
     }
   }
+
+  for figure in figures {
+    if figure.is_home { twinkle(pen, figure, time, zoom) }
+  }
 }
 
 fn paint(pen: Pen, figure: Figure, time: F64, zoom: F64) {
@@ -80,7 +84,22 @@ fn flank_color(figure: Figure, time: F64) -> Text {
   body = figure.body
   flash = (body.heading.angle() * 3.0 + body.position.x * 0.012 - time * 1.3).sin()
   lightness = (76.0 + 14.0 * flash + 10.0 * noise(figure.id, 1.0)).to_int_clamped(0, 100)
-  if figure.is_home { "hsl(50 90% {lightness}%)" } else { "hsl(203 38% {lightness}%)" }
+  "hsl(203 38% {lightness}%)"
+}
+
+// A fish that has been counted twinkles now and then.
+fn twinkle(pen: Pen, figure: Figure, time: F64, zoom: F64) {
+  size = 28.0 * zoom * ((time * 3.0 + 40.0 * noise(figure.id, 2.0)).sin() - 0.7)
+  if size <= 0.0 { return }
+  (x, y) = (figure.body.position.x, figure.body.position.y)
+  pen.fill_style = "#ffffff"
+  pen.begin_path()
+  pen.move_to(x, y - size)
+  for (dx, dy) in [(size, 0.0), (0.0, size), (-size, 0.0), (0.0, -size)] {
+    pen.quadratic_curve_to(x, y, x + dx, y + dy)
+  }
+
+  pen.fill()
 }
 
 // The outlines are of a sardine that faces right.

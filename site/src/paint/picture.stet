@@ -52,7 +52,7 @@ pub fn prepare(pen: Pen, size: Vector, pixels: F64) {
 pub fn paint_main(pen: Pen, aquarium: Aquarium, frame: Frame) {
   (hoops, lamps) = (aquarium.show.hoops(), aquarium.main.lamps)
   school = figures(aquarium, frame, is_side: false)
-  scenery.paint(pen, main_size, frame.time)
+  scenery.paint(pen, main_size, scenery_time(frame))
   props.paint_route(pen, show.starting_place, hoops, lamps)
   for lamp in lamps { props.paint_light(pen, lamp, 230.0, frame.time) }
   if frame.held_lamp is some(index) and aquarium.show.lamps().get(index) is some(home) {
@@ -78,12 +78,17 @@ pub fn paint_main(pen: Pen, aquarium: Aquarium, frame: Frame) {
 
 pub fn paint_side(pen: Pen, aquarium: Aquarium, frame: Frame) {
   pupils = figures(aquarium, frame, is_side: true)
-  scenery.paint(pen, side_size, frame.time)
+  scenery.paint(pen, side_size, scenery_time(frame))
   if pupils.is_empty() { return }
   props.paint_light(pen, aquarium.lesson_lamp(), 120.0, frame.time)
   props.paint_lamp(pen, aquarium.lesson_lamp(), "", 0.6)
   props.paint_crumbs(pen, aquarium.side.crumbs)
-  fish.paint_school(pen, pupils, frame.time, 1.7)
+  fish.paint_school(pen, pupils, frame.time, 1.45)
+}
+
+// The fish have to move, but the kelp and the light can hold still for someone who prefers that.
+fn scenery_time(frame: Frame) -> F64 {
+  if Window.matches_media("(prefers-reduced-motion: reduce)") { 0.0 } else { frame.time }
 }
 
 fn paint_name_tag(pen: Pen, figure: Figure, zoom: F64) {

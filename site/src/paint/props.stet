@@ -43,6 +43,7 @@ fn trace_path(pen: Pen, color: Str, width: F64) {
 
 // The number of fish through a hoop goes by its upper rim, unless that's too near the surface.
 pub fn paint_count(pen: Pen, gate: Hoop, count: Int, zoom: F64) {
+  if count == 0 { return }
   side = gate.facing.sideways() * (hoop.radius + 22.0 * zoom)
   up = if side.y < 0.0 { side } else { -side }
   place = if (gate.center + up).y > 20.0 * zoom { gate.center + up } else { gate.center - up }

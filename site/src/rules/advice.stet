@@ -12,10 +12,17 @@ pub fn advice(aquarium: Aquarium) -> Text {
   if aquarium.has_paraded() { return "The parade is over." }
   if not aquarium.netted().is_empty() { return while_teaching(aquarium) }
   if aquarium.main.lamps.any(lamp => lamp.is_lit and is_known(aquarium, lamp.hue)) {
-    return "Fish that find no food at their lamp slowly forget it. Drop a treat as they arrive, or put it out."
+    remedy = if aquarium.can_treat() {
+      "Drop a treat as they arrive, or put it out."
+    } else {
+      "Put it out."
+    }
+
+    return "Fish that find no food at their lamp slowly forget it. {remedy}"
   }
 
-  if aquarium.run is some(run) { after_rehearsal(run) } else { between_lessons(aquarium) }
+  run = aquarium.run else return between_lessons(aquarium)
+  "{review(run)} {after_rehearsal(aquarium)}"
 }
 
 fn is_known(aquarium: Aquarium, hue: Hue) -> Bool { report.leaders(aquarium.season, hue).count > 0 }
@@ -62,9 +69,21 @@ fn while_teaching(aquarium: Aquarium) -> Text {
   "{lead_in} in the side tank, to drop food in their path under the {hue.name} lamp."
 }
 
-fn after_rehearsal(run: Run) -> Text {
-  loss = report.worst_loss(run.tally) else return "A perfect rehearsal. Every sardine came home."
-  "The biggest loss was {loss.count} fish at hoop {loss.hoop}. Rehearse as often as you like."
+fn review(run: Run) -> Text {
+  loss = report.worst_loss(run.tally) else return "Every sardine came home."
+  "The biggest loss was {loss.count} fish at hoop {loss.hoop}."
+}
+
+fn after_rehearsal(aquarium: Aquarium) -> Text {
+  season = aquarium.season
+  if season.pupils.size < pupils_a_day { return "There's still time to teach more fish today." }
+  if season.day == season.last_day { return "Rehearse again, or start the parade." }
+  is_fading = aquarium.show.hues().any(hue => report.leaders(season, hue).unrewarded > 0)
+  if is_fading and season.treats > 0 {
+    "Some lessons will fade tonight, unless you light their lamp and drop a treat."
+  } else {
+    "Rehearse again, or end the day."
+  }
 }
 
 fn between_lessons(aquarium: Aquarium) -> Text {

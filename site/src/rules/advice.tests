@@ -29,3 +29,12 @@ test "the advice says why a run is going wrong" {
   aquarium.finish()
   expect advice(aquarium).starts_with("The biggest loss was 200 fish at hoop 1.")
 }
+
+test "after a rehearsal, the advice warns of lessons that will fade" {
+  var aquarium = keeper.rehearsing(:duet, 1)
+  aquarium.finish()
+  expect advice(aquarium).ends_with("unless you light their lamp and drop a treat.")
+  aquarium = keeper.rehearsing(:matinee, 1)
+  aquarium.finish()
+  expect advice(aquarium).ends_with("Rehearse again, or end the day.")
+}

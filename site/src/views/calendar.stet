@@ -22,7 +22,6 @@ action start_parade() {
   }
 
   game.start(:parade)
-  Window.focus("next-lamp")
 }
 
 pub view Calendar() {

@@ -47,14 +47,9 @@ pub view Switchboard() {
         <Icon name={icons.flag}/>"Finish"
       </button>
     } else {
-      <button class="run" disabled={not game.can_prepare} on.click={rehearse()}>
+      <button class="run" disabled={not game.can_prepare} on.click={game.start(:rehearsal)}>
         <Icon name={icons.play}/>"Rehearse"
       </button>
     }
   </section>
-}
-
-fn rehearse() {
-  game.start(:rehearsal)
-  Window.focus("next-lamp")
 }

@@ -7,7 +7,7 @@ pub view Welcome() {
     <p>"The crowd expects the whole school to parade through the hoops. Luckily, a sardine will follow anyone who seems to know the way."</p>
     <ol>
       <li><b>"Choose"</b>" five pupils a day."</li>
-      <li><b>"Teach"</b>" them that a lamp means food."</li>
+      <li><b>"Teach"</b>" them that light means food."</li>
       <li><b>"Light"</b>" the route, one lamp at a time."</li>
     </ol>
     <p class="muted">"In this school, only the ten colored fish have had a lesson."</p>
