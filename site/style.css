@@ -13,11 +13,11 @@
   --background: light-dark(#fff, #061622);
   --card: light-dark(#fff, #0a202e);
   --popover: light-dark(#fff, #0d2737);
-  --secondary: light-dark(#e6f0f4, #143243);
+  --secondary: light-dark(#e6f0f4, #112e3e);
   --muted: light-dark(#f2f7f9, #102c3b);
   --muted-foreground: light-dark(#47626f, #9cbccb);
-  --accent: light-dark(#e6f0f4, #1c455a);
-  --input: light-dark(#5f7a87, #86a7b7);
+  --accent: light-dark(#e6f0f4, #133346);
+  --input: light-dark(#5f7a87, #6f909f);
   --border: light-dark(#d3e1e7, #1b3b4d);
 }
 

@@ -1,4 +1,6 @@
 // The page's state: the aquarium, the clock that drives it, and what the keeper can do to it.
+import widgets/dialog
+import widgets/toasts
 import ./logbook { Bookmark }
 import ./rules/aquarium { Aquarium, new_season }
 import ./rules/keeper
@@ -9,8 +11,6 @@ import ./rules/show { Show }
 import ./rules/swimmer { tick_seconds }
 import ./rules/vector { Vector }
 import ./sound
-import widgets/dialog
-import widgets/toasts
 
 pub type Overlay = roster | help
 
@@ -33,7 +33,11 @@ pub live can_prepare = @is_playing and @aquarium.can_prepare()
 pub live is_running = @is_playing and @aquarium.is_running()
 pub live next_lamp = keeper.next_lamp(@aquarium)
 
-pub live final_tally = if @aquarium.has_paraded() and not @is_running { @aquarium.run?.tally } else { none }
+pub live final_tally = if @aquarium.has_paraded() and not @is_running {
+  @aquarium.run?.tally
+} else {
+  none
+}
 
 live lamp_places = @aquarium.main.lamps.map(lamp => lamp.position)
 

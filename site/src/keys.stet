@@ -1,6 +1,6 @@
 // The keyboard. Each key does what one of the switchboard's buttons does.
-import ./game
 import widgets/shortcuts { Command }
+import ./game
 
 pub type Key = next_lamp | treat | lamp(index: Int)
 
@@ -11,7 +11,12 @@ live lamp_count = game.aquarium.main.lamps.size
 pub live commands = [
   Command { id: Key.next_lamp, label: "Next lamp, in a run", keys: "space" },
   Command { id: Key.treat, label: "Drop a treat", keys: "t" },
-] + List.filled_by(@lamp_count, i => Command { id: Key.lamp(i), label: "Switch lamp {i + 1}", keys: "{i + 1}" })
+]
+  + List.filled_by(@lamp_count, i => Command {
+    id: Key.lamp(i),
+    label: "Switch lamp {i + 1}",
+    keys: "{i + 1}",
+  })
 
 pub fn press(event: KeyEvent) {
   if not game.is_playing { return }

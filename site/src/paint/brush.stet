@@ -1,7 +1,7 @@
 // Small strokes that every part of the picture uses.
-import ../rules/vector { Vector }
 import browser
 import math { tau }
+import ../rules/vector { Vector }
 
 pub type Pen = CanvasRenderingContext2D
 

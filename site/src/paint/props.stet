@@ -1,11 +1,11 @@
 // The hoops, the lamps and the food.
+import browser
+import math { pi }
 import ../rules/hoop { Hoop }
 import ../rules/steering { Lamp }
 import ../rules/tank { Crumb }
 import ../rules/vector { Vector, at }
 import ./brush { Pen, disc, glow, line, ring, tag, tint, words }
-import browser
-import math { pi }
 
 pub const lamp_radius = 15.0
 

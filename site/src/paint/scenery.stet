@@ -1,7 +1,7 @@
 // The water and what grows in it. It's all behind the fish, and none of it is in their way.
+import browser
 import ../rules/vector { Vector, at }
 import ./brush { Pen, disc, noise, ring, tint }
-import browser
 
 pub fn paint(pen: Pen, size: Vector, time: F64) {
   water(pen, size)

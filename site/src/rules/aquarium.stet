@@ -2,7 +2,7 @@
 import random
 import ./basin { Basin }
 import ./lesson { Hue }
-import ./run { Occasion, Run }
+import ./run { Occasion, Run, credit }
 import ./sardine { Boldness, Id, school_size }
 import ./season { Season }
 import ./show { Show, starting_place }
@@ -137,7 +137,8 @@ pub fn Aquarium.switch_lamp(edit self, index: Int) {
 pub fn Aquarium.hang_lamp(edit self, index: Int, point: Vector) {
   home = @show.lamps().get(index)?.position else return
   reach = min(home.distance_to(point), cord_length)
-  @main.lamps[index].position = @main.basin.inside(home + (point - home).unit() * reach, margin: 40.0)
+  @main.lamps[index].position =
+    @main.basin.inside(home + (point - home).unit() * reach, margin: 40.0)
 }
 
 // Lights one lamp and puts out the rest, or with none puts them all out.
@@ -168,8 +169,33 @@ pub fn Aquarium.sleep(edit self) {
   @season.sleep()
 }
 
+spec fn is_follower(season: Season, id: Id) -> Bool {
+  season.sardines[id].lesson is none and not season.is_netted(id)
+}
+
+spec fn Aquarium.in_the_dark(self, id: Id) -> Swimmer {
+  steering.swim(@swimmers[id], @season.sardines[id], @school_in(is_side: false), @main.basin, [])
+}
+
 // Moves everything on by one tick, and returns the fish that took a bite.
 pub fn Aquarium.tick(edit self) -> List<Id> {
+  // The judge sees the very moves that the fish make.
+  claim if old @run is some(before) and not before.is_over() {
+    @run is some(after) and every id in 0..school_size {
+      after.tally.passed[id] == credit(before.tally, id, old @swimmers[id], @swimmers[id])
+    }
+  }
+
+  // An untrained fish in the big tank stays untrained, whatever lamps and food are there.
+  claim every id: Id {
+    if is_follower(old @season, id) { is_follower(@season, id) }
+  }
+
+  // It also swims just as it would in the dark.
+  claim every id: Id {
+    if is_follower(old @season, id) { identical(@swimmers[id], (old self).in_the_dark(id)) }
+  }
+
   moved = @moved()
   was_running = @is_running()
   if edit @run is some(run) { run.watch(@swimmers, moved) }

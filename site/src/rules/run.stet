@@ -27,12 +27,32 @@ pub fn Run.is_over(self) -> Bool { @ticks_left <= 0 }
 pub fn Run.seconds_left(self) -> Int { @ticks_left.ceil_div(ticks_a_second) }
 pub fn Run.finish(edit self) { @ticks_left = 0 }
 
+// The number of hoops that a fish should have to its name after one move.
+pub spec fn credit(tally: Tally, id: Int, from: Swimmer, to: Swimmer) -> Int {
+  require 0 <= id < tally.passed.size
+
+  next = tally.passed[id]
+  if next < tally.hoops.size and tally.hoops[next].is_passed(from.position, to.position) {
+    next + 1
+  } else {
+    next
+  }
+}
+
 // Judges one tick, from where every fish was before it and after it.
 pub fn Run.watch(edit self, before: [Swimmer], after: [Swimmer]) {
   require before.size == school_size and after.size == school_size
 
   // The tally is final once the run is over.
   claim if old @is_over() { identical(self, old self) }
+
+  // Until then, a fish moves on by one hoop just when it swims through its next.
+  claim identical(@tally.hoops, old @tally.hoops) and @occasion == old @occasion
+  claim if not old @is_over() {
+    every id in 0..school_size {
+      @tally.passed[id] == credit(old @tally, id, before[id], after[id])
+    }
+  }
 
   if @is_over() { return }
   for id in 0..school_size { @tally.watch(id, before[id].position, after[id].position) }

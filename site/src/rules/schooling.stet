@@ -22,7 +22,8 @@ pub fn company(fish: Swimmer, boldness: F64, neighbors: [Swimmer]) -> Urge {
 
   if total == 0.0 { return Urge {} }
   pull = cohesion * (1.0 - 0.5 * boldness) / sight
-  Urge { direction: heading * alignment(hurry / total) + middle * pull, hurry: hurry * contagion } / total
+  Urge { direction: heading * alignment(hurry / total) + middle * pull, hurry: hurry * contagion }
+    / total
 }
 
 // A calm school keeps in line and cruises. Any stir loosens it, so that it can be turned.

@@ -25,6 +25,7 @@ pub type Season {
   claim every later in 0..@pupils.size {
     every earlier in 0..later { @pupils[earlier].id != @pupils[later].id }
   }
+
 pub Season is Json
 
 pub fn Season.new(boldness: [Boldness], last_day: Int) -> Season {

@@ -1,4 +1,6 @@
 // The side tank, and today's five pupils.
+import browser
+import icons { Icon }
 import ../game
 import ../paint/picture { Frame, side_size }
 import ../rules/lesson { Hue }
@@ -7,8 +9,6 @@ import ../rules/sardine { Temper, temper_of }
 import ../rules/season { Pupil, pupils_a_day }
 import ../rules/vector { at }
 import ./meter { Meter }
-import browser
-import icons { Icon }
 
 live is_in_use = not game.aquarium.netted().is_empty()
 live places_left = pupils_a_day - game.season.pupils.size
@@ -18,7 +18,12 @@ fn animate(canvas: HTMLCanvasElement) {
   pen = canvas.get_context("2d", alpha: false) else return
   loop {
     picture.prepare(pen, side_size, F64(canvas.client_width) * window.device_pixel_ratio)
-    picture.paint_side(pen, game.aquarium, Frame { time: game.time, lag: game.lag, bites: game.bites })
+    picture.paint_side(pen, game.aquarium, Frame {
+      time: game.time,
+      lag: game.lag,
+      bites: game.bites,
+    })
+
     _ = await Window.next_frame()
   }
 }
@@ -40,7 +45,9 @@ pub view Classroom() {
       <div class="segmented" role="group" aria-label="Lamp to teach">
         for hue in game.aquarium.show.hues() { <HueButton hue={hue}/> }
       </div>
-      <button class="small grow" disabled={not @is_in_use} on.click={game.feed_by_hand()}>"Feed"</button>
+      <button class="small grow" disabled={not @is_in_use} on.click={game.feed_by_hand()}>
+        "Feed"
+      </button>
     </div>
     <ol class="pupils" aria-label="Today's pupils" tabindex="-1">
       for pupil in game.season.pupils key pupil.id { <PupilRow pupil={pupil}/> }
@@ -52,18 +59,26 @@ pub view Classroom() {
         <button
           class="small grow"
           aria-label="Net a {temper.name} fish"
-          disabled={not game.can_prepare or @places_left == 0 or game.season.newcomer(temper) is none}
+          disabled={
+            not game.can_prepare or @places_left == 0 or game.season.newcomer(temper) is none
+          }
           on.click={game.net_newcomer(temper)}
         >
           {temper.label}
         </button>
       }
-      <button class="small" data-tip="Choose from all two hundred" on.click={game.show_overlay(:roster)}>
+      <button
+        class="small"
+        data-tip="Choose from all two hundred"
+        on.click={game.show_overlay(:roster)}
+      >
         <Icon name={icons.list}/>
         "Roster"
       </button>
     </div>
-    <button disabled={not @is_in_use} on.click={game.release_all()}>"Return them to the school"</button>
+    <button disabled={not @is_in_use} on.click={game.release_all()}>
+      "Return them to the school"
+    </button>
   </section>
 }
 
@@ -82,7 +97,12 @@ view PupilRow(pupil: Pupil) {
     <span><b>{@name}</b><small>"{temper_of(@fish.boldness).label} {@fish.boldness}"</small></span>
     <Meter lesson={@fish.lesson}/>
     if pupil.is_in_side_tank {
-      <button class="ghost icon small" aria-label="Return {@name}" data-tip="Return to the school" on.click={game.release(pupil.id)}>
+      <button
+        class="ghost icon small"
+        aria-label="Return {@name}"
+        data-tip="Return to the school"
+        on.click={game.release(pupil.id)}
+      >
         <Icon name={icons.log_out}/>
       </button>
     } else {

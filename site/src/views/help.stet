@@ -11,19 +11,31 @@ pub view Help() {
   <dialog.Dialog class="help" aria-label="How to play" on.close={game.show_overlay(none)}>
     <div class="controls">
       <h2 class="grow">"How to play"</h2>
-      <button class="ghost icon" aria-label="Close" on.click={game.show_overlay(none)}><Icon name={icons.x}/></button>
+      <button class="ghost icon" aria-label="Close" on.click={game.show_overlay(none)}>
+        <Icon name={icons.x}/>
+      </button>
     </div>
     <dl class="topics">
       <dt>"Choose"</dt>
-      <dd>"Click a fish to net it, up to five a day. Bold fish pull hard for their lamp, and may leave the school behind. Shy ones stay close, but seldom turn it."</dd>
+      <dd>
+        "Click a fish to net it, up to five a day. Bold fish pull hard for their lamp, and may leave the school behind. Shy ones stay close, but seldom turn it."
+      </dd>
       <dt>"Teach"</dt>
-      <dd>"Click in the side tank to drop food under its lamp. Each bite adds {gain_per_bite} to the lesson, up to 100. A fish remembers one color at a time."</dd>
+      <dd>
+        "Click in the side tank to drop food under its lamp. Each bite adds {gain_per_bite} to the lesson, up to 100. A fish remembers one color at a time."
+      </dd>
       <dt>"Reward"</dt>
-      <dd>"A fish that has had no food all day loses {nightly_loss} overnight, and one that waits at an empty lamp loses 1 a second. A treat feeds the trained fish at each lit lamp."</dd>
+      <dd>
+        "A fish that has had no food all day loses {nightly_loss} overnight, and one that waits at an empty lamp loses 1 a second. A treat feeds the trained fish at each lit lamp."
+      </dd>
       <dt>"Light"</dt>
-      <dd>"Trained fish head for the nearest lit lamp of their color, and the rest only follow their neighbors. Change lamps too soon, and the tail cuts the corner. Drag a lamp to change the line that they take."</dd>
+      <dd>
+        "Trained fish head for the nearest lit lamp of their color, and the rest only follow their neighbors. Change lamps too soon, and the tail cuts the corner. Drag a lamp to change the line that they take."
+      </dd>
       <dt>"Parade"</dt>
-      <dd>"There's one parade, on the last day. A sardine counts once it has passed every hoop in order, the way that the arrows point. The stars take {star_totals[0]}, {star_totals[1]} and {star_totals[2]}."</dd>
+      <dd>
+        "There's one parade, on the last day. A sardine counts once it has passed every hoop in order, the way that the arrows point. The stars take {star_totals[0]}, {star_totals[1]} and {star_totals[2]}."
+      </dd>
     </dl>
     <shortcuts.Sheet commands={keys.commands}/>
   </dialog.Dialog>

@@ -10,7 +10,9 @@ pub view Scoreboard(run: Run) {
       </div>
     }
     <div>
-      <dt>if run.occasion == :parade { "Parade" } else { "Rehearsal" }</dt>
+      <dt>
+        if run.occasion == :parade { "Parade" } else { "Rehearsal" }
+      </dt>
       <dd id="total">"{run.tally.total()}"<small>" of {school_size}"</small></dd>
     </div>
   </dl>

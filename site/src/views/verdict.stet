@@ -7,7 +7,7 @@ import ../rules/tally { Tally }
 import ./stars { Stars }
 
 table headline(total: Int) -> Str {
-  200 => "Every last sardine"
+  200  => "Every last sardine"
   else => ["The school had other plans", "A ragged procession", "A fine parade", "One silver ribbon"][report.stars(total)]
 }
 
@@ -24,7 +24,10 @@ pub view Verdict(tally: Tally) {
         <li>
           <span>"Hoop {i + 1}"</span>
           <span class="track">
-            <span style.width="{through * 100 / school_size}%" style.background-color={lamp.hue.color}></span>
+            <span
+              style.width="{through * 100 / school_size}%"
+              style.background-color={lamp.hue.color}
+            ></span>
           </span>
           <b>"{through}"</b>
         </li>

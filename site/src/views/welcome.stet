@@ -4,7 +4,9 @@ import ../logbook
 pub view Welcome() {
   <section class="panel welcome">
     <h2>"Two hundred sardines. Time to teach five."</h2>
-    <p>"The crowd expects the whole school to parade through the hoops. Luckily, a sardine will follow anyone who seems to know the way."</p>
+    <p>
+      "The crowd expects the whole school to parade through the hoops. Luckily, a sardine will follow anyone who seems to know the way."
+    </p>
     <ol>
       <li><b>"Choose"</b>" five pupils a day."</li>
       <li><b>"Teach"</b>" them that light means food."</li>
@@ -12,7 +14,9 @@ pub view Welcome() {
     </ol>
     <p class="muted">"In this school, only the ten colored fish have had a lesson."</p>
     if logbook.bookmark is some(saved) {
-      <button class="primary" on.click={game.resume(saved)}>"Continue the {saved.show.title}, day {saved.season.day}"</button>
+      <button class="primary" on.click={game.resume(saved)}>
+        "Continue the {saved.show.title}, day {saved.season.day}"
+      </button>
     } else {
       <button class="primary" on.click={game.begin(:matinee)}>"Start teaching"</button>
     }
