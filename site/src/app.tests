@@ -85,3 +85,20 @@ test "sound is off at first, and a lesson goes on as usual with it on" {
   teach(tab, 1)
   expect tab.attribute("Sound", "aria-pressed") == "true" and readings(tab) == ["Amber 100"]
 }
+
+test "a rehearsal ends by itself at the bell, and isn't recorded as a parade" {
+  set_time_limit(5m)
+  tab = start_teaching()
+  tab.click("Rehearse")
+  wait(39s)
+  expect tab.is_visible("Finish")
+  wait(1500ms)
+  expect tab.is_enabled("Rehearse") and tab.is_enabled("End the day")
+  expect helpers.lit_lamps(tab).is_empty() and tab.count(css(".verdict")) == 0
+  expect tab.attribute(helpers.show_button("Matinee"), "data-tip") == "3 hoops, 1 color, 2 days."
+}
+
+test "random clicks and keys never break the page" {
+  set_time_limit(5m)
+  start_teaching().run_random_steps(60)
+}

@@ -1,5 +1,5 @@
-import test_tabs { css, role, wait }
-import ../helpers { end_day, start_teaching, teach, teams }
+import test_tabs { becomes_true, css, role, wait }
+import ../helpers { end_day, show_button, start_teaching, teach, teams }
 
 with test_tabs
 
@@ -39,4 +39,36 @@ test "a parade with no leaders asks first, and then there's no second try" {
   expect not tab.is_visible("Start the parade") and tab.is_disabled("Rehearse")
   tab.click("On to the Duet")
   expect tab.is_visible("Day 1 of 3") and tab.count(css(".switch")) == 4
+}
+
+test "the page warns of lessons that will fade, and a treat at their lamp saves them" {
+  set_time_limit(3m)
+  tab = start_teaching()
+  tab.click(show_button("Gala"))
+  teach(tab, 2)
+  tab.click("Rose")
+  teach(tab, 1)
+  end_day(tab)
+  expect teams(tab) == [
+    "2 amber, strength 100", "2 will fade tonight",
+    "1 rose, strength 100", "1 will fade tonight",
+    "No fish knows mint",
+  ]
+
+  // The first sign that the rose fish has reached its lamp is that it begins to lose faith.
+  tab.press("2")
+  expect becomes_true(20s, () => not tab.is_visible("1 rose, strength 100"))
+  tab.press("t")
+  wait(3s)
+  tab.press("2")
+  end_day(tab)
+  expect teams(tab)[0] == "2 amber, strength 65" and teams(tab)[2] == "1 rose, strength 100"
+}
+
+test "a double click ends only one day" {
+  tab = start_teaching()
+  tab.click(show_button("Gala"))
+  tab.double_click("End the day")
+  wait(2s)
+  expect tab.is_visible("Day 2 of 4")
 }

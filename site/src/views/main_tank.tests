@@ -48,3 +48,17 @@ test "on a phone, a tap switches a lamp and an interrupted touch doesn't" {
   expect lit_lamps(tab) == ["2"]
   expect not tab.overflows_horizontally(css("html"))
 }
+
+// The matinee's second hoop is 140 short of (1060, 290) on the line from (560, 190), and its rims
+// are 75 to either side of that line.
+test "a hoop is drawn where the judge has it, and the school where it starts" {
+  tab = start_teaching()
+  wait(250ms)
+  for (x, y) in [(908.0, 336.0), (937.4, 189.0)] { expect color_in_tank(tab, x, y).r > 120 }
+  expect color_in_tank(tab, 904.0, 356.0).r < 60
+  expect silver_along(tab, 400.0) >= 3 and silver_along(tab, 560.0) == 0
+}
+
+fn silver_along(tab: BrowserTab, y: F64) -> Int {
+  List.filled_by(20, i => color_in_tank(tab, 120.0 + 5.0 * F64(i), y)).count(color => color.r > 120)
+}
