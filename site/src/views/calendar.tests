@@ -35,6 +35,7 @@ test "a parade with no leaders asks first, and then there's no second try" {
   tab.click("Finish")
   expect tab.texts(css(".verdict p"))
     == ["0 of 200 passed every hoop in order.", "The next star takes 100."]
+  expect tab.texts(css(".funnel b")) == ["0", "0", "0"]
   expect tab.is_visible(role(:img, "0 stars"))
   expect not tab.is_visible("Start the parade") and tab.is_disabled("Rehearse")
   tab.click("On to the Duet")
@@ -63,6 +64,13 @@ test "the page warns of lessons that will fade, and a treat at their lamp saves 
   tab.press("2")
   end_day(tab)
   expect teams(tab)[0] == "2 amber, strength 65" and teams(tab)[2] == "1 rose, strength 100"
+
+  tab.click("Roster")
+  tab.type("Search by name or lamp", "amber")
+  wait(1s)
+  track = tab.bounding_boxes(css(".roster .track"))[0]
+  bar = tab.bounding_boxes(css(".roster .track span"))[0]
+  expect (bar.width / track.width).is_near(0.65, 0.01)
 }
 
 test "a double click ends only one day" {
