@@ -29,7 +29,7 @@ you play in two tabs, the season that changed last is the one that's kept.
 | Rule | Proved | Only tested |
 |-|-|-|
 | Untrained fish steer only by nearby fish and obstacles. | On every tick, an untrained fish in the big tank moves just as it would with no lamps, and stays untrained. Taking away the fish that are out of its sight changes nothing. | How far it sees, and which way neighbors, rims and the glass turn it. |
-| A trained fish weighs its remembered lamp against the school. | Only a lit lamp of its own color affects it. That lamp's weight is always more than nothing and less than everything, and never falls as boldness or the lesson grows. | That the weight is used as it should be, so that bold fish lead and stray and shy ones stay. That the nearer of two lamps wins. |
+| A trained fish weighs its remembered lamp against the school. | With no lamp of its own color lit, it swims as it would in the dark. The lamp that it picks is lit and of its color. That lamp's weight is always more than nothing and less than everything, and never falls as boldness or the lesson grows. | That the weight is used as it should be, so that bold fish lead and stray and shy ones stay. That the nearer of two lamps wins. |
 | Each sardine counts once, and only after every hoop in order. | On every tick of a run, a fish moves on by one hoop just when its move passes its next hoop. The total is the number of fish that have passed them all, and going round again adds nothing. Nothing is counted once the run is over. | The geometry of passing a hoop, which is between its rims and in the direction of its arrow. The clock. |
 | Five pupils a day. | A day has at most five places. A fish only takes up a new color in the side tank, which uses a place, and netting, releasing and feeding never give a used place back. | That a reload doesn't give one back either. That there's one parade, on the last day. |
 | Lessons fade without rewards. | A bite adds 20, up to 100, and a new color starts from nothing. A fish that wasn't fed that day loses 35 overnight, and one that was loses nothing. | Which fish reach the food. The loss of 1 a second at a lit lamp that has no food. |

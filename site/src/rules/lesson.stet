@@ -19,7 +19,10 @@ pub Hue is Json
 
 // How well a fish knows the lamp of this hue, from 0 to 100.
 pub fn strength_for(lesson: Lesson?, hue: Hue) -> Int {
-  claim 0 <= result <= full_strength
+  claim result == match lesson {
+    some(known) if known.hue == hue => known.strength
+    else => 0
+  }
 
   if lesson is some(known) and known.hue == hue { known.strength } else { 0 }
 }

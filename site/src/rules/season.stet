@@ -130,7 +130,8 @@ pub fn Season.feed(edit self, id: Id, hue: Hue) {
 
 // A fish has waited at its lamp and found no food, so it believes in the lamp a little less.
 pub fn Season.disappoint(edit self, id: Id) {
-  claim @sardines[id].lesson == after_fading(old @sardines[id].lesson, 1)
+  spec before = old @sardines[id]
+  claim @sardines[id] == Sardine { ..before, lesson: after_fading(before.lesson, 1) }
   claim every other: Id { other == id or @sardines[other] == old @sardines[other] }
   claim identical(self, Season { ..old self, sardines: @sardines })
 
