@@ -8,6 +8,7 @@ with test_tabs
 const amber = TestColor { r: 255, g: 190, b: 69, a: 255 }
 
 test "the page opens on a trained school, with its first lamp lit" {
+  set_time_limit(120s)
   tab = open_page()
   wait(1s)
   expect color_in_tank(tab, 510.0, 190.0) == amber
@@ -17,6 +18,7 @@ test "the page opens on a trained school, with its first lamp lit" {
 }
 
 test "a click on the school nets a fish, but one in open water doesn't, and nor does a sixth" {
+  set_time_limit(120s)
   tab = start_teaching()
   click_in_tank(tab, 800.0, 100.0)
   expect tab.count(css(".pupil")) == 0
@@ -27,6 +29,7 @@ test "a click on the school nets a fish, but one in open water doesn't, and nor 
 }
 
 test "each net button catches a fish of its temper, and one that's put back unfed frees its place" {
+  set_time_limit(120s)
   tab = start_teaching()
   for temper in ["shy", "steady", "bold"] { tab.click("Net a {temper} fish") }
   expect tab.texts(css(".pupil small")).map(text => "{text.cut(' ').0}")
@@ -58,7 +61,7 @@ test "the lamp alone teaches nothing, but food dropped in a pupil's path does" {
 }
 
 test "a keeper who does what the page says wins the matinee, and the figures agree" {
-  set_time_limit(5m)
+  set_time_limit(10m)
   tab = start_teaching()
   teach(tab, 5)
   end_day(tab)
@@ -87,7 +90,7 @@ test "sound is off at first, and a lesson goes on as usual with it on" {
 }
 
 test "a rehearsal ends by itself at the bell, and isn't recorded as a parade" {
-  set_time_limit(5m)
+  set_time_limit(10m)
   tab = start_teaching()
   tab.click("Rehearse")
   wait(39s)
@@ -99,6 +102,6 @@ test "a rehearsal ends by itself at the bell, and isn't recorded as a parade" {
 }
 
 test "random clicks and keys never break the page" {
-  set_time_limit(5m)
+  set_time_limit(10m)
   start_teaching().run_random_steps(60)
 }

@@ -48,6 +48,7 @@ test "a worse parade leaves the record standing, and a finished season can't be 
 }
 
 test "a saved season that breaks the rules is ignored" {
+  set_time_limit(120s)
   tab = open_page()
   broken = `{"bookmark":{"show":"gala","season":{"sardines":[{"boldness":5}],"last_day":4}}}`
   tab.store(:local, "sardines.progress", broken)

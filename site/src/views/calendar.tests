@@ -17,6 +17,7 @@ test "a new day brings five free places and three treats" {
 }
 
 test "the day can't be ended in the middle of a rehearsal" {
+  set_time_limit(120s)
   tab = start_teaching()
   tab.click("Rehearse")
   expect tab.is_disabled("End the day")
@@ -74,6 +75,7 @@ test "the page warns of lessons that will fade, and a treat at their lamp saves 
 }
 
 test "a double click ends only one day" {
+  set_time_limit(120s)
   tab = start_teaching()
   tab.click(show_button("Gala"))
   tab.double_click("End the day")

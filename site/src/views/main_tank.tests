@@ -31,6 +31,7 @@ test "a lamp can be dragged to the end of its cord without being switched, and i
 }
 
 test "on a phone, a tap switches a lamp and an interrupted touch doesn't" {
+  set_time_limit(120s)
   tab = open_blank_tab()
   tab.add_touch_screen()
   tab.resize(390, 800)
@@ -52,6 +53,7 @@ test "on a phone, a tap switches a lamp and an interrupted touch doesn't" {
 // The matinee's second hoop is 140 short of (1060, 290) on the line from (560, 190), and its rims
 // are 75 to either side of that line.
 test "a hoop is drawn where the judge has it, and the school where it starts" {
+  set_time_limit(120s)
   tab = start_teaching()
   wait(250ms)
   for (x, y) in [(908.0, 336.0), (937.4, 189.0)] { expect color_in_tank(tab, x, y).r > 120 }

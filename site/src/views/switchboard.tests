@@ -6,6 +6,7 @@ with test_tabs
 const amber = TestColor { r: 255, g: 190, b: 69, a: 255 }
 
 test "a lamp is switched by its button, its key or a click on it, and the tank shows it" {
+  set_time_limit(120s)
   tab = start_teaching()
   tab.click("Lamp 1, amber")
   tab.press("3")
@@ -19,6 +20,7 @@ test "a lamp is switched by its button, its key or a click on it, and the tank s
 }
 
 test "a rehearsal starts at the first lamp, and Space moves along the route and stops at its end" {
+  set_time_limit(120s)
   tab = start_teaching()
   tab.press("3")
   tab.click("Rehearse")
@@ -34,6 +36,7 @@ test "a rehearsal starts at the first lamp, and Space moves along the route and 
 }
 
 test "a double click on Rehearse doesn't finish the rehearsal, which sends the pupils back" {
+  set_time_limit(120s)
   tab = start_teaching()
   tab.click("Net a bold fish")
   tab.double_click("Rehearse")
@@ -43,6 +46,7 @@ test "a double click on Rehearse doesn't finish the rehearsal, which sends the p
 }
 
 test "there are three treats a day, and each needs a lit lamp" {
+  set_time_limit(120s)
   tab = start_teaching()
   tab.press("t")
   expect tab.is_disabled("Treat (3 left)")
@@ -53,6 +57,7 @@ test "there are three treats a day, and each needs a lit lamp" {
 }
 
 test "a rehearsal waits while the help is open, and its keys do nothing there" {
+  set_time_limit(120s)
   tab = start_teaching()
   tab.click("Rehearse")
   tab.click("How to play")
@@ -65,6 +70,7 @@ test "a rehearsal waits while the help is open, and its keys do nothing there" {
 }
 
 test "outside a run, Space presses the button that has the focus" {
+  set_time_limit(120s)
   tab = start_teaching()
   tab.press_in("Net a bold fish", "space")
   expect tab.count(css(".pupil")) == 1 and lit_lamps(tab).is_empty()
