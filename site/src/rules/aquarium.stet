@@ -31,6 +31,14 @@ pub type Aquarium {
   pub readonly ticks: Int = 0,
 }
   claim @swimmers.size == school_size
+  // Nobody is in the side tank during a run, so the judge only sees moves made in the big tank.
+  claim if @run is some(run) and not run.is_over() { is_side_tank_empty(@season) }
+  // The parade is on the last day.
+  claim if @run is some(run) and run.occasion == :parade { @season.day == @season.last_day }
+
+spec fn is_side_tank_empty(season: Season) -> Bool {
+  every id: Id { not season.is_netted(id) }
+}
 
 // Most sardines are middling, and a few are very shy or very bold.
 pub fn new_season(show: Show, seed: Int) -> Season {
@@ -68,6 +76,8 @@ pub fn Aquarium.has_paraded(self) -> Bool { @run is some(run) and run.occasion =
 pub fn Aquarium.can_prepare(self) -> Bool { not @is_running() and not @has_paraded() }
 
 pub fn Aquarium.netted(self) -> List<Id> {
+  claim every id: Id { result.has(id) == @season.is_netted(id) }
+
   @season.pupils.filter(pupil => pupil.is_in_side_tank).map(pupil => pupil.id)
 }
 
@@ -80,6 +90,9 @@ pub fn Aquarium.fish_near(self, point: Vector, reach: F64) -> Id? {
 
 // Returns false if the fish can't be taught now.
 pub fn Aquarium.net(edit self, id: Id) -> Bool {
+  claim result == old (@can_prepare() and not @season.is_netted(id) and @season.has_place_for(id))
+  claim if result { @season.is_netted(id) } else { identical(self, old self) }
+
   if not @can_prepare() or @season.is_netted(id) or not @season.net(id) { return false }
   @swimmers[id] = Swimmer { position: at(60.0, 70.0) + sunflower(@netted().size) * 14.0 }
   true
@@ -87,14 +100,21 @@ pub fn Aquarium.net(edit self, id: Id) -> Bool {
 
 // A pupil is put back beside the fish that has the most company, so that it's not left alone.
 pub fn Aquarium.release(edit self, id: Id) {
+  claim every other: Id {
+    @season.is_netted(other) == (other != id and old @season.is_netted(other))
+  }
+
   if not @season.is_netted(id) { return }
   school = @school_in(is_side: false)
-  host = school.max_by(fish => school.count(other => fish.can_see(other))) else return
+  host = school.max_by(fish => school.count(other => fish.can_see(other)))
+    else panic("the side tank only holds five, so the school is never empty")
   @swimmers[id] = Swimmer { ..host, position: @main.basin.inside(host.position + sunflower(id)) }
   @season.release(id)
 }
 
 pub fn Aquarium.release_all(edit self) {
+  claim is_side_tank_empty(@season) and @side.crumbs.is_empty()
+
   for id in @netted() { @release(id) }
   @side.crumbs = []
 }
@@ -148,6 +168,16 @@ pub fn Aquarium.light_only(edit self, index: Int?) {
 
 // The parade can only be held on the last day, and only once.
 pub fn Aquarium.start(edit self, occasion: Occasion) {
+  // Every run begins from the line-up with a clean tally, whatever came before it.
+  spec is_due = occasion == :rehearsal or old (@season.day == @season.last_day)
+  claim if old @can_prepare() and is_due {
+    identical(@swimmers, lined_up(@show))
+      and identical(@run, some(Run(@show, occasion)))
+      and every i, lamp in @main.lamps { lamp.is_lit == (i == 0) }
+  } else {
+    identical(self, old self)
+  }
+
   if not @can_prepare() or (occasion == :parade and @season.day < @season.last_day) { return }
   @release_all()
   @swimmers = lined_up(@show)

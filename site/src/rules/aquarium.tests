@@ -83,3 +83,25 @@ test "the parade is held once, on the last day" {
   aquarium.start(:rehearsal)
   expect not aquarium.is_running() and not aquarium.net(0)
 }
+
+test "a parade that follows a rehearsal starts lined up, with nobody counted" {
+  var aquarium = matinee()
+  aquarium.sleep()
+  aquarium.start(:rehearsal)
+  pass_seconds(edit aquarium, 1)
+  aquarium.finish()
+  expect aquarium.net(3) and aquarium.swimmers != matinee().swimmers
+  aquarium.start(:parade)
+  expect aquarium.swimmers == matinee().swimmers and aquarium.netted().is_empty()
+  expect aquarium.run?.tally.through(1) == 0 and aquarium.run?.seconds_left() == 40
+}
+
+test "the line-up is in the water, short of the first hoop and facing it" {
+  for show in Show.all {
+    (basin, first) = (show.basin(), show.hoops()[0])
+    for fish in lined_up(show) {
+      expect basin.inside(fish.position) == fish.position and fish.heading == first.facing
+      expect (fish.position - first.center).dot(first.facing) < 0.0
+    }
+  }
+}

@@ -81,6 +81,7 @@ pub fn Season.net(edit self, id: Id) -> Bool {
 // Returns a fish to the school. One that hasn't eaten gives its place back.
 pub fn Season.release(edit self, id: Id) {
   claim not @is_netted(id)
+  claim every other: Id { other == id or @is_netted(other) == old @is_netted(other) }
   claim identical(self, Season { ..old self, pupils: @pupils })
   claim every other: Id { @was_taught(other) == old @was_taught(other) }
 
