@@ -4,7 +4,7 @@ import ./basin { Basin }
 import ./lesson { Hue }
 import ./run { Occasion, Run, credit }
 import ./sardine { Boldness, Id, school_size }
-import ./season { Season }
+import ./season { Season, after_night }
 import ./show { Show, starting_place }
 import ./steering { Lamp }
 import ./swimmer { Swimmer, ticks_a_second }
@@ -31,6 +31,9 @@ pub type Aquarium {
   pub readonly ticks: Int = 0,
 }
   claim @swimmers.size == school_size
+  // The side tank's one lamp is always lit, and any food there teaches the color that it shows.
+  claim @side.lamps.size == 1 and @side.lamps[0].is_lit
+  claim every crumb in @side.crumbs { crumb.hue == @side.lamps[0].hue }
   // Nobody is in the side tank during a run, so the judge only sees moves made in the big tank.
   claim if @run is some(run) and not run.is_over() { is_side_tank_empty(@season) }
   // The parade is on the last day.
@@ -123,6 +126,9 @@ pub fn Aquarium.lesson_lamp(self) -> Lamp { @side.lamps[0] }
 
 // Old crumbs are cleared, or they'd teach a hue that's no longer showing.
 pub fn Aquarium.choose_lesson(edit self, hue: Hue) {
+  claim @lesson_lamp().hue == hue
+  claim if hue != old @lesson_lamp().hue { @side.crumbs.is_empty() }
+
   if hue != @lesson_lamp().hue { @side.crumbs = [] }
   @side.lamps[0].hue = hue
 }
@@ -146,6 +152,13 @@ pub fn Aquarium.can_treat(self) -> Bool {
 }
 
 pub fn Aquarium.drop_treat(edit self) {
+  // Food in the big tank always costs one of the day's treats.
+  claim if old (@season.treats > 0 and @main.lamps.any(lamp => lamp.is_lit)) {
+    @season.treats == old @season.treats - 1 and identical(@side, old @side)
+  } else {
+    identical(self, old self)
+  }
+
   if @can_treat() and @season.take_treat() { @main.scatter(crumbs_in_a_treat) }
 }
 
@@ -191,6 +204,19 @@ pub fn Aquarium.finish(edit self) {
 }
 
 pub fn Aquarium.sleep(edit self) {
+  // The night takes its toll, and leaves no food that could count as the next day's reward.
+  claim if old (@can_prepare() and @season.day < @season.last_day) {
+    @season.day == old @season.day + 1
+      and @season.sardines == (old @season.sardines).map(after_night)
+      and @season.pupils.is_empty()
+      and @main.crumbs.is_empty()
+      and @side.crumbs.is_empty()
+      and not @main.lamps.any(lamp => lamp.is_lit)
+      and @run is none
+  } else {
+    identical(self, old self)
+  }
+
   if not @can_prepare() or @season.day == @season.last_day { return }
   @release_all()
   @light_only(none)

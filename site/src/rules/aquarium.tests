@@ -105,3 +105,15 @@ test "the line-up is in the water, short of the first hoop and facing it" {
     }
   }
 }
+
+test "a treat that's dropped last thing at night isn't there to reward anyone in the morning" {
+  var aquarium = Aquarium(:gala, new_season(:gala, 1))
+  teach(edit aquarium, 7)
+  aquarium.light_only(0)
+  aquarium.swimmers[7].position = aquarium.main.lamps[0].position
+  aquarium.drop_treat()
+  aquarium.sleep()
+  pass_seconds(edit aquarium, 1)
+  aquarium.sleep()
+  expect aquarium.season.sardines[7].lesson == Lesson { hue: :amber, strength: 65 }
+}

@@ -21,6 +21,15 @@ pub fn sunflower(n: Int) -> Vector { from_angle(F64(n) * golden_angle) * (F64(n)
 
 // Scatters crumbs under every lamp that's lit.
 pub fn Tank.scatter(edit self, count: Int) {
+  claim identical(self, Tank { ..old self, crumbs: @crumbs })
+  claim @crumbs.size >= old @crumbs.size
+  claim identical(@crumbs[..old @crumbs.size], old @crumbs)
+  claim every crumb in @crumbs[old @crumbs.size..] {
+    any lamp in @lamps {
+      lamp.is_lit and lamp.hue == crumb.hue and identical(lamp.position, crumb.position)
+    }
+  }
+
   for lamp in @lamps {
     if not lamp.is_lit { continue }
     for n in 0..count {
