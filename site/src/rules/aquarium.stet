@@ -229,8 +229,20 @@ spec fn is_follower(season: Season, id: Id) -> Bool {
   season.sardines[id].lesson is none and not season.is_netted(id)
 }
 
-spec fn Aquarium.in_the_dark(self, id: Id) -> Swimmer {
-  steering.swim(@swimmers[id], @season.sardines[id], @school_in(is_side: false), @main.basin, [])
+spec fn Aquarium.tank_of(self, id: Id) -> Tank {
+  if @season.is_netted(id) { @side } else { @main }
+}
+
+// Every fish that shares a tank with this one, including itself.
+spec fn Aquarium.tankmates(self, id: Id) -> [Swimmer] {
+  range_list(0, school_size)
+    .filter(other => @season.is_netted(other) == @season.is_netted(id))
+    .map(other => @swimmers[other])
+}
+
+// A fish's next move, if there were nothing in the world but its own tank and these lamps.
+spec fn Aquarium.swum_by(self, id: Id, lamps: [Lamp]) -> Swimmer {
+  steering.swim(@swimmers[id], @season.sardines[id], @tankmates(id), @tank_of(id).basin, lamps)
 }
 
 // Moves everything on by one tick, and returns the fish that took a bite.
@@ -242,14 +254,24 @@ pub fn Aquarium.tick(edit self) -> List<Id> {
     }
   }
 
+  // Once a run is over, its tally is final.
+  claim if not old @is_running() { identical(@run, old @run) }
+
   // An untrained fish in the big tank stays untrained, whatever lamps and food are there.
   claim every id: Id {
     if is_follower(old @season, id) { is_follower(@season, id) }
   }
 
-  // It also swims just as it would in the dark.
+  // A fish heeds only the fish, the obstacles and the lamps of the tank that it's in.
   claim every id: Id {
-    if is_follower(old @season, id) { identical(@swimmers[id], (old self).in_the_dark(id)) }
+    identical(@swimmers[id], (old self).swum_by(id, (old self).tank_of(id).lamps))
+  }
+
+  // An untrained one swims just as it would in the dark, in either tank.
+  claim every id: Id {
+    if old @season.sardines[id].lesson is none {
+      identical(@swimmers[id], (old self).swum_by(id, []))
+    }
   }
 
   moved = @moved()
@@ -265,6 +287,13 @@ pub fn Aquarium.tick(edit self) -> List<Id> {
 }
 
 fn Aquarium.school_in(self, is_side: Bool = false) -> List<Swimmer> {
+  claim identical(
+    result,
+    range_list(0, school_size)
+      .filter(id => @season.is_netted(id) == is_side)
+      .map(id => @swimmers[id]),
+  )
+
   var school = List<Swimmer>()
   for id, fish in @swimmers {
     if @season.is_netted(id) == is_side { school.push(fish) }

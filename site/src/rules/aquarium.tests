@@ -117,3 +117,38 @@ test "a treat that's dropped last thing at night isn't there to reward anyone in
   aquarium.sleep()
   expect aquarium.season.sardines[7].lesson == Lesson { hue: :amber, strength: 65 }
 }
+
+// The two tanks' coordinates overlap, so these put a fish of one where the other could see it.
+test "a pupil doesn't school with the big tank's fish, and nor do they with it" {
+  var near = matinee()
+  expect near.net(7)
+  var far = copy near
+  near.swimmers[8].position = near.swimmers[7].position + at(10.0, 30.0)
+  var without_pupil = copy near
+  without_pupil.swimmers[7].position = at(300.0, 180.0)
+  pass_seconds(edit near, 1)
+  pass_seconds(edit far, 1)
+  pass_seconds(edit without_pupil, 1)
+  expect near.swimmers[7] == far.swimmers[7]
+  expect near.swimmers[8] == without_pupil.swimmers[8]
+}
+
+test "a trained fish heeds only its own tank's lamps" {
+  var dark = matinee()
+  teach(edit dark, 7)
+  var moved_lamp = copy dark
+  moved_lamp.side.lamps[0].position = at(280.0, 160.0)
+  pass_seconds(edit dark, 1)
+  pass_seconds(edit moved_lamp, 1)
+  expect dark.swimmers == moved_lamp.swimmers
+
+  expect dark.net(7)
+  var lit = copy dark
+  lit.light_only(0)
+  moved_lamp = copy dark
+  moved_lamp.side.lamps[0].position = at(280.0, 160.0)
+  pass_seconds(edit dark, 1)
+  pass_seconds(edit lit, 1)
+  pass_seconds(edit moved_lamp, 1)
+  expect lit.swimmers[7] == dark.swimmers[7] and moved_lamp.swimmers[7] != dark.swimmers[7]
+}

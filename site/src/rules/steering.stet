@@ -15,6 +15,17 @@ pub data Lamp { position: Vector, hue: Hue, is_lit: Bool = false }
 pub fn lamp_for(point: Vector, hue: Hue, lamps: [Lamp]) -> Lamp? {
   claim (result is none) == not lamps.any(lamp => lamp.is_lit and lamp.hue == hue)
   claim if result is some(found) { found.is_lit and found.hue == hue }
+  claim if result is some(found) {
+    any lamp in lamps { identical(lamp, found) }
+  }
+
+  claim if result is some(found) {
+    every lamp in lamps {
+      if lamp.is_lit and lamp.hue == hue {
+        not (point.distance_to(lamp.position) < point.distance_to(found.position))
+      }
+    }
+  }
 
   lamps
     .filter(lamp => lamp.is_lit and lamp.hue == hue)
@@ -67,6 +78,27 @@ pub proof fn only_a_remembered_lamp_matters(
 ) {
   require not lamps.any(lamp => lamp.is_lit and sardine.lesson?.hue == some(lamp.hue))
   claim identical(swim(fish, sardine, school, basin, lamps), swim(fish, sardine, school, basin, []))
+}
+
+// Nor do other lamps distract a fish whose own is lit.
+pub proof fn other_lamps_are_ignored(
+  fish: Swimmer,
+  sardine: Sardine,
+  school: [Swimmer],
+  basin: Basin,
+  lamps: [Lamp],
+  hue: Hue,
+  own: [Lamp],
+) {
+  require sardine.lesson?.hue == some(hue)
+  require identical(own, lamps.filter(lamp => lamp.is_lit and lamp.hue == hue))
+  claim identical(
+    swim(fish, sardine, school, basin, lamps),
+    swim(fish, sardine, school, basin, own),
+  )
+
+  prove identical(own.filter(lamp => lamp.is_lit and lamp.hue == hue), own)
+  prove identical(lamp_for(fish.position, hue, lamps), lamp_for(fish.position, hue, own))
 }
 
 // Taking away every fish that's out of sight changes nothing.

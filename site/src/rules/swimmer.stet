@@ -21,6 +21,8 @@ pub Urge is vector
 pub fn Swimmer.hurry(self) -> F64 { max(0.0, (@speed - cruising_speed) / dash_speed) }
 
 pub fn Swimmer.can_see(self, other: Swimmer) -> Bool {
+  claim if result { @position.distance_to(other.position) < sight }
+
   0.0 < @position.distance_to(other.position) < sight
 }
 
