@@ -152,3 +152,46 @@ test "a trained fish heeds only its own tank's lamps" {
   pass_seconds(edit moved_lamp, 1)
   expect lit.swimmers[7] == dark.swimmers[7] and moved_lamp.swimmers[7] != dark.swimmers[7]
 }
+
+// What a fish that knew amber in full has left, after a second that it begins at this point.
+fn strength_after_waiting(take aquarium: Aquarium, point: Vector) -> Int {
+  aquarium.swimmers[7].position = point
+  pass_seconds(edit aquarium, 1)
+  strength_for(aquarium.season.sardines[7].lesson, :amber)
+}
+
+// The duet's first and third lamps are amber, and its second is rose.
+fn duet_with_a_leader() -> Aquarium {
+  var aquarium = Aquarium(:duet, new_season(:duet, 1))
+  teach(edit aquarium, 7)
+  aquarium
+}
+
+test "only food of its own color, at the lamp where it waits, spares a fish the loss" {
+  var aquarium = duet_with_a_leader()
+  lamp = copy aquarium.main.lamps[0].position
+  for (treated, is_over_lamp, strength) in [(0, true, 100), (1, true, 99), (2, false, 99)] {
+    var fed = copy aquarium
+    if is_over_lamp { fed.main.lamps[treated].position = lamp }
+    fed.light_only(treated)
+    fed.drop_treat()
+    fed.light_only(0)
+    expect strength_after_waiting(fed, lamp) == strength
+  }
+}
+
+test "a lamp that's out, far off, of another color or in the other tank lets nobody down" {
+  var aquarium = duet_with_a_leader()
+  (amber, rose) = (copy aquarium.main.lamps[0].position, copy aquarium.main.lamps[1].position)
+  expect strength_after_waiting(aquarium, amber) == 100
+  aquarium.light_only(1)
+  expect strength_after_waiting(aquarium, rose) == 100
+  aquarium.light_only(0)
+  expect strength_after_waiting(aquarium, rose) == 100
+
+  // Here the big tank's lamp has the same coordinates as the side tank's.
+  aquarium.main.lamps[0].position = side_middle
+  expect strength_after_waiting(aquarium, side_middle) == 99
+  expect aquarium.net(7)
+  expect strength_after_waiting(aquarium, side_middle) == 100
+}

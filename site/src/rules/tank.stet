@@ -58,9 +58,23 @@ pub fn Tank.take_crumb(edit self, mouth: Vector, is_wanted: fn(Hue) -> Bool) -> 
   @crumbs.remove(found).hue
 }
 
-// Whether a fish here is in the glow of a lamp of this hue, with no food to be had.
+// Whether a fish here is in the glow of a lamp of this hue, with no food of that hue in the glow.
 pub fn Tank.is_empty_promise(self, point: Vector, hue: Hue) -> Bool {
+  claim result
+    == (steering.lamp_for(point, hue, @lamps) is some(lamp)
+      and lamp.position.distance_to(point) < glow_radius
+      and every crumb in @crumbs {
+        crumb.hue != hue or not (lamp.position.distance_to(crumb.position) < glow_radius)
+      })
+
+  // Keeping the lamps of a fish's color out always keeps its lesson safe.
+  claim if result {
+    any lamp in @lamps { lamp.is_lit and lamp.hue == hue }
+  }
+
   lamp = steering.lamp_for(point, hue, @lamps) else return false
-  is_near = lamp.position.distance_to(point) < glow_radius
-  is_near and not @crumbs.any(crumb => crumb.hue == hue)
+  is_in_glow(point, lamp)
+    and not @crumbs.any(crumb => crumb.hue == hue and is_in_glow(crumb.position, lamp))
 }
+
+fn is_in_glow(point: Vector, lamp: Lamp) -> Bool { lamp.position.distance_to(point) < glow_radius }

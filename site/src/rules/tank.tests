@@ -1,0 +1,29 @@
+import ./vector { at }
+
+const lamp = Lamp { position: at(500.0, 300.0), hue: :rose, is_lit: true }
+const bare = Tank { basin: Basin { width: 1000.0, height: 600.0 }, lamps: [lamp] }
+
+test "a lamp's glow reaches 80 from it" {
+  expect bare.is_empty_promise(at(579.0, 300.0), :rose)
+  expect not bare.is_empty_promise(at(581.0, 300.0), :rose)
+}
+
+test "a treat stays in its lamp's glow for four seconds, and then it's gone" {
+  var tank = copy bare
+  tank.scatter(24)
+  for _ in 0..119 {
+    tank.settle()
+    expect tank.crumbs.count(crumb => is_in_glow(crumb.position, lamp)) == 24
+    expect not tank.is_empty_promise(lamp.position, :rose)
+  }
+
+  for _ in 0..2 { tank.settle() }
+  expect tank.crumbs.is_empty() and tank.is_empty_promise(lamp.position, :rose)
+}
+
+test "food that a lamp has been dragged away from no longer keeps its promise" {
+  var tank = copy bare
+  tank.scatter(24)
+  tank.lamps[0].position = at(600.0, 300.0)
+  expect tank.is_empty_promise(at(600.0, 300.0), :rose)
+}
