@@ -1,14 +1,14 @@
 // The whole game: two tanks, the fish in them, and the passing of time.
 import random
 import ./basin { Basin }
-import ./lesson { Hue }
+import ./lesson { Hue, after_bite, after_fading }
 import ./run { Occasion, Run, credit }
-import ./sardine { Boldness, Id, school_size }
+import ./sardine { Boldness, Id, Sardine, school_size }
 import ./season { Season, after_night }
 import ./show { Show, starting_place }
 import ./steering { Lamp }
 import ./swimmer { Swimmer, ticks_a_second }
-import ./tank { Tank, sunflower }
+import ./tank { Tank, disappoints, offers, sunflower }
 import ./vector { Vector, at }
 
 pub const side_basin = Basin { width: 330.0, height: 210.0 }
@@ -245,6 +245,23 @@ spec fn Aquarium.swum_by(self, id: Id, lamps: [Lamp]) -> Swimmer {
   steering.swim(@swimmers[id], @season.sardines[id], @tankmates(id), @tank_of(id).basin, lamps)
 }
 
+// What a fish remembers once it has swum to a point, and before it eats. Once a second, it loses 1
+// if it's in the big tank, at an empty lamp of its own color.
+spec fn Aquarium.after_waiting(self, id: Id, point: Vector, lamps: [Lamp]) -> Sardine {
+  fish = @season.sardines[id]
+  lesson = fish.lesson else return fish
+  is_let_down = (@ticks + 1) % ticks_a_second == 0
+    and not @season.is_netted(id)
+    and disappoints(lamps, @main.settled_crumbs(), point, lesson.hue)
+  if is_let_down { Sardine { ..fish, lesson: after_fading(lesson, 1) } } else { fish }
+}
+
+spec fn Aquarium.crumb_count(self) -> Int { @main.crumbs.size + @side.crumbs.size }
+
+spec fn fed(fish: Sardine, hue: Hue) -> Sardine {
+  Sardine { ..fish, lesson: after_bite(fish.lesson, hue), was_rewarded: true }
+}
+
 // Moves everything on by one tick, and returns the fish that took a bite.
 pub fn Aquarium.tick(edit self) -> List<Id> {
   // The judge sees the very moves that the fish make.
@@ -256,6 +273,13 @@ pub fn Aquarium.tick(edit self) -> List<Id> {
 
   // Once a run is over, its tally is final.
   claim if not old @is_running() { identical(@run, old @run) }
+
+  // The lamps stay as the keeper left them, until the end of a run puts them all out.
+  claim if old @is_running() and not @is_running() {
+    not @main.lamps.any(lamp => lamp.is_lit)
+  } else {
+    identical(@main.lamps, old @main.lamps)
+  }
 
   // An untrained fish in the big tank stays untrained, whatever lamps and food are there.
   claim every id: Id {
@@ -274,6 +298,38 @@ pub fn Aquarium.tick(edit self) -> List<Id> {
     }
   }
 
+  // A lesson changes only by a let-down, or by one bite of food that's in reach in the fish's tank.
+  claim every id: Id {
+    mouth = @swimmers[id].position
+    waited = (old self).after_waiting(id, mouth, @main.lamps)
+    if result.has(id) {
+      any hue: Hue {
+        offers((old self).tank_of(id).settled_crumbs(), mouth, hue)
+          and @season.sardines[id] == fed(waited, hue)
+      }
+    } else {
+      @season.sardines[id] == waited
+    }
+  }
+
+  // A fish never passes up food that it wants and can reach, and each bite uses up a crumb.
+  claim every id: Id { result.has(id) or not @could_bite(id) }
+  claim @crumb_count() + result.size
+    == old (@main.settled_crumbs().size + @side.settled_crumbs().size)
+  claim @ticks == old @ticks + 1
+
+  // No tick costs a fish in the school more than 1, or costs a pupil anything under its own color.
+  claim every id: Id {
+    if old @season.sardines[id].lesson is some(known) {
+      left = lesson.strength_for(@season.sardines[id].lesson, known.hue)
+      if old @season.is_netted(id) {
+        left >= known.strength or known.hue != old @lesson_lamp().hue
+      } else {
+        left >= known.strength - 1
+      }
+    }
+  }
+
   moved = @moved()
   was_running = @is_running()
   if edit @run is some(run) { run.watch(@swimmers, moved) }
@@ -283,6 +339,10 @@ pub fn Aquarium.tick(edit self) -> List<Id> {
   @main.settle()
   @side.settle()
   if @ticks % ticks_a_second == 0 { @disappoint() }
+  prove every id: Id {
+    @season.sardines[id] == (old self).after_waiting(id, @swimmers[id].position, @main.lamps)
+  }
+
   @nibble()
 }
 
@@ -315,13 +375,59 @@ fn Aquarium.moved(self) -> List<Swimmer> {
   })
 }
 
+// Whether a fish has become `after` by one bite of food that was in its reach, in its own tank.
+spec fn Aquarium.has_bitten(self, id: Id, after: Sardine) -> Bool {
+  any hue: Hue {
+    @season.has_appetite(id, hue)
+      and offers(@tank_of(id).crumbs, @swimmers[id].position, hue)
+      and after == fed(@season.sardines[id], hue)
+  }
+}
+
+spec fn Aquarium.could_bite(self, id: Id) -> Bool {
+  any hue: Hue {
+    @season.has_appetite(id, hue) and offers(@tank_of(id).crumbs, @swimmers[id].position, hue)
+  }
+}
+
 fn Aquarium.nibble(edit self) -> List<Id> {
+  claim every id: Id {
+    if result.has(id) {
+      (old self).has_bitten(id, @season.sardines[id])
+    } else {
+      @season.sardines[id] == old @season.sardines[id]
+    }
+  }
+
+  claim every id: Id { result.has(id) or not @could_bite(id) }
+  claim identical(self, Aquarium { ..old self, season: @season, main: @main, side: @side })
+  claim @crumb_count() + result.size == old @crumb_count()
+  claim identical(@main.lamps, old @main.lamps)
+  claim every id: Id { @season.is_netted(id) == old @season.is_netted(id) }
+
   var eaters = List<Id>()
-  for id in 0..school_size {
+  for next in 0..school_size {
+    invariant every other: Id { other >= next or eaters.has(other) or not @could_bite(other) }
+    invariant @crumb_count() + eaters.size == old @crumb_count()
+    invariant @main.has_no_new_food(old @main) and @side.has_no_new_food(old @side)
+    invariant every other: Id { @season.is_netted(other) == old @season.is_netted(other) }
+    invariant every eater in eaters {
+      eater < next and (old self).has_bitten(eater, @season.sardines[eater])
+    }
+
+    invariant every other: Id {
+      eaters.has(other) or @season.sardines[other] == old @season.sardines[other]
+    }
+
+    id = Id(next)
     edit tank = if @season.is_netted(id) { @side } else { @main }
     hue = tank.take_crumb(@swimmers[id].position, hue => @season.has_appetite(id, hue))
       else continue
+    prove (old self).season.has_appetite(id, hue)
+    prove offers((old self).tank_of(id).crumbs, @swimmers[id].position, hue)
     @season.feed(id, hue)
+    prove @season.sardines[id] == fed(old @season.sardines[id], hue)
+    prove (old self).has_bitten(id, @season.sardines[id])
     eaters.push(id)
   }
 
@@ -335,6 +441,18 @@ pub fn Aquarium.is_let_down(self, id: Id) -> Bool {
 }
 
 fn Aquarium.disappoint(edit self) {
+  claim identical(self, Aquarium { ..old self, season: @season })
+  claim @season.pupils == old @season.pupils
+  claim every id: Id {
+    fish = old @season.sardines[id]
+    @season.sardines[id]
+      == if old @is_let_down(id) {
+        Sardine { ..fish, lesson: after_fading(fish.lesson, 1) }
+      } else {
+        fish
+      }
+  }
+
   for id in 0..school_size {
     if @is_let_down(id) { @season.disappoint(id) }
   }

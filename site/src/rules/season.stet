@@ -1,6 +1,6 @@
 // The days before a parade: who may be taught, who has been fed, and what each night takes away.
 import json { Json }
-import ./lesson { Hue, after_bite, after_fading, strength_for }
+import ./lesson { Hue, Lesson, after_bite, after_fading, strength_for }
 import ./sardine { Boldness, Id, Sardine, Temper, school_size, temper_of }
 
 pub const pupils_a_day = 5
@@ -94,6 +94,10 @@ pub fn Season.release(edit self, id: Id) {
 
 // Whether a fish goes for the food under a lamp. In the school, only those that know the lamp do.
 pub fn Season.has_appetite(self, id: Id, hue: Hue) -> Bool {
+  spec known = @sardines[id].lesson
+  spec is_sated = known == some(Lesson { hue, strength: 100 }) and @sardines[id].was_rewarded
+  claim result == ((known?.hue == some(hue) or @is_netted(id)) and not is_sated)
+
   fish = @sardines[id]
   strength = strength_for(fish.lesson, hue)
   is_full = strength == lesson.full_strength and fish.was_rewarded
@@ -111,6 +115,8 @@ pub fn Season.feed(edit self, id: Id, hue: Hue) {
   }
 
   claim every other: Id { other == id or @sardines[other] == old @sardines[other] }
+
+  claim every other: Id { @is_netted(other) == old @is_netted(other) }
 
   // Nobody picks up a new lamp without being in the side tank, and using one of the day's places.
   claim if @sardines[id].lesson?.hue != before.lesson?.hue {

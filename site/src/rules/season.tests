@@ -1,5 +1,3 @@
-import ./lesson { Lesson }
-
 fn three_days() -> Season { Season(List.filled(school_size, Boldness(50)), 3) }
 
 fn teach(edit season: Season, id: Id, hue: Hue) {

@@ -27,3 +27,12 @@ test "food that a lamp has been dragged away from no longer keeps its promise" {
   tank.lamps[0].position = at(600.0, 300.0)
   expect tank.is_empty_promise(at(600.0, 300.0), :rose)
 }
+
+test "a fish takes one crumb at a time, of a color that it wants, from less than 16 away" {
+  var tank = copy bare
+  tank.scatter(2)
+  expect tank.take_crumb(at(517.0, 300.0), _ => true) is none
+  expect tank.take_crumb(at(515.0, 300.0), hue => hue == :mint) is none
+  expect tank.take_crumb(at(515.0, 300.0), hue => hue == :rose) == :rose
+  expect tank.crumbs.size == 1
+}
