@@ -38,6 +38,41 @@ pub type Aquarium {
   claim if @run is some(run) and not run.is_over() { is_side_tank_empty(@season) }
   // The parade is on the last day.
   claim if @run is some(run) and run.occasion == :parade { @season.day == @season.last_day }
+  // The judge's hoops are the show's, which are the ones that are painted.
+  claim if @run is some(run) { identical(run.tally.hoops, @show.hoops()) }
+  claim every method {
+    @show == old @show and @season.last_day == old @season.last_day
+  }
+  // There's one parade, and once it's over nothing changes its tally.
+  claim every method {
+    if old @has_paraded() { @has_paraded() }
+  }
+  claim every method {
+    if old (@has_paraded() and not @is_running()) { identical(@run, old @run) }
+  }
+  // During a run, the keeper can't move a fish, touch the tally or put the clock back.
+  claim every method except [tick] {
+    if old @run is some(before) and not before.is_over() {
+      identical(@swimmers, old @swimmers)
+        and @run is some(after)
+        and identical(after.tally, before.tally)
+        and after.ticks_left <= before.ticks_left
+    }
+  }
+  // Only time changes what a fish remembers. nibble and disappoint are private parts of a tick.
+  claim every method except [tick, nibble, disappoint, sleep] {
+    @season.sardines == old @season.sardines
+  }
+  claim every method except [sleep] { is_same_day(old @season, @season) }
+
+// Within a day, no treat or used place comes back, and whoever takes up a new color uses a place.
+spec fn is_same_day(before: Season, after: Season) -> Bool {
+  after.day == before.day and after.treats <= before.treats and every id: Id {
+    hue = after.sardines[id].lesson?.hue
+    is_learner = hue is not none and hue != before.sardines[id].lesson?.hue
+    if before.was_taught(id) or is_learner { after.was_taught(id) }
+  }
+}
 
 spec fn is_side_tank_empty(season: Season) -> Bool {
   every id: Id { not season.is_netted(id) }
@@ -176,6 +211,14 @@ pub fn Aquarium.hang_lamp(edit self, index: Int, point: Vector) {
 
 // Lights one lamp and puts out the rest, or with none puts them all out.
 pub fn Aquarium.light_only(edit self, index: Int?) {
+  claim identical(self, Aquarium { ..old self, main: Tank { ..old @main, lamps: @main.lamps } })
+  claim @main.lamps.size == old @main.lamps.size
+  claim every i, lamp in @main.lamps {
+    identical(lamp, Lamp { ..old @main.lamps[i], is_lit: index == some(i) })
+  }
+
+  claim if index is none { not @main.lamps.any(lamp => lamp.is_lit) }
+
   for i, edit lamp in @main.lamps { lamp.is_lit = index == i }
 }
 
@@ -199,6 +242,8 @@ pub fn Aquarium.start(edit self, occasion: Occasion) {
 }
 
 pub fn Aquarium.finish(edit self) {
+  claim not @is_running() and not @main.lamps.any(lamp => lamp.is_lit)
+
   if edit @run is some(run) { run.finish() }
   @light_only(none)
 }
@@ -269,6 +314,13 @@ pub fn Aquarium.tick(edit self) -> List<Id> {
     @run is some(after) and every id in 0..school_size {
       after.tally.passed[id] == credit(before.tally, id, old @swimmers[id], @swimmers[id])
     }
+  }
+
+  // A run's clock keeps time with the fish, unless they've all come home.
+  claim if old @run is some(before) and not before.is_over() {
+    @run is some(after)
+      and after.ticks_left
+        == if after.tally.total() == school_size { 0 } else { before.ticks_left - 1 }
   }
 
   // Once a run is over, its tally is final.

@@ -1,4 +1,5 @@
-import ./vector { at }
+import math { pi }
+import ./vector { at, from_angle }
 
 const upright = Hoop { center: at(100.0, 200.0), facing: at(1.0, 0.0) }
 
@@ -25,4 +26,27 @@ test "a tilted hoop has tilted rims" {
   expect tilted.rims() == [at(-60.0, 45.0), at(60.0, -45.0)]
   expect tilted.is_passed(at(-59.0, 38.0), at(-53.0, 46.0))
   expect not tilted.is_passed(at(-67.0, 44.0), at(-61.0, 52.0))
+}
+
+type Offset = Int where -100 <= it <= 100
+type Stride = Int where 1 <= it <= 6
+type Degrees = Int where 0 <= it < 360
+
+// The move is made from where it crosses, so the answer is known without working that out. Half a
+// unit keeps the crossing off the very rim.
+test "at any tilt and slant, a move passes just when it crosses between the rims, going forward" (
+  tilt: Degrees,
+  offset: Offset,
+  slant: Offset,
+  lead_in: Stride,
+  follow_through: Stride,
+) {
+  facing = from_angle(F64(tilt) * pi / 180.0)
+  along = at(facing.y, -facing.x)
+  tilted = Hoop { center: at(300.0, 200.0), facing }
+  crossing = tilted.center + along * (F64(offset) + 0.5)
+  step = facing + along * (F64(slant) / 20.0)
+  (from, to) = (crossing - step * F64(lead_in), crossing + step * F64(follow_through))
+  expect tilted.is_passed(from, to) == (-75 <= offset < 75)
+  expect not tilted.is_passed(to, from)
 }

@@ -11,10 +11,11 @@ pub type Run {
   pub readonly tally: Tally,
   pub readonly ticks_left: Int,
 }
-  claim @tally.passed.size == school_size
+  claim @tally.passed.size == school_size and @ticks_left >= 0
 
 pub fn Run.new(show: Show, occasion: Occasion) -> Run {
   claim every count in result.tally.passed { count == 0 }
+  claim result.occasion == occasion and result.ticks_left == show.seconds * ticks_a_second
 
   Run {
     occasion,
@@ -52,6 +53,16 @@ pub fn Run.watch(edit self, before: [Swimmer], after: [Swimmer]) {
     every id in 0..school_size {
       @tally.passed[id] == credit(old @tally, id, before[id], after[id])
     }
+  }
+
+  // The clock loses one tick, and stops early only when the whole school is home.
+  claim if not old @is_over() {
+    @ticks_left
+      == if every count in @tally.passed { count == @tally.hoops.size } {
+        0
+      } else {
+        old @ticks_left - 1
+      }
   }
 
   if @is_over() { return }

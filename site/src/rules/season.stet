@@ -52,6 +52,16 @@ pub fn Season.was_taught(self, id: Id) -> Bool {
   @pupils.any(pupil => pupil.id == id and pupil.has_eaten)
 }
 
+// However the places are used, no six different fish have been taught on one day.
+pub proof fn five_are_taught_at_most(season: Season, ids: [Id]) {
+  require every id in ids { season.was_taught(id) }
+  require every later in 0..ids.size {
+    every earlier in 0..later { ids[earlier] != ids[later] }
+  }
+
+  claim ids.size <= 5
+}
+
 // An untrained fish of some temper that isn't a pupil already.
 pub fn Season.newcomer(self, temper: Temper) -> Id? {
   sardine.all_ids().first_where(id => {
