@@ -73,6 +73,7 @@ test "a keeper who does what the page says wins the matinee, and the figures agr
   through = tab.texts(css(".funnel b")).filter_map(count => count.to_int())
   expect through.size == 3 and 200 >= through[0] >= through[1] >= through[2] >= 160
   expect tab.texts(css("#total")) == ["{through[2]} of 200"]
+  expect helpers.digits_by_hoops(tab) == [3, 3, 3]
   expect tab.texts(css(".verdict p b")) == ["{through[2]} of 200"]
   expect tab.count(css(".verdict .earned")) == if through[2] >= 190 { 3 } else { 2 }
   expect tab.attribute(helpers.show_button("Matinee"), "data-tip")

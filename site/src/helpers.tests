@@ -64,3 +64,13 @@ pub fn follow_advice(tab: BrowserTab) {
 }
 
 pub fn show_button(title: Str) -> Text { css(".playbill button", text: title) }
+
+// A count is on a dark pill, 97 from a matinee hoop's middle. The digits' shapes depend on the machine's
+// fonts, but the pill's width doesn't: it reaches 15, 20 or 25 to each side, for one to three.
+pub fn digits_by_hoops(tab: BrowserTab) -> List<Int> {
+  wait(250ms)
+  [(391.2, 167.5), (941.7, 167.4), (705.3, 402.7)].map(((x, y)) => {
+    last = [12.5, 17.5, 22.5].find_last_where(reach => color_in_tank(tab, x + reach, y).b < 68)
+    last.map(index => index + 1) else 0
+  })
+}

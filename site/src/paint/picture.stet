@@ -50,6 +50,13 @@ pub fn prepare(pen: Pen, size: Vector, pixels: F64) {
 }
 
 pub fn paint_main(pen: Pen, aquarium: Aquarium, frame: Frame) {
+  // The number beside a hoop is that of the fish that have taken it, and all the hoops before it.
+  claim before props.paint_count(_, gate, count, _) {
+    aquarium.run is some(run) and any i, hoop in run.tally.hoops {
+      identical(hoop, gate) and count == run.tally.passed.count(taken => taken > i)
+    }
+  }
+
   (hoops, lamps) = (aquarium.show.hoops(), aquarium.main.lamps)
   school = figures(aquarium, frame, is_side: false)
   scenery.paint(pen, main_size, scenery_time(frame))

@@ -43,6 +43,9 @@ fn trace_path(pen: Pen, color: Str, width: F64) {
 
 // The number of fish through a hoop goes by its upper rim, unless that's too near the surface.
 pub fn paint_count(pen: Pen, gate: Hoop, count: Int, zoom: F64) {
+  claim before tag(_, text, _, _, _) { text == "{count}" }
+  claim tag.calls.size == if count == 0 { 0 } else { 1 }
+
   if count == 0 { return }
   side = gate.facing.sideways() * (hoop.radius + 22.0 * zoom)
   up = if side.y < 0.0 { side } else { -side }

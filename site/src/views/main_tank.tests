@@ -1,5 +1,7 @@
 import test_tabs { BrowserTab, TestColor, css, open_blank_tab, wait }
-import ../helpers { color_in_tank, end_day, lit_lamps, point_in_tank, start_teaching }
+import ../helpers {
+  color_in_tank, digits_by_hoops, end_day, lit_lamps, point_in_tank, start_teaching, teach,
+}
 
 with test_tabs
 
@@ -63,4 +65,18 @@ test "a hoop is drawn where the judge has it, and the school where it starts" {
 
 fn silver_along(tab: BrowserTab, y: F64) -> Int {
   List.filled_by(20, i => color_in_tank(tab, 120.0 + 5.0 * F64(i), y)).count(color => color.r > 120)
+}
+
+test "each hoop has its own count painted beside it, once a fish has passed it" {
+  set_time_limit(3m)
+  tab = start_teaching()
+  teach(tab, 5)
+  end_day(tab)
+  tab.click("Start the parade")
+  expect digits_by_hoops(tab) == [0, 0, 0]
+  wait(7s)
+  tab.click("Finish")
+  through = tab.texts(css(".funnel b"))
+  expect through[0].size == 3 and through[1..] == ["0", "0"]
+  expect digits_by_hoops(tab) == [3, 0, 0]
 }
