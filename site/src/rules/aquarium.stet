@@ -38,7 +38,8 @@ pub type Aquarium {
   claim if @run is some(run) and not run.is_over() { is_side_tank_empty(@season) }
   // The parade is on the last day.
   claim if @run is some(run) and run.occasion == :parade { @season.day == @season.last_day }
-  // The judge's hoops are the show's, which are the ones that are painted.
+  // The hoops that the fish steer round and that the judge watches are the show's.
+  claim identical(@main.basin, @show.basin()) and identical(@side.basin, side_basin)
   claim if @run is some(run) { identical(run.tally.hoops, @show.hoops()) }
   claim every method {
     @show == old @show and @season.last_day == old @season.last_day

@@ -195,3 +195,69 @@ test "a lamp that's out, far off, of another color or in the other tank lets nob
   expect aquarium.net(7)
   expect strength_after_waiting(aquarium, side_middle) == 100
 }
+
+type Few = Int where 0 <= it < 7
+type Coordinate = Int where -500 <= it <= 2000
+
+type Move =
+  | net(Few)
+  | release(Few)
+  | pinch(Coordinate, Coordinate)
+  | feed
+  | switch(Few)
+  | hang(Few, Coordinate, Coordinate)
+  | treat
+  | start(Occasion)
+  | finish
+  | sleep
+
+type Moves = List<Move> where it.size <= 12
+
+// A position that wasn't a number would fail this too, which the proofs don't rule out.
+test "whatever the keeper does, each fish and lamp is in its own tank's water" (
+  show: Show,
+  moves: Moves,
+) {
+  set_time_limit(120s)
+  var aquarium = Aquarium(show, new_season(show, 1))
+  for move in moves {
+    match move {
+      :net(id) => _ = aquarium.net(id)
+      :release(id) => aquarium.release(id)
+      :pinch(x, y) => aquarium.drop_pinch(at(F64(x), F64(y)))
+      :feed => aquarium.feed_by_hand()
+      :switch(index) => aquarium.switch_lamp(index)
+      :hang(index, x, y) => aquarium.hang_lamp(index, at(F64(x), F64(y)))
+      :treat => aquarium.drop_treat()
+      :start(occasion) => aquarium.start(occasion)
+      :finish => aquarium.finish()
+      :sleep => aquarium.sleep()
+    }
+
+    expect_all_in_water(aquarium)
+    _ = aquarium.tick()
+    expect_all_in_water(aquarium)
+  }
+}
+
+fn expect_all_in_water(aquarium: Aquarium) {
+  for id, fish in aquarium.swimmers {
+    (width, height) = if aquarium.season.is_netted(id) { (330.0, 210.0) } else { (1200.0, 680.0) }
+    expect 0.0 <= fish.position.x <= width and 0.0 <= fish.position.y <= height
+    expect fish.heading.length().is_near(1.0, 1e-9)
+  }
+
+  for i, lamp in aquarium.main.lamps {
+    expect 40.0 <= lamp.position.x <= 1160.0 and 40.0 <= lamp.position.y <= 640.0
+    expect lamp.position.distance_to(aquarium.show.lamps()[i].position) < 130.001
+  }
+
+  lamp = aquarium.lesson_lamp()
+  expect 45.0 <= lamp.position.x <= 285.0 and 45.0 <= lamp.position.y <= 165.0
+}
+
+test "a lamp that's dragged at the glass stops short of it" {
+  var aquarium = matinee()
+  aquarium.hang_lamp(2, at(640.0, 900.0))
+  expect aquarium.main.lamps[2].position == at(640.0, 640.0)
+}

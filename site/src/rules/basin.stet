@@ -17,6 +17,10 @@ pub fn Basin.push_at(self, point: Vector) -> Vector {
   push * firmness
 }
 
+pub spec fn Basin.is_outside(self, point: Vector) -> Bool {
+  point.x < 0.0 or point.x > @width or point.y < 0.0 or point.y > @height
+}
+
 // The nearest point that's at least `margin` from the glass.
 pub fn Basin.inside(self, point: Vector, margin: F64 = 0.0) -> Vector {
   at(min(max(point.x, margin), @width - margin), min(max(point.y, margin), @height - margin))

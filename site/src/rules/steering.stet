@@ -47,6 +47,9 @@ pub fn swim(
   basin: Basin,
   lamps: [Lamp],
 ) -> Swimmer {
+  // However hard it's pulled, it's never put beyond the glass.
+  claim if basin.width >= 0.0 and basin.height >= 0.0 { not basin.is_outside(result.position) }
+
   neighbors = school.filter(other => fish.can_see(other))
   company = schooling.company(fish, F64(sardine.boldness) / 100.0, neighbors)
   wish = weigh_lamp(fish, sardine, company, lamps)

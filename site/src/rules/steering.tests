@@ -56,3 +56,38 @@ test "a fish turns from a rim and from the glass, and never leaves the water" {
     expect 0.0 < fish.position.x < 300.0 and 0.0 < fish.position.y < 200.0
   }
 }
+
+// The lamp is straight up and the school straight ahead, so each has an axis to itself.
+test "what a trained fish gives to its lamp, it takes from the school" (
+  boldness: Boldness,
+  strength: Strength,
+) {
+  company = Urge { direction: at(1.0, 0.0) }
+  wish = weigh_lamp(eastbound, trained(boldness, strength), company, [lamp_above]).direction
+  share = F64(devotion(strength, boldness)) / 10_000.0
+  expect wish.y.is_near(-2.4 * share, 1e-9) and wish.x.is_near(1.0 - share, 1e-9)
+}
+
+test devotion {
+  100, 0   => 2000
+  100, 100 => 8500
+  20, 50   => 1040
+}
+
+test "trained or not, a fish turns from a crowding neighbor and a near rim, but not a far rim" {
+  lamp_ahead = Lamp { ..lamp_above, position: at(1500.0, 1000.0) }
+  for sardine in [untrained, trained(100, 100)] {
+    expect swerve(sardine, [fish_at(0.0, 5.0)], [lamp_ahead]) < 0.0
+    for (gap, does_turn) in [(29.0, true), (31.0, false)] {
+      basin = Basin { ..open_water, rims: [eastbound.position + at(0.0, gap)] }
+      turn = swim(eastbound, sardine, [], basin, [lamp_ahead]).heading.y
+      expect if does_turn { turn < 0.0 } else { turn == 0.0 }
+    }
+  }
+}
+
+test "a fish turns no more than 4.4 radians a second, even for a lamp that's right behind it" {
+  lamp_behind = Lamp { ..lamp_above, position: at(500.0, 1001.0) }
+  turned = swim(eastbound, trained(100, 100), [], open_water, [lamp_behind])
+  expect turned.heading.angle().is_near(4.4 / 30.0, 1e-9)
+}
