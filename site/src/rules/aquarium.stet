@@ -64,6 +64,8 @@ pub type Aquarium {
   claim every method except [tick, nibble, disappoint, sleep] {
     @season.sardines == old @season.sardines
   }
+  // Only a treat puts food in the big tank.
+  claim every method except [drop_treat] { @main.crumbs.size <= old @main.crumbs.size }
   claim every method except [sleep] { is_same_day(old @season, @season) }
 
 // Within a day, no treat or used place comes back, and whoever takes up a new color uses a place.
@@ -122,6 +124,13 @@ pub fn Aquarium.netted(self) -> List<Id> {
 
 // The fish in the big tank that's nearest to a point, if any is within reach.
 pub fn Aquarium.fish_near(self, point: Vector, reach: F64) -> Id? {
+  claim match result {
+    some(id) => not @season.is_netted(id) and @swimmers[id].position.distance_to(point) < reach
+    none => every id: Id {
+      @season.is_netted(id) or not (@swimmers[id].position.distance_to(point) < reach)
+    }
+  }
+
   sardine.all_ids()
     .filter(id => not @season.is_netted(id) and @swimmers[id].position.distance_to(point) < reach)
     .min_by(id => @swimmers[id].position.distance_to(point).ordered_bits())
@@ -171,6 +180,9 @@ pub fn Aquarium.choose_lesson(edit self, hue: Hue) {
 
 // Brings the side tank's lamp to a point, clear of the glass, and drops food under it.
 pub fn Aquarium.drop_pinch(edit self, point: Vector) {
+  // A pinch is free, so none of it may reach the school.
+  claim identical(self, Aquarium { ..old self, side: @side })
+
   if @netted().is_empty() { return }
   @side.lamps[0].position = side_basin.inside(point, margin: 45.0)
   @side.scatter(crumbs_in_a_pinch)
@@ -188,9 +200,12 @@ pub fn Aquarium.can_treat(self) -> Bool {
 }
 
 pub fn Aquarium.drop_treat(edit self) {
-  // Food in the big tank always costs one of the day's treats.
+  // It costs one of the day's treats, and is shared out among all the lamps that are lit.
   claim if old (@season.treats > 0 and @main.lamps.any(lamp => lamp.is_lit)) {
-    @season.treats == old @season.treats - 1 and identical(@side, old @side)
+    @season.treats == old @season.treats - 1
+      and identical(@side, old @side)
+      and @main.crumbs.size
+        == old @main.crumbs.size + crumbs_in_a_treat * @main.lamps.count(lamp => lamp.is_lit)
   } else {
     identical(self, old self)
   }

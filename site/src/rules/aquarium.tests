@@ -261,3 +261,21 @@ test "a lamp that's dragged at the glass stops short of it" {
   aquarium.hang_lamp(2, at(640.0, 900.0))
   expect aquarium.main.lamps[2].position == at(640.0, 640.0)
 }
+
+test "the net takes the nearest fish" {
+  var aquarium = matinee()
+  for (id, x) in [(1, 830.0), (2, 810.0), (3, 820.0)] {
+    aquarium.swimmers[id].position = at(x, 100.0)
+  }
+
+  expect aquarium.fish_near(at(800.0, 100.0), 45.0) == 2
+}
+
+test "Feed drops its pinch in the path of the pupil that has most to learn" {
+  var aquarium = matinee()
+  teach(edit aquarium, 7)
+  expect aquarium.net(7) and aquarium.net(8)
+  aquarium.swimmers[8] = Swimmer { position: at(200.0, 150.0) }
+  aquarium.feed_by_hand()
+  expect aquarium.lesson_lamp().position == at(235.0, 150.0)
+}

@@ -24,3 +24,5 @@ pub table temper_of(boldness: Boldness) -> Temper {
   35..=69 => :steady
   else    => :bold
 }
+
+expect [Boldness(34), 35, 69, 70].map(temper_of) == [:shy, :steady, :steady, :bold]

@@ -64,6 +64,13 @@ pub proof fn five_are_taught_at_most(season: Season, ids: [Id]) {
 
 // An untrained fish of some temper that isn't a pupil already.
 pub fn Season.newcomer(self, temper: Temper) -> Id? {
+  // So a net button never catches a leader, whose lesson another color would wipe out.
+  claim if result is some(id) {
+    @sardines[id].lesson is none
+      and temper_of(@sardines[id].boldness) == temper
+      and not @is_netted(id)
+  }
+
   sardine.all_ids().first_where(id => {
     fish = @sardines[id]
     is_pupil = @pupils.any(pupil => pupil.id == id)

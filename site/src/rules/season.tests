@@ -71,3 +71,12 @@ test "whatever the keeper does, at most five fish take up a new lamp in a day" (
     expect learners.size <= 5
   }
 }
+
+test "a season has begun once any one pupil has eaten, or a night has passed" {
+  var season = three_days(), slept = three_days()
+  expect not season.has_begun()
+  expect season.net(0) and season.net(1) and not season.has_begun()
+  season.feed(1, :amber)
+  slept.sleep()
+  expect season.has_begun() and slept.has_begun()
+}

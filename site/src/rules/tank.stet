@@ -20,9 +20,9 @@ pub data Tank { basin: Basin, lamps: List<Lamp>, crumbs: List<Crumb> = [] }
 pub fn sunflower(n: Int) -> Vector { from_angle(F64(n) * golden_angle) * (F64(n) + 0.5).sqrt() }
 
 // Scatters crumbs under every lamp that's lit.
-pub fn Tank.scatter(edit self, count: Int) {
+pub fn Tank.scatter(edit self, count: Size) {
   claim identical(self, Tank { ..old self, crumbs: @crumbs })
-  claim @crumbs.size >= old @crumbs.size
+  claim @crumbs.size == old @crumbs.size + count * @lamps.count(lamp => lamp.is_lit)
   claim identical(@crumbs[..old @crumbs.size], old @crumbs)
   claim every crumb in @crumbs[old @crumbs.size..] {
     any lamp in @lamps {
