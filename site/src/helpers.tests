@@ -65,8 +65,9 @@ pub fn follow_advice(tab: BrowserTab) {
 
 pub fn show_button(title: Str) -> Text { css(".playbill button", text: title) }
 
-// A count is on a dark pill, 97 from a matinee hoop's middle. The digits' shapes depend on the machine's
-// fonts, but the pill's width doesn't: it reaches 15, 20 or 25 to each side, for one to three.
+// A count is on a dark pill, 97 from a matinee hoop's middle. The digits' shapes depend on the
+// machine's fonts, but the pill's width doesn't: it reaches 15, 20 or 25 to each side, for one to
+// three.
 pub fn digits_by_hoops(tab: BrowserTab) -> List<Int> {
   wait(250ms)
   [(391.2, 167.5), (941.7, 167.4), (705.3, 402.7)].map(((x, y)) => {

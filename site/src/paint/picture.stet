@@ -108,6 +108,18 @@ fn paint_name_tag(pen: Pen, figure: Figure, zoom: F64) {
 }
 
 fn figures(aquarium: Aquarium, frame: Frame, is_side: Bool = false) -> List<Figure> {
+  // A tank shows just the fish that are in it, each with its own lesson, and only a fish that has
+  // been counted twinkles.
+  claim every id: Id {
+    result.any(figure => figure.id == id) == (aquarium.season.is_netted(id) == is_side)
+  }
+
+  claim every figure in result {
+    figure.sardine == aquarium.season.sardines[figure.id]
+      and figure.is_home
+        == (aquarium.run is some(run) and run.tally.passed[figure.id] == aquarium.show.hoops().size)
+  }
+
   var found = List<Figure>()
   for id, body in aquarium.swimmers {
     if aquarium.season.is_netted(id) != is_side { continue }
