@@ -63,6 +63,7 @@ test "the lamp alone teaches nothing, but food dropped in a pupil's path does" {
 test "a keeper who does what the page says wins the matinee, and the figures agree" {
   set_time_limit(10m)
   tab = start_teaching()
+  tab.store(:local, "sardines.records", `{"best":[["matinee",20]]}`)
   teach(tab, 5)
   end_day(tab)
   teach(tab, 5)

@@ -1,4 +1,4 @@
-import test_tabs { css, wait }
+import test_tabs { becomes_true, css, wait }
 import ./helpers { end_day, open_page, show_button, start_teaching, teach, teams }
 
 with test_tabs
@@ -54,4 +54,66 @@ test "a saved season that breaks the rules is ignored" {
   tab.store(:local, "sardines.progress", broken)
   tab.reload()
   expect tab.is_visible("Start teaching")
+}
+
+test "a reload doesn't give a treat back, or forget who has been fed today" {
+  set_time_limit(120s)
+  tab = start_teaching()
+  tab.click(show_button("Duet"))
+  teach(tab, 1)
+  end_day(tab)
+  teach(tab, 2)
+  tab.press("2")
+  tab.press("t")
+  tab.reload()
+  tab.click("Continue the Duet, day 2")
+  expect tab.is_visible("Treat (2 left)")
+  expect teams(tab) == ["3 amber, strength 100", "1 will fade tonight", "No fish knows rose"]
+}
+
+test "a page that's closed during the parade comes back to just before it, with no record" {
+  set_time_limit(120s)
+  tab = start_teaching()
+  teach(tab, 2)
+  end_day(tab)
+  tab.click("Start the parade")
+
+  // By now the leaders have waited at their lamp, and lost some strength that mustn't be saved.
+  expect becomes_true(20s, () => teams(tab) != ["2 amber, strength 100"])
+  tab.reload()
+  expect tab.attribute(show_button("Matinee"), "data-tip") == "3 hoops, 1 color, 2 days."
+  tab.click("Continue the Matinee, day 2")
+  expect teams(tab) == ["2 amber, strength 100"] and tab.is_enabled("Start the parade")
+}
+
+test "with two tabs open, the season that changed last is the one that's kept" {
+  set_time_limit(3m)
+  first = start_teaching()
+  second = start_teaching()
+  second.click(show_button("Gala"))
+  end_day(first)
+  end_day(second)
+  expect first.is_visible("Day 2 of 2") and offer_to_a_new_tab() == "Continue the Gala, day 2"
+  first.click("Net a bold fish")
+  expect second.is_visible("Day 2 of 4") and offer_to_a_new_tab() == "Continue the Matinee, day 2"
+}
+
+fn offer_to_a_new_tab() -> Text {
+  tab = open_page()
+  offer = tab.texts(css(".welcome button"))[0]
+  tab.close()
+  offer
+}
+
+test "a first parade sets a record, and keeps one that another tab set meanwhile" {
+  set_time_limit(3m)
+  tab = start_teaching()
+  end_day(tab)
+  tab.click("Start the parade")
+  tab.click("Start anyway")
+  wait(1s)
+  tab.store(:local, "sardines.records", `{"best":[["gala",120]]}`)
+  tab.click("Finish")
+  expect tab.attribute(show_button("Matinee"), "data-tip")?.ends_with("Your best is 0.") == true
+  expect tab.attribute(show_button("Gala"), "data-tip")?.ends_with("Your best is 120.") == true
 }

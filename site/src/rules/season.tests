@@ -80,3 +80,16 @@ test "a season has begun once any one pupil has eaten, or a night has passed" {
   slept.sleep()
   expect season.has_begun() and slept.has_begun()
 }
+
+fn is_readable(pupils: [Int], treats: Int = 3) -> Bool {
+  fish = List.filled(school_size, `{"boldness":50}`).join(",")
+  places = pupils.map(id => "\{\"id\":{id}}").join(",")
+  saved = "\{\"sardines\":[{fish}],\"last_day\":2,\"pupils\":[{places}],\"treats\":{treats}}"
+  json.try_decode<Season>(saved) is not none
+}
+
+test "a saved season is refused if it has six pupils, one pupil twice or a fourth treat" {
+  expect is_readable([0, 1, 2, 3, 4])
+  expect not is_readable([0, 1, 2, 3, 4, 5]) and not is_readable([0, 1, 0])
+  expect not is_readable([0], treats: 4)
+}
