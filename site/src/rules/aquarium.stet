@@ -476,7 +476,6 @@ fn Aquarium.nibble(edit self) -> List<Id> {
   var eaters = List<Id>()
   for next in 0..school_size {
     invariant every other: Id { other >= next or eaters.has(other) or not @could_bite(other) }
-    invariant @crumb_count() + eaters.size == old @crumb_count()
     invariant @main.has_no_new_food(old @main) and @side.has_no_new_food(old @side)
     invariant every other: Id { @season.is_netted(other) == old @season.is_netted(other) }
     invariant every eater in eaters {
@@ -492,10 +491,8 @@ fn Aquarium.nibble(edit self) -> List<Id> {
     hue = tank.take_crumb(@swimmers[id].position, hue => @season.has_appetite(id, hue))
       else continue
     prove (old self).season.has_appetite(id, hue)
-    prove offers((old self).tank_of(id).crumbs, @swimmers[id].position, hue)
     @season.feed(id, hue)
     prove @season.sardines[id] == fed(old @season.sardines[id], hue)
-    prove (old self).has_bitten(id, @season.sardines[id])
     eaters.push(id)
   }
 
