@@ -60,6 +60,12 @@ pub type Aquarium {
         and after.ticks_left <= before.ticks_left
     }
   }
+  claim every method except [tick, finish] {
+    if old @is_running() { identical(@run, old @run) }
+  }
+  claim every method except [start] {
+    if @is_running() { old @is_running() }
+  }
   // Only time changes what a fish remembers. nibble and disappoint are private parts of a tick.
   claim every method except [tick, nibble, disappoint, sleep] {
     @season.sardines == old @season.sardines
@@ -114,7 +120,14 @@ pub fn Aquarium.is_running(self) -> Bool { @run is some(run) and not run.is_over
 // Once the parade has begun, there are no more lessons, rehearsals or days.
 pub fn Aquarium.has_paraded(self) -> Bool { @run is some(run) and run.occasion == :parade }
 
-pub fn Aquarium.can_prepare(self) -> Bool { not @is_running() and not @has_paraded() }
+pub fn Aquarium.can_prepare(self) -> Bool {
+  claim result == match @run {
+    none => true
+    some(run) => run.occasion == :rehearsal and run.ticks_left == 0
+  }
+
+  not @is_running() and not @has_paraded()
+}
 
 pub fn Aquarium.netted(self) -> List<Id> {
   claim every id: Id { result.has(id) == @season.is_netted(id) }

@@ -16,3 +16,5 @@ test "every rim is in the water" {
 }
 
 expect Show.all.map(show => show.hues().size) == [1, 2, 3]
+expect Show.all.map(show => show.basin().rims.size) == [6, 8, 12]
+expect Show.all.map(show => (show.days, show.seconds)) == [(2, 40), (3, 50), (4, 65)]
