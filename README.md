@@ -28,17 +28,30 @@ you play in two tabs, the season that changed last is the one that's kept.
 
 | Rule | Proved | Only tested |
 |-|-|-|
-| Untrained fish steer only by nearby fish and obstacles. | On every tick, an untrained fish in the big tank moves just as it would with no lamps, and stays untrained. Taking away the fish that are out of its sight changes nothing. | How far it sees, and which way neighbors, rims and the glass turn it. |
-| A trained fish weighs its remembered lamp against the school. | With no lamp of its own color lit, it swims as it would in the dark. The lamp that it picks is lit and of its color. That lamp's weight is always more than nothing and less than everything, and never falls as boldness or the lesson grows. | That the weight is used as it should be, so that bold fish lead and stray and shy ones stay. That the nearer of two lamps wins. |
-| Each sardine counts once, and only after every hoop in order. | On every tick of a run, a fish moves on by one hoop just when its move passes its next hoop. The total is the number of fish that have passed them all, and going round again adds nothing. Nothing is counted once the run is over. | The geometry of passing a hoop, which is between its rims and in the direction of its arrow. The clock. |
-| Five pupils a day. | A day has at most five places. A fish only takes up a new color in the side tank, which uses a place, and netting, releasing and feeding never give a used place back. | That a reload doesn't give one back either. That there's one parade, on the last day. |
-| Lessons fade without rewards. | A bite adds 20, up to 100, and a new color starts from nothing. A fish that wasn't fed that day loses 35 overnight, and one that was loses nothing. | Which fish reach the food. The loss of 1 a second at a lit lamp that has no food. |
+| Untrained fish steer only by nearby fish and obstacles. | On every tick, a fish moves by the fish and obstacles of its own tank alone. An untrained one moves just as it would with no lamps, and in the big tank it stays untrained. Taking away the fish that are out of its sight changes nothing. No move ends beyond the glass. | Which way neighbors, rims and the glass turn it, and from how far. That a fish is put in the water when it's netted or released, and that its position stays a number. |
+| A trained fish weighs its remembered lamp against the school. | On every tick, it heeds only its own tank's lamps, and of those only the lit ones of its color. With none, it swims as it would in the dark. The lamp that it picks is the nearest of them. That lamp's weight is always more than nothing and less than everything, and never falls as boldness or the lesson grows. | That it steers for the lamp that it picked, and takes that weight from the school's. That bold fish lead and stray, and shy ones stay. |
+| Each sardine counts once, and only after every hoop in order. | Every run starts from the line-up, with nobody counted. Nobody is in the side tank during it, and the keeper can't move a fish or touch the tally. On every tick, a fish moves on by one hoop just when its move passes its next hoop, which takes crossing in the direction of the arrow. The total is the number of fish that have passed them all, and going round again adds nothing. | That a crossing passes just when it's between the rims. That the line-up is in front of the first hoop. |
+| Runs are timed, and there's one parade, on the last day. | A run's clock starts full, loses one tick with each move of the fish, and stops early only if they're all home or the keeper finishes. After that, no tick changes its tally. A parade only starts on the last day, nothing starts after it, and its tally is then final. | That 30 ticks take a second on the page, and that a dialog pauses them. That a finished season can't be continued, and that one closed during its parade can. |
+| Five pupils a day. | A fish only takes up a new color in the side tank, which uses one of the day's places. At most five fish have a used place, and only the night gives back a used place or a treat. A fish in the school can be netted just when there's a place for it, no run is on and the parade is still to come. | That a reload gives back neither a place nor a treat. |
+| Lessons fade without rewards. | A lesson changes only by a bite, a let-down or a night. A bite adds 20, up to 100, and a new color starts from nothing. It uses up a crumb that's in reach in the fish's own tank, and no fish passes up one that it wants. A let-down costs 1, once a second, just when a fish in the big tank is in the glow of its lamp and no food of its color is in that glow. A fish that wasn't fed that day loses 35 overnight, and one that was loses nothing. Only a treat puts food in the big tank, and no food lasts the night. | How crumbs spread, so that a treat stays in its lamp's glow until it dissolves. That a lesson, and who has been fed, outlast a reload. |
 
-Nothing about the drawing or the controls is proved. Page tests in Chromium play lessons, nights and
-a whole matinee, read back the figures, and check the lamps, a hoop and the school by their pixels.
-The counts that are painted beside the hoops aren't read back, and no test listens to the sound.
-Other tests play whole runs on a few fixed schools, to show that each show can be won, that an
-untrained school fails, and that rival lamps split it.
+The proofs are about an `Aquarium` and its methods, and those that speak of anything the keeper does
+also cover methods that are added later. They stop short of these:
+
+- **The numbers.** The claims share the code's constants, such as 20, 35, and how far a fish sees or
+  a lamp glows, and its arithmetic on vectors. Tests pin the values.
+- **The page.** Which method a control calls, and what's saved, are only tested. Page tests in
+  Chromium play lessons, nights and a whole matinee, and read back the figures. No test listens to
+  the sound.
+- **The picture.** It's proved that a tank's list of fish to draw has just its own, and that a count
+  painted by a hoop is that hoop's. The second relies on Stet's experimental model of a page. That
+  they reach the canvas is only tested, by the pixels of the lamps, a hoop, the school and the counts,
+  of which a test reads how many digits there are and not which.
+- **The balance.** Tests play whole runs on a few fixed schools, to show that each show can be won,
+  that an untrained school fails, and that rival lamps split it.
+- **Panics.** A claim says nothing of a call that panics, and indexes and ranges that the compiler
+  can't prove are checked at run time. So is a saved season, which is ignored if it breaks the limits
+  on pupils, treats or days.
 
 ## The code
 
