@@ -60,6 +60,7 @@ pub type Aquarium {
         and after.ticks_left <= before.ticks_left
     }
   }
+  // Only start begins a run, and only finish cuts one short.
   claim every method except [tick, finish] {
     if old @is_running() { identical(@run, old @run) }
   }
@@ -176,7 +177,16 @@ pub fn Aquarium.release(edit self, id: Id) {
 pub fn Aquarium.release_all(edit self) {
   claim is_side_tank_empty(@season) and @side.crumbs.is_empty()
 
-  for id in @netted() { @release(id) }
+  netted = @netted()
+  for done, id in netted {
+    // Whoever is still in the side tank is still to come. The proof is a long search without this.
+    invariant every other: Id {
+      if @season.is_netted(other) { netted[done..].has(other) }
+    }
+
+    @release(id)
+  }
+
   @side.crumbs = []
 }
 
