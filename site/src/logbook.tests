@@ -117,3 +117,42 @@ test "a first parade sets a record, and keeps one that another tab set meanwhile
   expect tab.attribute(show_button("Matinee"), "data-tip")?.ends_with("Your best is 0.") == true
   expect tab.attribute(show_button("Gala"), "data-tip")?.ends_with("Your best is 120.") == true
 }
+
+test "a tab with no training doesn't erase what another has saved" {
+  set_time_limit(3m)
+  first = start_teaching()
+  second = start_teaching()
+  end_day(first)
+  if second.is_visible("Net a shy fish") { second.click("Net a shy fish") }
+  expect offer_to_a_new_tab() == "Continue the Matinee, day 2"
+}
+
+test "a tab that was left behind doesn't put the season back a day" {
+  set_time_limit(3m)
+  left_behind = start_teaching()
+  left_behind.click(show_button("Gala"))
+  end_day(left_behind)
+  ahead = open_page()
+  ahead.click("Continue the Gala, day 2")
+  end_day(ahead)
+  if left_behind.is_visible("Net a shy fish") { left_behind.click("Net a shy fish") }
+  expect offer_to_a_new_tab() == "Continue the Gala, day 3"
+}
+
+test "playing again after a parade asks first, if another tab has trained since" {
+  set_time_limit(3m)
+  finished = start_teaching()
+  end_day(finished)
+  finished.click("Start the parade")
+  finished.click("Start anyway")
+  wait(1s)
+  finished.click("Finish")
+  end_day(start_teaching())
+  for button in ["Play again", "On to the Duet"] {
+    finished.click(button)
+    expect finished.is_visible("Your training for the Matinee will be lost.")
+    finished.click("Cancel")
+  }
+
+  expect offer_to_a_new_tab() == "Continue the Matinee, day 2"
+}
