@@ -1,4 +1,5 @@
-import test_tabs { becomes_true, css, wait }
+import random
+import test_tabs { BrowserTab, becomes_true, css, wait }
 import ./helpers { end_day, open_page, show_button, start_teaching, teach, teams }
 
 with test_tabs
@@ -155,4 +156,49 @@ test "playing again after a parade asks first, if another tab has trained since"
   }
 
   expect offer_to_a_new_tab() == "Continue the Matinee, day 2"
+}
+
+fn saved_in(tab: BrowserTab) -> Bookmark? {
+  json.decode<Progress>(try tab.stored(:local, "sardines.progress")).bookmark
+}
+
+// The buttons that can bear on what's saved, of those that can be pressed now.
+fn choices_in(tab: BrowserTab) -> List<Text> {
+  questions = tab.texts(css("dialog button"))
+  if not questions.is_empty() { return questions }
+  labels: List<Text> = [
+    "Net a shy fish", "End the day", "Start the parade", "Finish", "Play again", "On to the Duet",
+  ]
+  tab.texts(css(".welcome button"))
+    + labels.filter(label => tab.is_visible(label) and tab.is_enabled(label))
+    + [show_button("Matinee")]
+}
+
+fn school_of(saved: Bookmark) -> List<Int> { saved.season.sardines.map(fish => Int(fish.boldness)) }
+
+test "in any two tabs, a saved season only goes forward, until it's paraded or given up" {
+  set_time_limit(10m)
+  var rng = random.new(each(1, 2, 3))
+  tabs = [open_page(), open_page()]
+  var parades = 0
+  for _ in 0..40 {
+    tab = tabs[rng.below(2)]
+    choices = choices_in(tab)
+    choice = choices[rng.below(choices.size)]
+    before = saved_in(tab)
+    if choice == "End the day" { end_day(tab) } else { tab.click(choice) }
+    wait(500ms)
+    after = saved_in(tab)
+    if choice == "Finish" {
+      // A parade uses up a saved season that's on its last day, so no season has two.
+      expect before is some(saved) and saved.season.day == saved.show.days and after is none
+      parades += 1
+    } else if choice != "Start afresh" and before is some(saved) {
+      expect after is some(kept)
+        and school_of(kept) == school_of(saved)
+        and kept.season.day >= saved.season.day
+    }
+  }
+
+  expect parades > 0
 }
