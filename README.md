@@ -21,8 +21,9 @@ It's written in Stet, whose pages are experimental. It has only been tried in Ch
 5. **Parade,** once, on the last day. The stars take 100, 160 and 190 fish.
 
 There are three shows, with one, two and three colors of lamp. The browser keeps the season in hand
-and your best tallies. A page that's closed during the parade comes back to just before it, and if
-you play in two tabs, the season that changed last is the one that's kept.
+and your best tallies. A page that's closed during the parade comes back to just before it. One tab
+plays at a time: when it saves, any other goes back to the opening screen, and can continue from
+there.
 
 ## The rules, and how they're checked
 

@@ -90,11 +90,6 @@ fn tick() {
   }
 }
 
-pub fn begin(show: Show) {
-  @aquarium = Aquarium(show, new_season(show, Random.below(1_000_000)))
-  @is_playing = true
-}
-
 pub fn show_overlay(chosen: Overlay?) { @overlay = chosen }
 
 pub fn resume(saved: Bookmark) {
@@ -102,6 +97,7 @@ pub fn resume(saved: Bookmark) {
   for index, place in saved.lamp_places { @aquarium.hang_lamp(index, place) }
   @aquarium.release_all()
   @is_playing = true
+  logbook.take_charge()
 }
 
 // Begins a show, but asks first if that would throw away some training.
@@ -118,7 +114,19 @@ pub action choose_show(show: Show) {
     if not is_sure { return }
   }
 
-  begin(show)
+  @aquarium = Aquarium(show, new_season(show, Random.below(1_000_000)))
+  @is_playing = true
+  logbook.take_charge()
+}
+
+// Once another tab has saved, this one's season is out of date. A final tally can stay on show.
+task step_aside {
+  run while @is_playing and not logbook.is_in_charge and @final_tally is none
+
+  toasts.show("The game has moved on in another tab.")
+  @aquarium = opening_display()
+  @overlay = none
+  @is_playing = false
 }
 
 // Nothing is saved during the parade, so a page that's closed then comes back to just before it.

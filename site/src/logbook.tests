@@ -87,16 +87,41 @@ test "a page that's closed during the parade comes back to just before it, with 
   expect teams(tab) == ["2 amber, strength 100"] and tab.is_enabled("Start the parade")
 }
 
-test "with two tabs open, the season that changed last is the one that's kept" {
+test "a tab steps aside when another saves, and can take the season up from there" {
   set_time_limit(3m)
   first = start_teaching()
   second = start_teaching()
   second.click(show_button("Gala"))
-  end_day(first)
+  first.click("Roster")
   end_day(second)
-  expect first.is_visible("Day 2 of 2") and offer_to_a_new_tab() == "Continue the Gala, day 2"
-  first.click("Net a bold fish")
-  expect second.is_visible("Day 2 of 4") and offer_to_a_new_tab() == "Continue the Matinee, day 2"
+  expect first.is_visible("The game has moved on in another tab.")
+  expect first.count(css("dialog")) == 0 and second.is_visible("Day 2 of 4")
+  first.click("Continue the Gala, day 2")
+  end_day(first)
+  expect first.is_visible("Day 3 of 4") and second.is_visible("Continue the Gala, day 3")
+}
+
+test "a tab that was frozen while another played on doesn't write over that" {
+  set_time_limit(3m)
+  tab = start_teaching()
+  tab.click(show_button("Gala"))
+  end_day(tab)
+  saved = tab.stored(:local, "sardines.progress") else panic("a night is saved")
+  tab.store(:local, "sardines.progress", saved.replace(`"day":2`, `"day":4`), is_heard: false)
+  tab.click("Net a shy fish")
+  expect tab.is_visible("Continue the Gala, day 4") and saved_in(tab)?.season.day == 4
+}
+
+test "a season goes on when it can't be saved, and still isn't given up without asking" {
+  set_time_limit(3m)
+  tab = start_teaching()
+  tab.click(show_button("Gala"))
+  tab.set_storage_full(true)
+  teach(tab, 2)
+  end_day(tab)
+  expect tab.is_visible("Day 2 of 4") and teams(tab)[0] == "2 amber, strength 100"
+  tab.click(show_button("Duet"))
+  expect tab.is_visible("Your training for the Gala will be lost.")
 }
 
 fn offer_to_a_new_tab() -> Text {
@@ -162,16 +187,20 @@ fn saved_in(tab: BrowserTab) -> Bookmark? {
   json.decode<Progress>(try tab.stored(:local, "sardines.progress")).bookmark
 }
 
-// The buttons that can bear on what's saved, of those that can be pressed now.
+// The buttons that can bear on what's saved, of those that can be pressed now. Those that move a
+// season on come first, and are drawn more often.
 fn choices_in(tab: BrowserTab) -> List<Text> {
-  questions = tab.texts(css("dialog button"))
-  if not questions.is_empty() { return questions }
-  labels: List<Text> = [
-    "Net a shy fish", "End the day", "Start the parade", "Finish", "Play again", "On to the Duet",
-  ]
-  tab.texts(css(".welcome button"))
-    + labels.filter(label => tab.is_visible(label) and tab.is_enabled(label))
-    + [show_button("Matinee")]
+  questions = tab.texts(css(".confirm-buttons button"))
+  if not questions.is_empty() { return questions.reversed() }
+  labels = tab.texts(css(".welcome button, .calendar button:enabled, .verdict button"))
+    + tab.texts(css(".run")).filter(label => label == "Finish")
+  nets: List<Text> = if tab.count(css(`[aria-label="Net a shy fish"]:enabled`)) > 0 {
+    ["Net a shy fish"]
+  } else {
+    []
+  }
+
+  labels + nets + [show_button("Matinee")]
 }
 
 fn school_of(saved: Bookmark) -> List<Int> { saved.season.sardines.map(fish => Int(fish.boldness)) }
@@ -180,11 +209,14 @@ test "in any two tabs, a saved season only goes forward, until it's paraded or g
   set_time_limit(10m)
   var rng = random.new(each(1, 2, 3))
   tabs = [open_page(), open_page()]
-  var parades = 0
+  for tab in tabs { tab.set_frame_rate(1) }
+  var parades = 0, front = 0
   for _ in 0..40 {
-    tab = tabs[rng.below(2)]
+    // A few presses in a row go to one tab, or a season would seldom get as far as its parade.
+    if rng.below(4) == 0 { front = 1 - front }
+    tab = tabs[front]
     choices = choices_in(tab)
-    choice = choices[rng.below(choices.size)]
+    choice = choices[min(rng.below(choices.size), rng.below(choices.size))]
     before = saved_in(tab)
     if choice == "End the day" { end_day(tab) } else { tab.click(choice) }
     wait(500ms)

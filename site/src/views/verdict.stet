@@ -37,9 +37,11 @@ pub view Verdict(tally: Tally) {
       <p class="muted">"The next star takes {needed}."</p>
     }
     <div class="controls">
-      <button class="grow" on.click={game.begin(game.aquarium.show)}>"Play again"</button>
+      <button class="grow" on.click={game.choose_show(game.aquarium.show)}>"Play again"</button>
       if Show.all.get(Int(game.aquarium.show) + 1) is some(next) {
-        <button class="primary grow" on.click={game.begin(next)}>"On to the {next.title}"</button>
+        <button class="primary grow" on.click={game.choose_show(next)}>
+          "On to the {next.title}"
+        </button>
       }
     </div>
   </section>

@@ -18,7 +18,7 @@ pub view Welcome() {
         "Continue the {saved.show.title}, day {saved.season.day}"
       </button>
     } else {
-      <button class="primary" on.click={game.begin(:matinee)}>"Start teaching"</button>
+      <button class="primary" on.click={game.choose_show(:matinee)}>"Start teaching"</button>
     }
   </section>
 }
