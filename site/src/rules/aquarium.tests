@@ -279,3 +279,14 @@ test "Feed drops its pinch in the path of the pupil that has most to learn" {
   aquarium.feed_by_hand()
   expect aquarium.lesson_lamp().position == at(235.0, 150.0)
 }
+
+test "a leader that's netted doesn't lose its lesson to the last pupil's leftovers" {
+  var aquarium = duet_with_a_leader()
+  aquarium.choose_lesson(:rose)
+  expect aquarium.net(8)
+  aquarium.drop_pinch(aquarium.swimmers[8].position)
+  aquarium.release(8)
+  expect aquarium.net(7)
+  pass_seconds(edit aquarium, 4)
+  expect aquarium.season.sardines[7].lesson == Lesson { hue: :amber, strength: 100 }
+}
