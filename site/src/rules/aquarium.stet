@@ -73,6 +73,13 @@ pub type Aquarium {
   }
   // Only a treat puts food in the big tank.
   claim every method except [drop_treat] { @main.crumbs.size <= old @main.crumbs.size }
+  // A fish never finds food waiting in the side tank, so it only learns what the keeper then feeds
+  // it.
+  claim every method {
+    every id: Id {
+      if @season.is_netted(id) and not old @season.is_netted(id) { @side.crumbs.is_empty() }
+    }
+  }
   claim every method except [sleep] { is_same_day(old @season, @season) }
 
 // Within a day, no treat or used place comes back, and whoever takes up a new color uses a place.
