@@ -164,6 +164,7 @@ pub fn Aquarium.net(edit self, id: Id) -> Bool {
 
   if not @can_prepare() or @season.is_netted(id) or not @season.net(id) { return false }
   @swimmers[id] = Swimmer { position: at(60.0, 70.0) + sunflower(@netted().size) * 14.0 }
+  @side.crumbs = []
   true
 }
 
