@@ -1,6 +1,7 @@
 import test_tabs { TestColor, css, wait }
 import ./helpers {
   click_in_tank, color_in_tank, end_day, follow_advice, open_page, readings, start_teaching, teach,
+  teams,
 }
 
 with test_tabs
@@ -106,4 +107,15 @@ test "a rehearsal ends by itself at the bell, and isn't recorded as a parade" {
 test "random clicks and keys never break the page" {
   set_time_limit(10m)
   start_teaching().run_random_steps(60)
+}
+
+test "lessons don't fade while the help is being read" {
+  set_time_limit(3m)
+  tab = start_teaching()
+  teach(tab, 2)
+  tab.press("1")
+  tab.click("How to play")
+  wait(12s)
+  tab.press("escape")
+  expect teams(tab) == ["2 amber, strength 100"]
 }
