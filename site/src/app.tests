@@ -1,7 +1,7 @@
-import test_tabs { TestColor, css, wait }
+import test_tabs { TestColor, becomes_true, css, wait }
 import ./helpers {
   click_in_tank, color_in_tank, end_day, follow_advice, open_page, readings, start_teaching, teach,
-  teams,
+  teams, show_button,
 }
 
 with test_tabs
@@ -78,8 +78,7 @@ test "a keeper who does what the page says wins the matinee, and the figures agr
   expect helpers.digits_by_hoops(tab) == [3, 3, 3]
   expect tab.texts(css(".verdict p b")) == ["{through[2]} of 200"]
   expect tab.count(css(".verdict .earned")) == if through[2] >= 190 { 3 } else { 2 }
-  expect tab.attribute(helpers.show_button("Matinee"), "data-tip")
-      ?.ends_with("Your best is {through[2]}.")
+  expect tab.attribute(show_button("Matinee"), "data-tip")?.ends_with("Your best is {through[2]}.")
     == true
 }
 
@@ -101,7 +100,7 @@ test "a rehearsal ends by itself at the bell, and isn't recorded as a parade" {
   wait(1500ms)
   expect tab.is_enabled("Rehearse") and tab.is_enabled("End the day")
   expect helpers.lit_lamps(tab).is_empty() and tab.count(css(".verdict")) == 0
-  expect tab.attribute(helpers.show_button("Matinee"), "data-tip") == "3 hoops, 1 color, 2 days."
+  expect tab.attribute(show_button("Matinee"), "data-tip") == "3 hoops, 1 color, 2 days."
 }
 
 test "random clicks and keys never break the page" {
@@ -118,4 +117,22 @@ test "lessons don't fade while the help is being read" {
   wait(12s)
   tab.press("escape")
   expect teams(tab) == ["2 amber, strength 100"]
+}
+
+test "between runs too, the fish wait behind every dialog, and go on when it closes" {
+  set_time_limit(5m)
+  tab = start_teaching()
+  tab.click(show_button("Duet"))
+  for _ in 0..2 { end_day(tab) }
+  teach(tab, 2)
+  tab.press("1")
+  expect becomes_true(20s, () => teams(tab)[0] != "2 amber, strength 100")
+  for opener in ["Start the parade", show_button("Gala"), "Roster", "How to play"] {
+    tab.click(opener)
+    before = teams(tab)
+    wait(3s)
+    expect tab.count(css("dialog")) == 1 and teams(tab) == before
+    tab.press("escape")
+    expect becomes_true(5s, () => teams(tab) != before)
+  }
 }
