@@ -41,10 +41,10 @@ pub live final_tally = if @aquarium.has_paraded() and not @is_running {
 
 live lamp_places = @aquarium.main.lamps.map(lamp => lamp.position)
 
-// A run waits while a dialog covers it.
-live is_paused = @is_running and (choose_show.running or @overlay is not none)
-
 fn opening_display() -> Aquarium { keeper.rehearsing(:duet, 1) }
+
+// The fish wait while any dialog is open, since the keeper can't reach the lamps then.
+fn is_covered() -> Bool { not Window.find("dialog[open]", "open").is_empty() }
 
 task keep_time {
   var last_frame = await Window.next_frame()
@@ -54,7 +54,7 @@ task keep_time {
     // A hidden tab gets no frames, so a long gap counts as a short one.
     seconds = min(now - last_frame, 250.0) / 1000.0
     last_frame = now
-    if @is_paused { continue }
+    if is_covered() { continue }
     @time += seconds
     @lag += seconds
     while @lag >= tick_seconds {

@@ -163,7 +163,10 @@ pub fn Aquarium.net(edit self, id: Id) -> Bool {
   claim if result { @season.is_netted(id) } else { identical(self, old self) }
 
   if not @can_prepare() or @season.is_netted(id) or not @season.net(id) { return false }
-  @swimmers[id] = Swimmer { position: at(60.0, 70.0) + sunflower(@netted().size) * 14.0 }
+
+  // Each fish goes in a little to one side, since two on the very same spot would swim as one.
+  spot = at(60.0, 70.0) + sunflower(@netted().size) * 14.0
+  @swimmers[id] = Swimmer { position: spot + sunflower(id) * 0.2 }
   @side.crumbs = []
   true
 }

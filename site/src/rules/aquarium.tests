@@ -290,3 +290,13 @@ test "a leader that's netted doesn't lose its lesson to the last pupil's leftove
   pass_seconds(edit aquarium, 4)
   expect aquarium.season.sardines[7].lesson == Lesson { hue: :amber, strength: 100 }
 }
+
+test "pupils that are netted while the fish wait never share a spot" (first: Id, second: Id) {
+  var aquarium = matinee()
+  expect aquarium.net(first)
+  spot = copy aquarium.swimmers[first].position
+  aquarium.release(first)
+  expect aquarium.net(second)
+  expect (aquarium.swimmers[second].position == spot) == (first == second)
+  expect_all_in_water(aquarium)
+}
