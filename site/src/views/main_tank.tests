@@ -80,3 +80,11 @@ test "each hoop has its own count painted beside it, once a fish has passed it" 
   expect through[0].size == 3 and through[1..] == ["0", "0"]
   expect digits_by_hoops(tab) == [3, 0, 0]
 }
+
+test "a lamp can be moved without a mouse, and isn't switched by that" {
+  set_time_limit(120s)
+  tab = start_teaching()
+  tab.press_in("Lamp 2, amber", "enter")
+  for _ in 0..5 { tab.press("down") }
+  expect has_lit_lamp_at(tab, 1060.0, 340.0) and lit_lamps(tab) == ["2"]
+}
