@@ -183,7 +183,7 @@ test "playing again after a parade asks first, if another tab has trained since"
   expect offer_to_a_new_tab() == "Continue the Matinee, day 2"
 }
 
-fn saved_in(tab: BrowserTab) -> Bookmark? {
+pub fn saved_in(tab: BrowserTab) -> Bookmark? {
   json.decode<Progress>(try tab.stored(:local, "sardines.progress")).bookmark
 }
 

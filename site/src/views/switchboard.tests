@@ -1,5 +1,9 @@
+import random
 import test_tabs { TestColor, css, wait }
-import ../helpers { click_in_tank, color_in_tank, lit_lamps, start_teaching }
+import ../helpers { click_in_tank, color_in_tank, end_day, lit_lamps, show_button, start_teaching }
+import ../logbook { saved_in }
+import ../rules/show { Show }
+import ../rules/vector { at }
 
 with test_tabs
 
@@ -74,4 +78,26 @@ test "outside a run, Space presses the button that has the focus" {
   tab = start_teaching()
   tab.press_in("Net a bold fish", "space")
   expect tab.count(css(".pupil")) == 1 and lit_lamps(tab).is_empty()
+}
+
+// Seven steps of 10 keep any lamp within the reach of its cord, and clear of the glass.
+test "the arrow keys take any lamp to where it could be dragged, and move no other" {
+  set_time_limit(5m)
+  var rng = random.new(1)
+  tab = start_teaching()
+  tab.click(show_button("Gala"))
+  end_day(tab)
+  var places = Show.gala.lamps().map(lamp => lamp.position)
+  for i, lamp in Show.gala.lamps() {
+    tab.focus("Lamp {i + 1}, {lamp.hue.name}")
+    for _ in 0..7 {
+      (key, x, y) = [
+        ("left", -10.0, 0.0), ("right", 10.0, 0.0), ("up", 0.0, -10.0), ("down", 0.0, 10.0),
+      ][rng.below(4)]
+      tab.press(key)
+      places[i] += at(x, y)
+      saved = saved_in(tab) else panic("a night is saved")
+      for j, place in saved.lamp_places { expect place.distance_to(places[j]) < 0.001 }
+    }
+  }
 }
