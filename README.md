@@ -16,7 +16,7 @@ It's written in Stet, whose pages are experimental. It has only been tried in Ch
 2. **Teach** them, by dropping food under the side tank's lamp. Then return them to the school.
 3. **Rehearse.** Light each lamp in turn, with Space, the number keys or a click. Change too soon
    and the tail cuts the corner. Light two colors, and the school may split between its teachers.
-   A lamp can be dragged a little way.
+   A lamp can be dragged a little way, or moved with the arrow keys on its button.
 4. **Reward** earlier pupils with a treat (T) at their lamp, or their lessons fade overnight.
 5. **Parade,** once, on the last day. The stars take 100, 160 and 190 fish.
 

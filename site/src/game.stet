@@ -168,6 +168,10 @@ pub fn switch_lamp(index: Int) { @aquarium.switch_lamp(index) }
 pub fn hang_lamp(index: Int, point: Vector) { @aquarium.hang_lamp(index, point) }
 pub fn drop_treat() { @aquarium.drop_treat() }
 
+pub fn nudge_lamp(index: Int, step: Vector) {
+  @aquarium.hang_lamp(index, @lamp_places[index] + step)
+}
+
 pub fn light_next() {
   if @next_lamp is some(next) { @aquarium.light_only(next) }
 }

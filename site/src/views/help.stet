@@ -30,7 +30,7 @@ pub view Help() {
       </dd>
       <dt>"Light"</dt>
       <dd>
-        "Trained fish head for the nearest lit lamp of their color, and the rest only follow their neighbors. Change lamps too soon, and the tail cuts the corner. Drag a lamp to change the line that they take."
+        "Trained fish head for the nearest lit lamp of their color, and the rest only follow their neighbors. Change lamps too soon, and the tail cuts the corner. To change the line that they take, drag a lamp, or press the arrow keys on its button."
       </dd>
       <dt>"Parade"</dt>
       <dd>

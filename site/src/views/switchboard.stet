@@ -2,6 +2,10 @@
 import icons { Icon }
 import ../game
 import ../rules/keeper
+import ../rules/vector { at }
+
+// How far one press of an arrow key moves a lamp.
+const nudge = 10.0
 
 live is_time_to_change =
   game.is_running and game.next_lamp is not none and keeper.has_cleared_hoop(game.aquarium)
@@ -16,6 +20,10 @@ pub view Switchboard() {
           aria-pressed={lamp.is_lit}
           style.color={lamp.hue.color}
           on.click={game.switch_lamp(i)}
+          on.keydown.left.prevent={game.nudge_lamp(i, at(-nudge, 0.0))}
+          on.keydown.right.prevent={game.nudge_lamp(i, at(nudge, 0.0))}
+          on.keydown.up.prevent={game.nudge_lamp(i, at(0.0, -nudge))}
+          on.keydown.down.prevent={game.nudge_lamp(i, at(0.0, nudge))}
         >
           <span>"{i + 1}"</span>
         </button>
