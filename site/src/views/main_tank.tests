@@ -1,6 +1,7 @@
 import test_tabs { BrowserTab, TestColor, css, open_blank_tab, wait }
 import ../helpers {
-  color_in_tank, digits_by_hoops, end_day, lit_lamps, point_in_tank, start_teaching, teach,
+  click_in_tank, color_in_tank, digits_by_hoops, end_day, lit_lamps, point_in_tank, show_button,
+  start_teaching, teach,
 }
 
 with test_tabs
@@ -87,4 +88,21 @@ test "a lamp can be moved without a mouse, and isn't switched by that" {
   tab.press_in("Lamp 2, amber", "enter")
   for _ in 0..5 { tab.press("down") }
   expect has_lit_lamp_at(tab, 1060.0, 340.0) and lit_lamps(tab) == ["2"]
+}
+
+test "a click on a lamp switches that one, even when another hangs close beside it" {
+  set_time_limit(120s)
+  tab = start_teaching()
+  tab.click(show_button("Gala"))
+  for (x, y, new_x) in [(660.0, 130.0, 585.0), (470.0, 150.0, 560.0)] {
+    point_in_tank(tab, x, y)
+    tab.pointer_down()
+    point_in_tank(tab, new_x, 140.0)
+    tab.pointer_up()
+  }
+
+  click_in_tank(tab, 585.0, 140.0)
+  expect lit_lamps(tab) == ["4"]
+  click_in_tank(tab, 560.0, 140.0)
+  expect lit_lamps(tab) == ["1", "4"]
 }
