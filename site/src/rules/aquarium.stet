@@ -157,6 +157,20 @@ pub fn Aquarium.fish_near(self, point: Vector, reach: F64) -> Id? {
     .min_by(id => @swimmers[id].position.distance_to(point).ordered_bits())
 }
 
+// The big tank's lamp that's nearest to a point, if any is within reach.
+pub fn Aquarium.lamp_near(self, point: Vector, reach: F64) -> Int? {
+  claim (result is none) == not @main.lamps.any(lamp => lamp.position.distance_to(point) < reach)
+  claim if result is some(index) {
+    0 <= index < @main.lamps.size
+      and @main.lamps[index].position.distance_to(point) < reach
+      and every lamp in @main.lamps {
+        not (lamp.position.distance_to(point) < @main.lamps[index].position.distance_to(point))
+      }
+  }
+
+  @main.lamps.find_where(lamp => lamp.position.distance_to(point) < reach)
+}
+
 // Returns false if the fish can't be taught now.
 pub fn Aquarium.net(edit self, id: Id) -> Bool {
   claim result == old (@can_prepare() and not @season.is_netted(id) and @season.has_place_for(id))

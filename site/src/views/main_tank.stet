@@ -19,7 +19,7 @@ var held_lamp: Int? = none
 var zoom = 1.0
 
 live lamp_at_pointer = if game.is_playing and @pointer is some(point) {
-  game.aquarium.main.lamps.find_where(lamp => lamp.position.distance_to(point) < lamp_reach * @zoom)
+  game.aquarium.lamp_near(point, lamp_reach * @zoom)
 } else {
   none
 }
