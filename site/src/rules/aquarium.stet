@@ -168,7 +168,10 @@ pub fn Aquarium.lamp_near(self, point: Vector, reach: F64) -> Int? {
       }
   }
 
-  @main.lamps.find_where(lamp => lamp.position.distance_to(point) < reach)
+  List
+    .filled_by(@main.lamps.size, index => Int(index))
+    .filter(index => @main.lamps[index].position.distance_to(point) < reach)
+    .min_by(index => @main.lamps[index].position.distance_to(point).ordered_bits())
 }
 
 // Returns false if the fish can't be taught now.
