@@ -106,3 +106,20 @@ test "a click on a lamp switches that one, even when another hangs close beside 
   click_in_tank(tab, 560.0, 140.0)
   expect lit_lamps(tab) == ["1", "4"]
 }
+
+// The scenery is held still, so that nothing else changes at this point, 130 from the lamp's home.
+test "while a lamp is held, a ring shows how far its cord reaches" {
+  set_time_limit(120s)
+  tab = start_teaching()
+  tab.set_reduced_motion(true)
+  point_in_tank(tab, 1060.0, 290.0)
+  wait(250ms)
+  water = color_in_tank(tab, 1138.0, 394.0)
+  tab.pointer_down()
+  wait(250ms)
+  expect color_in_tank(tab, 1138.0, 394.0).r > water.r + 10
+  point_in_tank(tab, 1060.0, 240.0)
+  tab.pointer_up()
+  wait(250ms)
+  expect color_in_tank(tab, 1138.0, 394.0) == water
+}
