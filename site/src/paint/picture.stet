@@ -23,16 +23,16 @@ pub data Frame {
   lag: F64,
 
   // How much to enlarge lamps and labels, on a small screen.
-  zoom: F64 = 1.0,
+  zoom: F64,
 
   // When each fish last took a bite, on the same clock.
   bites: Map<Id, F64>,
 
   // The fish that the pointer is on.
-  pointed_at: Id? = none,
+  pointed_at: Id?,
 
   // The lamp that's being dragged.
-  held_lamp: Int? = none,
+  held_lamp: Int?,
 }
 
 // Fits a canvas to a number of pixels across, and sets its pen to draw in the tank's units.

@@ -21,7 +21,10 @@ fn animate(canvas: HTMLCanvasElement) {
     picture.paint_side(pen, game.aquarium, Frame {
       time: game.time,
       lag: game.lag,
+      zoom: 1.0,
       bites: game.bites,
+      pointed_at: none,
+      held_lamp: none,
     })
 
     _ = await Window.next_frame()
