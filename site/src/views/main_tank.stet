@@ -36,6 +36,7 @@ fn animate(canvas: HTMLCanvasElement) {
       zoom: @zoom,
       bites: game.bites,
       pointed_at: @pointed_at,
+      held_lamp: @held_lamp,
     }
 
     picture.paint_main(pen, game.aquarium, frame)
