@@ -136,3 +136,18 @@ test "between runs too, the fish wait behind every dialog, and go on when it clo
     expect becomes_true(5s, () => teams(tab) != before)
   }
 }
+
+test "a right click on the side tank drops no food, and nor does a press that began elsewhere" {
+  set_time_limit(120s)
+  tab = start_teaching()
+  tab.click("Net a steady fish")
+  wait(1s)
+  if each(true, false) {
+    tab.right_click(css("#side-tank"))
+  } else {
+    tab.drag("Amber", css("#side-tank"))
+  }
+
+  wait(2s)
+  expect readings(tab) == ["Untrained"]
+}
