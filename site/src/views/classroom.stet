@@ -34,13 +34,14 @@ fn animate(canvas: HTMLCanvasElement) {
 pub view Classroom() {
   <section class="panel classroom" aria-label="Side tank">
     <div class="glass">
+      // allow(a11y): the Feed button drops food from the keyboard.
       <canvas
         id="side-tank"
         role="img"
         aria-label="The side tank"
         class.pointing={@is_in_use}
         on.mount={await animate(element)}
-        on.pointerup={game.drop_pinch(at(event.x, event.y) * (side_size.x / event.width))}
+        on.click={game.drop_pinch(at(event.x, event.y) * (side_size.x / event.width))}
       ></canvas>
       if not @is_in_use { <p class="vacancy">"The side tank is empty"</p> }
     </div>
