@@ -123,3 +123,22 @@ test "while a lamp is held, a ring shows how far its cord reaches" {
   wait(250ms)
   expect color_in_tank(tab, 1138.0, 394.0) == water
 }
+
+fn expect_run_in_view(width: Int, height: Int) {
+  tab = start_teaching()
+  tab.resize(width, height)
+  tab.click(show_button("Gala"))
+  tab.click("Rehearse")
+  wait(1s)
+  for part in ["#advice", "#main-tank", "#next-lamp"] {
+    box = tab.bounding_box(css(part))
+    expect box.y > -1.0 and box.y + box.height < F64(height) + 1.0
+  }
+
+  expect not tab.overflows_horizontally(css("html"))
+}
+
+test "on a phone that's on its side, a run shows the advice, the whole tank and Next lamp" {
+  set_time_limit(120s)
+  expect_run_in_view(844, 390)
+}
