@@ -142,3 +142,9 @@ test "on a phone that's on its side, a run shows the advice, the whole tank and 
   set_time_limit(120s)
   expect_run_in_view(844, 390)
 }
+
+test "a run is in view at every width that the page is laid out for, tall or short" {
+  set_time_limit(5m)
+  (width, height) = each((360, 640), (568, 320), (667, 375), (932, 430), (768, 1024), (1280, 420))
+  expect_run_in_view(width, height)
+}
