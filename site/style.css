@@ -44,6 +44,10 @@ main { display: grid; grid-template-columns: minmax(0, 1fr) 20.5rem; gap: 1rem; 
   box-shadow: 0 0 0 1px #5fb4d044, 0 18px 50px #0009;
 }
 
+/* In a short window, the big tank shrinks to leave room for the advice and Next lamp. */
+.stage { --controls-height: 8.5rem; }
+.stage .glass { width: min(100%, max(12rem, (100svh - var(--controls-height)) * 5 / 3)); justify-self: center; }
+
 canvas { display: block; width: 100%; }
 #main-tank { aspect-ratio: 5 / 3; touch-action: none; }
 #side-tank { aspect-ratio: 11 / 7; }
@@ -160,6 +164,7 @@ dialog.roster { width: min(40rem, 100vw - 1rem); max-width: none; }
   h1 { font-size: 1.4rem; }
   .playbill { order: 1; width: 100%; }
   .playbill button { flex: 1; padding-inline: 0.25rem; }
+  .stage { --controls-height: 12.25rem; }
   .prompt { gap: 0.75rem; min-height: 4.2rem; }
   #advice { font-size: 0.85rem; }
   .scoreboard { gap: 0.5rem; }
