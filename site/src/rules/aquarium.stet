@@ -67,12 +67,18 @@ pub type Aquarium {
   claim every method except [start] {
     if @is_running() { old @is_running() }
   }
+  claim every method except [start] { @has_paraded() == old @has_paraded() }
   // Only time changes what a fish remembers. nibble and disappoint are private parts of a tick.
   claim every method except [tick, nibble, disappoint, sleep] {
     @season.sardines == old @season.sardines
   }
   // Only a treat puts food in the big tank.
   claim every method except [drop_treat] { @main.crumbs.size <= old @main.crumbs.size }
+  // The keeper can't move that food or make it last, and nothing else costs a treat.
+  claim every method except [drop_treat, tick, nibble, sleep] {
+    identical(@main.crumbs, old @main.crumbs)
+  }
+  claim every method except [drop_treat, sleep] { @season.treats == old @season.treats }
   // A fish never finds food waiting in the side tank, so it only learns what the keeper then feeds
   // it.
   claim every method {
@@ -82,12 +88,14 @@ pub type Aquarium {
   }
   claim every method except [sleep] { is_same_day(old @season, @season) }
 
-// Within a day, no treat or used place comes back, and whoever takes up a new color uses a place.
+// Within a day, no treat or used place comes back. Whoever takes up a new color uses a place, and
+// so does whoever gains anything in the side tank.
 spec fn is_same_day(before: Season, after: Season) -> Bool {
   after.day == before.day and after.treats <= before.treats and every id: Id {
     hue = after.sardines[id].lesson?.hue
     is_learner = hue is not none and hue != before.sardines[id].lesson?.hue
-    if before.was_taught(id) or is_learner { after.was_taught(id) }
+    is_coached = before.is_netted(id) and after.sardines[id] != before.sardines[id]
+    if before.was_taught(id) or is_learner or is_coached { after.was_taught(id) }
   }
 }
 
@@ -97,6 +105,8 @@ spec fn is_side_tank_empty(season: Season) -> Bool {
 
 // Most sardines are middling, and a few are very shy or very bold.
 pub fn new_season(show: Show, seed: Int) -> Season {
+  claim result.day == 1 and result.last_day == show.days
+
   var rng = random.new(seed)
   Season(List.filled_by(school_size, _ => Boldness(rng.below(51) + rng.below(51))), show.days)
 }
@@ -251,7 +261,7 @@ pub fn Aquarium.can_treat(self) -> Bool {
 }
 
 pub fn Aquarium.drop_treat(edit self) {
-  // It costs one of the day's treats, and is shared out among all the lamps that are lit.
+  // It costs one of the day's treats, and each lamp that's lit gets a full helping.
   claim if old (@season.treats > 0 and @main.lamps.any(lamp => lamp.is_lit)) {
     @season.treats == old @season.treats - 1
       and identical(@side, old @side)

@@ -61,3 +61,21 @@ test "the next lamp wraps round between runs, but a run stops at its last" {
   aquarium.light_only(none)
   expect next_lamp(aquarium) == 0
 }
+
+// How many ticks of a matinee have a leader with fewer than ten fish in sight.
+fn ticks_astray(boldness: Int) -> Int {
+  var aquarium = rehearsing(:matinee, 1, boldness: boldness), ticks = 0
+  leaders = aquarium.season.pupils.map(pupil => pupil.id)
+  while aquarium.is_running() {
+    conduct(edit aquarium)
+    school = aquarium.swimmers
+    if leaders.any(id => school.count(other => school[id].can_see(other)) < 10) { ticks += 1 }
+  }
+
+  ticks
+}
+
+test "the boldest leaders leave the school behind for a while, and shy ones never do" {
+  set_time_limit(120s)
+  expect ticks_astray(100) >= 30 and ticks_astray(10) == 0
+}

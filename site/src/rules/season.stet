@@ -140,6 +140,9 @@ pub fn Season.feed(edit self, id: Id, hue: Hue) {
     old @is_netted(id) and @was_taught(id)
   }
 
+  // Topping up an old lesson in the side tank uses a place too.
+  claim if old (@is_netted(id) and @has_appetite(id, hue)) { @was_taught(id) }
+
   claim every other: Id {
     if old @was_taught(other) { @was_taught(other) }
   }

@@ -93,3 +93,11 @@ test "a saved season is refused if it has six pupils, one pupil twice or a fourt
   expect not is_readable([0, 1, 2, 3, 4, 5]) and not is_readable([0, 1, 0])
   expect not is_readable([0], treats: 4)
 }
+
+test "topping up yesterday's lesson in the side tank uses one of today's places" {
+  var season = three_days()
+  teach(edit season, 0, :amber)
+  season.sleep()
+  for id in 0..5 { teach(edit season, id, :amber) }
+  expect not season.net(5)
+}
