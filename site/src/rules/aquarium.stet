@@ -267,6 +267,7 @@ pub fn Aquarium.drop_treat(edit self) {
       and identical(@side, old @side)
       and @main.crumbs.size
         == old @main.crumbs.size + crumbs_in_a_treat * @main.lamps.count(lamp => lamp.is_lit)
+      and identical(@main.crumbs[..old @main.crumbs.size], old @main.crumbs)
   } else {
     identical(self, old self)
   }
