@@ -14,6 +14,7 @@ It's written in Stet, whose pages are experimental. It has only been tried in Ch
 1. **Choose** pupils, by clicking them in the big tank or from the roster. Bold fish pull hard for
    their lamp, and can leave the school behind. Shy ones seldom turn it.
 2. **Teach** them, by dropping food under the side tank's lamp. Then return them to the school.
+   Netting a fish clears any food that's left, so that it can't learn a color by accident.
 3. **Rehearse.** Light each lamp in turn, with Space, the number keys or a click. Change too soon
    and the tail cuts the corner. Light two colors, and the school may split between its teachers.
    A lamp can be dragged a little way, or moved with the arrow keys on its button.
@@ -23,7 +24,16 @@ It's written in Stet, whose pages are experimental. It has only been tried in Ch
 There are three shows, with one, two and three colors of lamp. The browser keeps the season in hand
 and your best tallies. A page that's closed during the parade comes back to just before it. One tab
 plays at a time: when it saves, any other goes back to the opening screen, and can continue from
-there.
+there. The fish wait while a dialog is open.
+
+## Questions for the owner
+
+- **Should a reload during the parade give another try?** It does, with any treats that the parade
+  used, so a player can retry until the tally is good. Counting the parade as held once it starts
+  would stop that, but a crash or a closed tab would then cost the whole season.
+- **Should boldness cost more?** The boldest leaders do stray, but it seldom matters. With the
+  practiced keeper and six schools, they brought home 196 on average in the matinee, 193 in the duet
+  and 176 in the gala. Leaders of boldness 70 brought 191, 183 and 190.
 
 ## The rules, and how they're checked
 
@@ -32,18 +42,18 @@ there.
 | Untrained fish steer only by nearby fish and obstacles. | On every tick, a fish moves by the fish and obstacles of its own tank alone. An untrained one moves just as it would with no lamps, and in the big tank it stays untrained. Taking away the fish that are out of its sight changes nothing. No move ends beyond the glass. | Which way neighbors, rims and the glass turn it, and from how far. That a fish is put in the water when it's netted or released, and that its position stays a number. |
 | A trained fish weighs its remembered lamp against the school. | On every tick, it heeds only its own tank's lamps, and of those only the lit ones of its color. With none, it swims as it would in the dark. The lamp that it picks is the nearest of them. That lamp's weight is always more than nothing and less than everything, and never falls as boldness or the lesson grows. | That it steers for the lamp that it picked, and takes that weight from the school's. That bold fish lead and stray, and shy ones stay. |
 | Each sardine counts once, and only after every hoop in order. | Every run starts from the line-up, with nobody counted. Nobody is in the side tank during it, and the keeper can't move a fish or touch the tally. On every tick, a fish moves on by one hoop just when its move passes its next hoop, which takes crossing in the direction of the arrow. The total is the number of fish that have passed them all, and going round again adds nothing. | That a crossing passes just when it's between the rims. That the line-up is in front of the first hoop. |
-| Runs are timed, and there's one parade, on the last day. | A run's clock starts full, loses one tick with each move of the fish, and stops early only if they're all home or the keeper finishes. After that, no tick changes its tally. A parade only starts on the last day, nothing starts after it, and its tally is then final. | That 30 ticks take a second on the page, and that a dialog pauses them. That a finished season can't be continued, and that one closed during its parade can. |
-| Five pupils a day. | A fish only takes up a new color in the side tank, which uses one of the day's places. At most five fish have a used place, and only the night gives back a used place or a treat. A fish in the school can be netted just when there's a place for it, no run is on and the parade is still to come. | That a reload gives back neither a place nor a treat. |
-| Lessons fade without rewards. | A lesson changes only by a bite, a let-down or a night. A bite adds 20, up to 100, and a new color starts from nothing. It uses up a crumb that's in reach in the fish's own tank, and no fish passes up one that it wants. A let-down costs 1, once a second, just when a fish in the big tank is in the glow of its lamp and no food of its color is in that glow. A fish that wasn't fed that day loses 35 overnight, and one that was loses nothing. Only a treat puts food in the big tank, and no food lasts the night. | How crumbs spread, so that a treat stays in its lamp's glow until it dissolves. That a lesson, and who has been fed, outlast a reload. |
+| Runs are timed, and there's one parade, on the last day. | A run's clock starts full, loses one tick with each move of the fish, and stops early only if they're all home or the keeper finishes. After that, no tick changes its tally. A parade only starts on the last day, only by the keeper starting it, nothing starts after it, and its tally is then final. | That 30 ticks take a second on the page, and that a dialog pauses them. That a finished season can't be continued, even in another tab, and that one closed during its parade can. |
+| Five pupils a day. | A fish only takes up a new color in the side tank. A fish that has bitten there has used one of the day's places, and no food is waiting when a fish is netted. At most five fish have a used place, and only the night gives back a used place or a treat. A fish in the school can be netted just when there's a place for it, no run is on and the parade is still to come. | That a reload before the parade gives back neither a place nor a treat. |
+| Lessons fade without rewards. | A lesson changes only by a bite, a let-down or a night. A bite adds 20, up to 100, and a new color starts from nothing. It uses up a crumb that's in reach in the fish's own tank, and no fish passes up one that it wants. A let-down costs 1, once a second, just when a fish in the big tank is in the glow of its lamp and no food of its color is in that glow. A fish that wasn't fed that day loses 35 overnight, and one that was loses nothing. Only a treat puts food in the big tank, the keeper can't move it or make it last, and no food lasts the night. | How crumbs spread, so that a treat stays in its lamp's glow until it dissolves. That a lesson, and who has been fed, outlast a reload. |
 
 The proofs are about an `Aquarium` and its methods, and those that speak of anything the keeper does
 also cover methods that are added later. They stop short of these:
 
 - **The numbers.** The claims share the code's constants, such as 20, 35, and how far a fish sees or
   a lamp glows, and its arithmetic on vectors. Tests pin the values.
-- **The page.** Which method a control calls, and what's saved, are only tested. Page tests in
-  Chromium play lessons, nights and a whole matinee, and read back the figures. No test listens to
-  the sound.
+- **The page.** Which method a control calls, and what's saved by one tab or two, are only tested.
+  Page tests in Chromium play lessons, nights and a whole matinee, and read back the figures. No
+  test listens to the sound.
 - **The picture.** It's proved that a tank's list of fish to draw has just its own, and that a count
   painted by a hoop is that hoop's. The second relies on Stet's experimental model of a page. That
   they reach the canvas is only tested, by the pixels of the lamps, a hoop, the school and the counts,
@@ -52,7 +62,8 @@ also cover methods that are added later. They stop short of these:
   that an untrained school fails, and that rival lamps split it.
 - **Panics.** A claim says nothing of a call that panics, and indexes and ranges that the compiler
   can't prove are checked at run time. So is a saved season, which is ignored if it breaks the limits
-  on pupils, treats or days.
+  on pupils or treats, or is past its own last day. One that was edited by hand can have more days
+  than its show.
 
 ## The code
 
