@@ -53,6 +53,13 @@ pub fn end_day(tab: BrowserTab) {
   wait(1750ms)
 }
 
+// Sleeps through to the last day, and starts the parade whether or not any fish can lead it.
+pub fn start_parade(tab: BrowserTab) {
+  while tab.is_visible("End the day") { end_day(tab) }
+  tab.click("Start the parade")
+  if tab.is_visible("Start anyway") { tab.click("Start anyway") }
+}
+
 pub fn teams(tab: BrowserTab) -> List<Text> { tab.texts(css(".teams li > :not(.bulb)")) }
 
 // Changes lamps whenever the page says to, until the run is over or the last hoop has been cleared.
