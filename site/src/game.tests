@@ -1,4 +1,5 @@
 // A parade that's interrupted.
+import random
 import test_tabs { BrowserTab, becomes_true, css, wait }
 import ./helpers { lit_lamps, open_page, show_button, start_parade, start_teaching, teach }
 
@@ -57,5 +58,52 @@ test "a second tab takes a parade over, and once it has ended neither can contin
     tab.reload()
     expect offer(tab) == ["Start teaching"]
     expect tab.attribute(show_button("Duet"), "data-tip")?.ends_with("Your best is 0.") == true
+  }
+}
+
+// What the keeper has done in a parade, which no interruption may undo.
+fn handiwork(tab: BrowserTab) -> List<Text> {
+  lit_lamps(tab) + tab.texts(css(".switchboard button", showing: "Treat"))
+}
+
+test "however it's interrupted, a parade has one try, in one tab, and loses a second at most" {
+  set_time_limit(10m)
+  var rng = random.new(each(1, 2))
+  var tabs = [start_teaching(), open_page()], front = 0
+  start_parade(tabs[front])
+  var least_seen = 40
+  for _ in 0..12 {
+    // The keeper's last key comes before the wait or after it, and either may be left out.
+    for _ in 0..rng.below(4) {
+      if rng.below(2) == 0 {
+        wait(250ms * rng.below(8))
+      } else {
+        tabs[front].press(["t", "space", "1", "2", "3"][rng.below(5)])
+      }
+    }
+
+    (seconds, done) = (clock(tabs[front]), handiwork(tabs[front]))
+    least_seen = min(least_seen, seconds)
+    match rng.below(3) {
+      0 => tabs[front].reload()
+      1 => {
+        tabs[front].close()
+        tabs[front] = open_page()
+      }
+      else => front = 1 - front
+    }
+
+    tabs[front].click(css(".welcome button"))
+    expect tabs[front].is_visible("Finish") and tabs[front].is_disabled("Start the parade")
+    expect seconds <= clock(tabs[front]) <= least_seen + 1 and handiwork(tabs[front]) == done
+    expect offer(tabs[1 - front]) == ["Continue the Matinee parade"]
+  }
+
+  expect least_seen < 38
+  wait(1s)
+  tabs[front].click("Finish")
+  for tab in tabs {
+    tab.reload()
+    expect offer(tab) == ["Start teaching"]
   }
 }
