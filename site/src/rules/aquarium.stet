@@ -6,6 +6,7 @@ import ./run { Occasion, Run, credit }
 import ./sardine { Boldness, Id, Sardine, school_size }
 import ./season { Season, after_night }
 import ./show { Show, starting_place }
+import ./snapshot { Snapshot }
 import ./steering { Lamp }
 import ./swimmer { Swimmer, ticks_a_second }
 import ./tank { Tank, disappoints, offers, sunflower }
@@ -18,7 +19,7 @@ pub const cord_length = 130.0
 
 const side_middle = at(side_basin.width, side_basin.height) / 2.0
 const crumbs_in_a_pinch = 9
-const crumbs_in_a_treat = 24
+pub const crumbs_in_a_treat = 24
 
 // A fish's id is its place in `swimmers`. The season says which of the two tanks it's in.
 pub type Aquarium {
@@ -38,6 +39,8 @@ pub type Aquarium {
   claim if @run is some(run) and not run.is_over() { is_side_tank_empty(@season) }
   // The parade is on the last day.
   claim if @run is some(run) and run.occasion == :parade { @season.day == @season.last_day }
+  // No run has more time than its show allows.
+  claim if @run is some(run) { run.ticks_left <= @show.seconds * ticks_a_second }
   // The hoops that the fish steer round and that the judge watches are the show's.
   claim identical(@main.basin, @show.basin()) and identical(@side.basin, side_basin)
   claim if @run is some(run) { identical(run.tally.hoops, @show.hoops()) }
@@ -121,6 +124,55 @@ pub fn Aquarium.new(show: Show, season: Season) -> Aquarium {
       basin: side_basin,
       lamps: [Lamp { position: side_middle, hue: :amber, is_lit: true }],
     },
+  }
+}
+
+// The parade as it stands, if one is under way.
+pub fn Aquarium.snapshot(self) -> Snapshot? {
+  claim (result is not none) == (@has_paraded() and @is_running())
+
+  // It's resumed with nothing changed but the side tank, which is empty.
+  claim if result is some(moment) and moment.is_lifelike(@show, @season) {
+    Aquarium.resumed(@show, @season, moment) is some(resumed)
+      and identical(resumed, Aquarium { ..self, side: resumed.side })
+  }
+
+  run = try @run
+  if run.occasion != :parade or run.is_over() { return none }
+  prove every pupil in @season.pupils { not @season.is_netted(pupil.id) }
+  Snapshot {
+    swimmers: @swimmers,
+    lamps: @main.lamps,
+    crumbs: @main.crumbs,
+    passed: run.tally.passed,
+    ticks_left: run.ticks_left,
+    ticks: Size(@ticks),
+  }
+}
+
+// Goes on with a parade that was saved, unless it breaks the rules.
+pub fn Aquarium.resumed(show: Show, season: Season, moment: Snapshot) -> Aquarium? {
+  // Whatever was saved, it can't be started again, and it gives back no treat, time or hoop.
+  claim if result is some(resumed) {
+    resumed.has_paraded()
+      and resumed.is_running()
+      and identical(resumed.season, season)
+      and resumed.run is some(run)
+      and run.ticks_left == moment.ticks_left
+      and run.tally.passed == moment.passed
+  }
+
+  if season.day != season.last_day or season.pupils.any(pupil => pupil.is_in_side_tank) {
+    return none
+  }
+
+  if moment.swimmers.size != school_size or not moment.is_lifelike(show, season) { return none }
+  Aquarium {
+    ..Aquarium(show, season),
+    swimmers: moment.swimmers,
+    main: Tank { basin: show.basin(), lamps: moment.lamps, crumbs: moment.crumbs },
+    run: try Run.resumed(show, moment.passed, moment.ticks_left),
+    ticks: moment.ticks,
   }
 }
 

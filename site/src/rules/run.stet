@@ -24,6 +24,15 @@ pub fn Run.new(show: Show, occasion: Occasion) -> Run {
   }
 }
 
+// Takes up a parade that was saved, unless it has ended or has more time than its show allows.
+pub fn Run.resumed(show: Show, passed: List<Int>, ticks_left: Int) -> Run? {
+  if passed.size != school_size or not (0 < ticks_left <= show.seconds * ticks_a_second) {
+    return none
+  }
+
+  Run { occasion: :parade, tally: try Tally.resumed(show.hoops(), passed), ticks_left }
+}
+
 pub fn Run.is_over(self) -> Bool { @ticks_left <= 0 }
 pub fn Run.seconds_left(self) -> Int { @ticks_left.ceil_div(ticks_a_second) }
 pub fn Run.finish(edit self) { @ticks_left = 0 }

@@ -1,4 +1,5 @@
 // How a sardine decides where to swim.
+import json { Json }
 import ./basin { Basin }
 import ./lesson { Hue, Strength }
 import ./sardine { Boldness, Sardine }
@@ -10,6 +11,7 @@ import ./vector { Vector }
 const whole_mind = 10_000
 
 pub data Lamp { position: Vector, hue: Hue, is_lit: Bool = false }
+pub Lamp is Json
 
 // The nearest lit lamp of a hue.
 pub fn lamp_for(point: Vector, hue: Hue, lamps: [Lamp]) -> Lamp? {

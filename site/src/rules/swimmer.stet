@@ -1,5 +1,6 @@
 // A fish's body, which is all that another fish can see of it. Lengths are in the tank's units,
 // of which a sardine is about 20 long.
+import json { Json }
 import ./vector { Vector, at }
 
 pub const ticks_a_second = 30
@@ -13,12 +14,18 @@ const sharpest_turn = 4.4 * tick_seconds
 
 // `heading` has length 1.
 pub data Swimmer { position: Vector, heading: Vector = at(1.0, 0.0), speed: F64 = cruising_speed }
+pub Swimmer is Json
 
 // What a fish would like to do. A hurry of 0 is a cruise, and 1 is a dash.
 pub data Urge { direction: Vector = Vector {}, hurry: F64 = 0.0 }
 pub Urge is vector
 
 pub fn Swimmer.hurry(self) -> F64 { max(0.0, (@speed - cruising_speed) / dash_speed) }
+
+// Whether it's moving as a fish can. Even the boldest leader's hurry is well short of 2.
+pub fn Swimmer.is_lifelike(self) -> Bool {
+  @heading.length().is_near(1.0, 1e-6) and @speed > 0.0 and @hurry() < 2.0
+}
 
 pub fn Swimmer.can_see(self, other: Swimmer) -> Bool {
   claim if result { @position.distance_to(other.position) < sight }

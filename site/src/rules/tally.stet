@@ -13,6 +13,12 @@ pub fn Tally.new(hoops: List<Hoop>, fish_count: Size) -> Tally {
   Tally { hoops, passed: List.filled(fish_count, 0) }
 }
 
+// Takes up a count that was saved, unless it credits a fish with hoops that aren't there.
+pub fn Tally.resumed(hoops: List<Hoop>, passed: List<Int>) -> Tally? {
+  if not passed.all(count => 0 <= count <= hoops.size) { return none }
+  Tally { hoops, passed }
+}
+
 // How many fish have taken at least the first `hoop_count` hoops.
 pub fn Tally.through(self, hoop_count: Int) -> Int { @passed.count(count => count >= hoop_count) }
 

@@ -1,4 +1,5 @@
 // The things that the keeper puts in a tank: lamps, and the food that falls under them.
+import json { Json }
 import ./basin { Basin }
 import ./lesson { Hue }
 import ./steering { Lamp }
@@ -13,6 +14,7 @@ const golden_angle = 2.399963
 
 // A crumb teaches the hue of the lamp that it fell under.
 pub data Crumb { position: Vector, drift: Vector, hue: Hue, age: F64 = 0.0 }
+pub Crumb is Json
 
 pub data Tank { basin: Basin, lamps: List<Lamp>, crumbs: List<Crumb> = [] }
 
