@@ -22,18 +22,17 @@ It's written in Stet, whose pages are experimental. It has only been tried in Ch
 5. **Parade,** once, on the last day. The stars take 100, 160 and 190 fish.
 
 There are three shows, with one, two and three colors of lamp. The browser keeps the season in hand
-and your best tallies. A page that's closed during the parade comes back to just before it. One tab
-plays at a time: when it saves, any other goes back to the opening screen, and can continue from
-there. The fish wait while a dialog is open.
+and your best tallies. One tab plays at a time: when it saves, any other goes back to the opening
+screen, and can continue from there. The fish wait while a dialog is open.
 
-## Questions for the owner
+A season has one parade. After a reload or a closed page, or in a second tab, it's continued from at
+most half a second before it stopped, and every lamp and treat stays as you left it. The opening
+screen holds still until then. A rehearsal isn't continued, and nor is a parade that has ended.
 
-- **Should a reload during the parade give another try?** It does, with any treats that the parade
-  used, so a player can retry until the tally is good. Counting the parade as held once it starts
-  would stop that, but a crash or a closed tab would then cost the whole season.
-- **Should boldness cost more?** The boldest leaders do stray, but it seldom matters. With the
-  practiced keeper and six schools, they brought home 196 on average in the matinee, 193 in the duet
-  and 176 in the gala. Leaders of boldness 70 brought 191, 183 and 190.
+- If the browser has no room to save a parade, the page says so and the parade goes on. The saved
+  season is removed, so a reload then loses it rather than giving a second try.
+- A browser that's killed outright may not have written its last minute of saves to disk, and comes
+  back with an earlier one.
 
 ## The rules, and how they're checked
 
@@ -42,7 +41,8 @@ there. The fish wait while a dialog is open.
 | Untrained fish steer only by nearby fish and obstacles. | On every tick, a fish moves by the fish and obstacles of its own tank alone. An untrained one moves just as it would with no lamps, and in the big tank it stays untrained. Taking away the fish that are out of its sight changes nothing. No move ends beyond the glass. | Which way neighbors, rims and the glass turn it, and from how far. That a fish is put in the water when it's netted or released, and that its position stays a number. |
 | A trained fish weighs its remembered lamp against the school. | On every tick, it heeds only its own tank's lamps, and of those only the lit ones of its color. With none, it swims as it would in the dark. The lamp that it picks is the nearest of them. That lamp's weight is always more than nothing and less than everything, and never falls as boldness or the lesson grows. | That it steers for the lamp that it picked, and takes that weight from the school's. That bold fish lead and stray, and shy ones stay. |
 | Each sardine counts once, and only after every hoop in order. | Every run starts from the line-up, with nobody counted. Nobody is in the side tank during it, and the keeper can't move a fish or touch the tally. On every tick, a fish moves on by one hoop just when its move passes its next hoop, which takes crossing in the direction of the arrow. The total is the number of fish that have passed them all, and going round again adds nothing. | That a crossing passes just when it's between the rims. That the line-up is in front of the first hoop. |
-| Runs are timed, and there's one parade, on the last day. | A run's clock starts full, loses one tick with each move of the fish, and stops early only if they're all home or the keeper finishes. After that, no tick changes its tally. A parade only starts on the last day, only by the keeper starting it, nothing starts after it, and its tally is then final. | That 30 ticks take a second on the page, and that a dialog pauses them. That a finished season can't be continued, even in another tab, and that one closed during its parade can. |
+| Runs are timed, and there's one parade, on the last day. | A run's clock starts full, loses one tick with each move of the fish, and stops early only if they're all home or the keeper finishes. After that, no tick changes its tally. A parade only starts on the last day, only by the keeper starting it, nothing starts after it, and its tally is then final. | That 30 ticks take a second on the page, and that a dialog pauses them. That a finished season can't be continued, even in another tab. |
+| An interrupted parade goes on from where it stopped. | A saved parade that's opened is under way, so it can't be started again, and has just the season, the clock and the hoops passed that were saved. A snapshot of a parade is resumed with its fish, hoops, clock, lamps, food and lessons unchanged, so long as it passes the check on where fish, lamps and food can be. | That a real parade always passes that check, and comes back the same from JSON. That one that breaks the rules is ignored. When it's saved, that one tab has it at a time, and that only that tab's tally is recorded. |
 | Five pupils a day. | A fish only takes up a new color in the side tank. A fish that has bitten there has used one of the day's places, and no food is waiting when a fish is netted. At most five fish have a used place, and only the night gives back a used place or a treat. A fish in the school can be netted just when there's a place for it, no run is on and the parade is still to come. | That a reload before the parade gives back neither a place nor a treat. |
 | Lessons fade without rewards. | A lesson changes only by a bite, a let-down or a night. A bite adds 20, up to 100, and a new color starts from nothing. It uses up a crumb that's in reach in the fish's own tank, and no fish passes up one that it wants. A let-down costs 1, once a second, just when a fish in the big tank is in the glow of its lamp and no food of its color is in that glow. A fish that wasn't fed that day loses 35 overnight, and one that was loses nothing. Only a treat puts food in the big tank, the keeper can't move it or make it last, and no food lasts the night. | How crumbs spread, so that a treat stays in its lamp's glow until it dissolves. That a lesson, and who has been fed, outlast a reload. |
 
@@ -69,6 +69,7 @@ also cover methods that are added later. They stop short of these:
 
 - site/src/rules has the game, with no vars or views. Start with steering, season and tally, which
   aquarium puts together.
+- site/src/rules/snapshot.stet has what's kept of a parade.
 - site/src/game.stet has the state and the clock, and logbook.stet has what's saved.
 - site/src/paint draws the tanks, and site/src/views has the controls.
 

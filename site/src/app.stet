@@ -49,11 +49,13 @@ view Page() {
           <p id="advice" role="status">
             if game.is_playing {
               {advice(game.aquarium)}
+            } else if game.offers_parade {
+              "The parade has begun, and will go on from where it stopped."
             } else {
               "A practiced keeper is rehearsing."
             }
           </p>
-          if game.aquarium.run is some(run) { <Scoreboard run={run}/> }
+          if game.aquarium.run is some(run) and not game.offers_parade { <Scoreboard run={run}/> }
         </div>
         <div class="glass"><MainTank/><Night/></div>
         if game.is_playing { <Switchboard/> }

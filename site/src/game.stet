@@ -8,9 +8,12 @@ import ./rules/lesson { Hue, gain_per_bite }
 import ./rules/run { Occasion }
 import ./rules/sardine { Id, Temper }
 import ./rules/show { Show }
-import ./rules/swimmer { tick_seconds }
+import ./rules/swimmer { tick_seconds, ticks_a_second }
 import ./rules/vector { Vector }
 import ./sound
+
+// A parade is saved this often, and whenever its lamps, lessons or treats change.
+const ticks_between_saves = ticks_a_second / 2
 
 pub type Overlay = roster | help
 
@@ -39,7 +42,15 @@ pub live final_tally = if @aquarium.has_paraded() and not @is_running {
   none
 }
 
+pub live offers_parade = not @is_playing and logbook.bookmark?.parade is not none
+
 live lamp_places = @aquarium.main.lamps.map(lamp => lamp.position)
+
+live parade_stage = if @aquarium.has_paraded() {
+  some((@aquarium.ticks / ticks_between_saves, @aquarium.main.lamps))
+} else {
+  none
+}
 
 fn opening_display() -> Aquarium { keeper.rehearsing(:duet, 1) }
 
@@ -54,7 +65,7 @@ task keep_time {
     // A hidden tab gets no frames, so a long gap counts as a short one.
     seconds = min(now - last_frame, 250.0) / 1000.0
     last_frame = now
-    if is_covered() { continue }
+    if is_covered() or @offers_parade { continue }
     @time += seconds
     @lag += seconds
     while @lag >= tick_seconds {
@@ -92,12 +103,12 @@ fn tick() {
 
 pub fn show_overlay(chosen: Overlay?) { @overlay = chosen }
 
-pub fn resume(saved: Bookmark) {
-  @aquarium = Aquarium(saved.show, saved.season)
-  for index, place in saved.lamp_places { @aquarium.hang_lamp(index, place) }
-  @aquarium.release_all()
+pub fn resume() {
+  logbook.catch_up()
+  @aquarium = logbook.bookmark?.open() else return
   @is_playing = true
   logbook.take_charge()
+  if @is_running { turn_to_tank() }
 }
 
 // Begins a show, but asks first if that would throw away some training.
@@ -120,29 +131,38 @@ pub action choose_show(show: Show) {
 }
 
 // Once another tab has saved, this one's season is out of date. A final tally can stay on show.
-task step_aside {
+task follow_other_tabs {
   run while @is_playing and not logbook.is_in_charge and @final_tally is none
 
+  step_aside()
+}
+
+fn step_aside() {
   toasts.show("The game has moved on in another tab.")
   @aquarium = opening_display()
   @overlay = none
   @is_playing = false
 }
 
-// Nothing is saved during the parade, so a page that's closed then comes back to just before it.
 task save_progress {
-  run while @is_playing and not @aquarium.has_paraded()
-  restart on @season, @lamp_places
+  run while @is_playing and @final_tally is none
+  restart on @season, @lamp_places, @parade_stage
 
-  bookmark = Bookmark { show: @aquarium.show, season: @season, lamp_places: @lamp_places }
+  bookmark = Bookmark {
+    show: @aquarium.show,
+    season: @season,
+    lamp_places: @lamp_places,
+    parade: @aquarium.snapshot(),
+  }
+
   logbook.keep(if @season.has_begun() { bookmark } else { none })
 }
 
 task save_result {
   run while @final_tally is not none
 
-  if @final_tally is some(tally) { logbook.record(@aquarium.show, tally.total()) }
-  logbook.keep(none)
+  tally = @final_tally else return
+  if not logbook.record(@aquarium.show, tally.total()) { step_aside() }
 }
 
 pub fn net(id: Id) {
@@ -176,9 +196,13 @@ pub fn light_next() {
   if @next_lamp is some(next) { @aquarium.light_only(next) }
 }
 
-// The keys and the eyes both need to be on the big tank, which may have been scrolled away.
 pub fn start(occasion: Occasion) {
   @aquarium.start(occasion)
+  turn_to_tank()
+}
+
+// The keys and the eyes both need to be on the big tank, which may have been scrolled away.
+fn turn_to_tank() {
   Window.focus("next-lamp")
   Window.scroll_into_view("advice")
 }

@@ -1,7 +1,13 @@
 // A parade that's interrupted.
+import json
 import random
-import test_tabs { BrowserTab, becomes_true, css, wait }
-import ./helpers { lit_lamps, open_page, show_button, start_parade, start_teaching, teach }
+import test_tabs { BrowserTab, TestColor, becomes_true, css, wait }
+import ./helpers {
+  digits_by_hoops, end_day, lit_lamps, open_page, show_button, start_parade, start_teaching, teach,
+}
+import ./logbook { saved_in }
+import ./rules/snapshot { Snapshot }
+import ./rules/swimmer { Swimmer }
 
 with test_tabs
 
@@ -59,6 +65,180 @@ test "a second tab takes a parade over, and once it has ended neither can contin
     expect offer(tab) == ["Start teaching"]
     expect tab.attribute(show_button("Duet"), "data-tip")?.ends_with("Your best is 0.") == true
   }
+}
+
+fn best(tab: BrowserTab) -> Text? {
+  tip = try tab.attribute(show_button("Matinee"), "data-tip")
+  try tip.cut_text("Your best is ").1
+}
+
+// Changes the saved parade, as another tab or a hand might.
+fn edit_parade(tab: BrowserTab, change: fn(edit Snapshot), is_heard: Bool = true) {
+  var saved = saved_in(tab) else panic("a parade is saved")
+  if edit saved.parade is some(moment) { change(edit moment) }
+  tab.store(:local, "sardines.progress", "\{\"bookmark\":{json.encode(saved)}}", is_heard: is_heard)
+}
+
+test "the counts at the hoops are kept, and the fish that then pass the last make up the tally" {
+  set_time_limit(3m)
+  tab = start_teaching()
+  start_parade(tab)
+  edit_parade(tab, (edit moment) => moment.passed = List.filled(200, 2))
+  tab.click("Continue the Matinee parade")
+  wait(1s)
+  tab.reload()
+  tab.click("Continue the Matinee parade")
+  expect digits_by_hoops(tab) == [3, 3, 0]
+
+  // These fish are put just in front of the last hoop, so that 40 of them pass it twice.
+  last = Show.matinee.hoops()[2]
+  for count in [40, 150] {
+    edit_parade(
+      tab,
+      (edit moment) => for id in 0..count {
+        position = last.center - last.facing + last.facing.sideways() * (F64(id - 75) * 0.5)
+        moment.swimmers[id] = Swimmer { position, heading: last.facing }
+      },
+    )
+
+    tab.click("Continue the Matinee parade")
+    wait(750ms)
+  }
+
+  tab.click("Finish")
+  expect tab.texts(css(".funnel b")) == ["200", "200", "150"] and best(tab) == "150."
+}
+
+test "a parade that ends at the bell is recorded, and can't be continued" {
+  set_time_limit(120s)
+  tab = start_teaching()
+  start_parade(tab)
+  edit_parade(tab, (edit moment) => {
+    moment.ticks_left = 20
+    for id in 0..120 { moment.passed[id] = 3 }
+  })
+
+  tab.click("Continue the Matinee parade")
+  wait(1s)
+  expect tab.is_focused("The final tally")
+  tab.reload()
+  expect offer(tab) == ["Start teaching"] and best(tab) == "120."
+}
+
+test "a tab that hasn't heard that its parade was taken over can't end it, or set a record" {
+  set_time_limit(120s)
+  tab = start_teaching()
+  start_parade(tab)
+  wait(1s)
+  edit_parade(tab, (edit moment) => moment.ticks_left = 900, is_heard: false)
+  tab.click("Finish")
+  expect offer(tab) == ["Continue the Matinee parade"] and best(tab) is none
+}
+
+test "a tab that hasn't heard the latest save goes on from that one" {
+  set_time_limit(120s)
+  tab = start_teaching()
+  start_parade(tab)
+  tab.reload()
+  edit_parade(tab, (edit moment) => moment.ticks_left = 900, is_heard: false)
+  tab.click("Continue the Matinee parade")
+  expect clock(tab) == 30
+}
+
+test "a saved parade that breaks the rules is ignored, and its season gets no other" {
+  set_time_limit(120s)
+  tab = start_teaching()
+  start_parade(tab)
+  edit_parade(tab, (edit moment) => moment.ticks_left = 5000)
+  tab.reload()
+  tab.click("Start teaching")
+  expect tab.is_visible("Day 1 of 2")
+}
+
+test "a new season asks first, during a parade or while one waits" {
+  set_time_limit(120s)
+  tab = start_teaching()
+  start_parade(tab)
+  if each(true, false) { tab.reload() }
+  tab.click(show_button("Gala"))
+  tab.click("Cancel")
+  expect saved_in(tab)?.parade is not none
+  wait(1s)
+  tab.click(show_button("Gala"))
+  tab.click("Start afresh")
+  expect tab.is_visible("Day 1 of 4") and saved_in(tab) is none
+}
+
+test "nothing moves while a parade waits, and on a phone it goes on with the tank in view" {
+  set_time_limit(120s)
+  tab = start_teaching()
+  start_parade(tab)
+  tab.resize(390, 600)
+  tab.reload()
+  wait(250ms)
+  (picture, saved) = (water(tab), saved_in(tab))
+  wait(2s)
+  expect water(tab) == picture and saved_in(tab) == saved and tab.count(css("#clock")) == 0
+  tab.click("Continue the Matinee parade")
+  wait(1s)
+  expect water(tab) != picture and tab.is_focused("Next lamp")
+  box = tab.bounding_box(css("#main-tank"))
+  expect box.y >= 0.0 and box.y + box.height <= 600.0
+}
+
+// Some points across the line-up.
+fn water(tab: BrowserTab) -> List<TestColor> {
+  List.filled_by(10, i => helpers.color_in_tank(tab, 100.0 + 10.0 * F64(i), 400.0))
+}
+
+test "a season that was saved before parades were still opens, and a rehearsal isn't continued" {
+  set_time_limit(120s)
+  tab = open_page()
+  leader = `{"boldness":79,"lesson":{"hue":"amber","strength":100},"was_rewarded":false}`
+  school = leader + `,{"boldness":60,"was_rewarded":false}`.repeat(199)
+  tab.store(
+    :local,
+    "sardines.progress",
+    `{"bookmark":{"show":"matinee","season":{"sardines":[`
+      + school
+      + `],"last_day":2,"day":2,"pupils":[],"treats":3},`
+      + `"lamp_places":[{"x":560,"y":190},{"x":1060,"y":290},{"x":640,"y":560}]}}`,
+  )
+  tab.reload()
+  tab.click("Continue the Matinee, day 2")
+  tab.click("Rehearse")
+  wait(1s)
+  tab.reload()
+  tab.click("Continue the Matinee, day 2")
+  expect not tab.is_visible("Finish") and tab.count(css("#clock")) == 0
+  tab.click("Start the parade")
+  expect clock(tab) == 40
+}
+
+test "a parade that can't be saved goes on, and a reload doesn't start it again" {
+  set_time_limit(120s)
+  tab = start_teaching()
+  end_day(tab)
+  tab.set_storage_full(true)
+  start_parade(tab)
+  wait(2s)
+  expect clock(tab) is 38 | 39
+  tab.click(show_button("Gala"))
+  tab.click("Cancel")
+  tab.reload()
+  expect offer(tab) == ["Start teaching"]
+}
+
+test "a parade whose end can't be saved can't be continued either" {
+  set_time_limit(120s)
+  tab = start_teaching()
+  start_parade(tab)
+  wait(1s)
+  tab.set_storage_full(true)
+  tab.click("Finish")
+  expect tab.is_visible("The final tally")
+  tab.reload()
+  expect offer(tab) == ["Start teaching"]
 }
 
 // What the keeper has done in a parade, which no interruption may undo.

@@ -1,14 +1,39 @@
 // What the browser keeps between visits: the season in hand, and the best tally for each show.
 import json { Json }
+import page
 import storage
+import ./rules/aquarium { Aquarium }
 import ./rules/season { Season }
 import ./rules/show { Show }
+import ./rules/snapshot { Snapshot }
 import ./rules/vector { Vector }
 
-pub data Bookmark { show: Show, season: Season, lamp_places: List<Vector> = [] }
+const progress_key = "sardines.progress"
+
+pub data Bookmark {
+  show: Show,
+  season: Season,
+  lamp_places: List<Vector> = [],
+  parade: Snapshot? = none,
+}
+
 pub Bookmark is Json
 
-data Progress { bookmark: Bookmark? = none }
+// The game as it was left, or none if its parade breaks the rules.
+pub fn Bookmark.open(self) -> Aquarium? {
+  // A season whose parade has begun never comes back to before it.
+  claim if result is some(opened) { opened.has_paraded() == (@parade is not none) }
+
+  if @parade is some(moment) { return Aquarium.resumed(@show, @season, moment) }
+  var aquarium = Aquarium(@show, @season)
+  for index, place in @lamp_places { aquarium.hang_lamp(index, place) }
+  aquarium.release_all()
+  aquarium
+}
+
+// A tab only hears of a save that changes something. `parading_tab` makes sure that taking over a
+// parade does, even before a fish has moved.
+data Progress { bookmark: Bookmark? = none, parading_tab: Text? = none }
 Progress is Json
 
 data Records { best: Map<Show, Int> = Map() }
@@ -17,23 +42,41 @@ Records is Json
 // Only the tab where the player last began or continued a season may save, so that one with an
 // older season, or with none, can't write over the latest.
 pub var is_in_charge = false
+var this_tab = page.uuid()
 
-live progress =
-  storage.slot("sardines.progress", Progress {}, on.outside_change: @is_in_charge = false)
+live progress = storage.slot(progress_key, Progress {}, on.outside_change: @is_in_charge = false)
 
 live records = storage.slot("sardines.records", Records {})
 
-pub live bookmark = @progress.value.bookmark
+pub live bookmark = if @progress.value.bookmark is some(saved) and saved.open() is not none {
+  saved
+} else {
+  none
+}
+
 pub live best = @records.value.best
 
 pub fn take_charge() { @is_in_charge = true }
 
+// A tab may not have heard what the others have saved, if that was just now or it was frozen.
+pub fn catch_up() { @progress.read_again() }
+
 pub fn keep(latest: Bookmark?) {
-  // A tab that was frozen hasn't heard what the others saved meanwhile.
-  @progress.read_again()
-  if @is_in_charge { @progress.set(Progress { bookmark: latest }) }
+  catch_up()
+  if not @is_in_charge { return }
+  parading_tab = if latest?.parade is not none { @this_tab } else { none }
+  @progress.set(Progress { bookmark: latest, parading_tab })
+
+  // Once a parade has begun or ended, an older save would give it a second try.
+  if @progress.has_failed and (latest is none or parading_tab is not none) {
+    _ = Storage.set(:local, progress_key, none)
+  }
 }
 
-pub fn record(show: Show, total: Int) {
+// Ends the season with its tally. Returns false if another tab had taken the parade over.
+pub fn record(show: Show, total: Int) -> Bool {
+  keep(none)
+  if not @is_in_charge { return false }
   @records.change(it => it.best[show] = max(total, it.best.get(show) else 0))
+  true
 }

@@ -72,19 +72,20 @@ test "a reload doesn't give a treat back, or forget who has been fed today" {
   expect teams(tab) == ["3 amber, strength 100", "1 will fade tonight", "No fish knows rose"]
 }
 
-test "a page that's closed during the parade comes back to just before it, with no record" {
+test "a page that's closed during the parade keeps what its lessons have lost, and sets no record" {
   set_time_limit(120s)
   tab = start_teaching()
   teach(tab, 2)
   end_day(tab)
   tab.click("Start the parade")
 
-  // By now the leaders have waited at their lamp, and lost some strength that mustn't be saved.
+  // By now the leaders have waited at their lamp, and lost some strength.
   expect becomes_true(20s, () => teams(tab) != ["2 amber, strength 100"])
+  faded = teams(tab)
   tab.reload()
   expect tab.attribute(show_button("Matinee"), "data-tip") == "3 hoops, 1 color, 2 days."
-  tab.click("Continue the Matinee, day 2")
-  expect teams(tab) == ["2 amber, strength 100"] and tab.is_enabled("Start the parade")
+  tab.click("Continue the Matinee parade")
+  expect teams(tab) == faded and tab.is_disabled("Start the parade")
 }
 
 test "a tab steps aside when another saves, and can take the season up from there" {

@@ -14,8 +14,12 @@ pub view Welcome() {
     </ol>
     <p class="muted">"In this school, only the ten colored fish have had a lesson."</p>
     if logbook.bookmark is some(saved) {
-      <button class="primary" on.click={game.resume(saved)}>
-        "Continue the {saved.show.title}, day {saved.season.day}"
+      <button class="primary" on.click={game.resume()}>
+        if saved.parade is none {
+          "Continue the {saved.show.title}, day {saved.season.day}"
+        } else {
+          "Continue the {saved.show.title} parade"
+        }
       </button>
     } else {
       <button class="primary" on.click={game.choose_show(:matinee)}>"Start teaching"</button>
