@@ -34,6 +34,10 @@ screen holds still until then. A rehearsal isn't continued, and nor is a parade 
 - A browser that's killed outright may not have written its last minute of saves to disk, and comes
   back with an earlier one.
 
+The keyboard keeps its place. A button that can't be used any more keeps the focus and does nothing,
+though Tab skips it. One that's replaced hands the focus on, and after one that just goes, it moves
+to the list of pupils or the start of the side panel.
+
 ## The rules, and how they're checked
 
 | Rule | Proved | Only tested |
@@ -52,8 +56,8 @@ also cover methods that are added later. They stop short of these:
 - **The numbers.** The claims share the code's constants, such as 20, 35, and how far a fish sees or
   a lamp glows, and its arithmetic on vectors. Tests pin the values.
 - **The page.** Which method a control calls, and what's saved by one tab or two, are only tested.
-  Page tests in Chromium play lessons, nights and a whole matinee, and read back the figures. No
-  test listens to the sound.
+  Page tests in Chromium play lessons, nights and a whole matinee, and read back the figures. So is
+  the focus, by pressing each button of eight screens from the keyboard. No test listens to the sound.
 - **The picture.** It's proved that a tank's list of fish to draw has just its own, and that a count
   painted by a hoop is that hoop's. The second relies on Stet's experimental model of a page. That
   they reach the canvas is only tested, by the pixels of the lamps, a hoop, the school and the counts,
@@ -71,6 +75,8 @@ also cover methods that are added later. They stop short of these:
   aquarium puts together.
 - site/src/rules/snapshot.stet has what's kept of a parade.
 - site/src/game.stet has the state and the clock, and logbook.stet has what's saved.
+- site/src/keys.stet has the keys and the focus. A button that replaces another has the same id, and
+  one that can be unavailable is a views/button.stet `Button`, and never `disabled`.
 - site/src/paint draws the tanks, and site/src/views has the controls.
 
 The page uses Stet's look, data table, dialogs, toasts, tooltips, shortcuts, gestures and icons. It

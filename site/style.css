@@ -69,6 +69,15 @@ canvas.pointing { cursor: pointer; }
 .grow { flex: 1; }
 .bulb { flex: none; width: 0.6rem; height: 0.6rem; border-radius: 50%; background: currentColor; box-shadow: 0 0 7px; }
 
+/* The look fades a whole button that can't be used, which would fade its focus ring too. */
+button[aria-disabled="true"]:focus-visible {
+  opacity: 1;
+  color: color-mix(in srgb, var(--foreground) 50%, transparent);
+  background: color-mix(in srgb, var(--secondary) 50%, transparent);
+}
+
+.calendar h2:focus-visible, .pupils:focus-visible { outline: 2px solid var(--ring); outline-offset: 3px; border-radius: 4px; }
+
 .playbill { display: flex; gap: 0.25rem; }
 .playbill button { gap: 0.4rem; }
 .playbill [aria-current="true"] { color: var(--foreground); background: var(--secondary); }
@@ -92,7 +101,7 @@ canvas.pointing { cursor: pointer; }
 .switch[aria-pressed="true"] { background: currentColor; box-shadow: 0 0 14px -1px; }
 .switch[aria-pressed="true"] span { color: #10202a; }
 
-.calendar h2 { font: 500 1.35rem var(--font-heading); }
+.calendar h2 { margin-right: auto; font: 500 1.35rem var(--font-heading); }
 .teams { display: grid; gap: 0.1rem; margin: 0; padding: 0; list-style: none; font-size: 0.83rem; }
 .teams li { display: flex; align-items: center; gap: 0.5rem; margin: 0; }
 .teams small { margin-left: auto; font-size: 0.75rem; }
@@ -129,7 +138,7 @@ canvas.pointing { cursor: pointer; }
 .classroom .glass { border-radius: 9px; box-shadow: 0 0 0 1px #5fb4d044; }
 .vacancy { position: absolute; inset: 0; display: grid; place-content: center; color: #a9cfdd; font: italic 1.05rem var(--font-heading); }
 
-.pupils { display: grid; gap: 2px; margin: 0; padding: 0; list-style: none; outline: none; }
+.pupils { display: grid; gap: 2px; margin: 0; padding: 0; list-style: none; }
 .pupils li { display: grid; align-items: center; height: 1.85rem; margin: 0; padding-left: 0.5rem; border-radius: 7px; }
 .pupil { grid-template-columns: 7.4rem 1fr auto; gap: 0.25rem; background: #12303f; white-space: nowrap; }
 .pupil.away { background: none; }

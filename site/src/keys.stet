@@ -1,4 +1,5 @@
-// The keyboard. Each key does what one of the switchboard's buttons does.
+// The keyboard, and its focus. Each key does what one of the switchboard's buttons does.
+import browser
 import widgets/shortcuts { Command }
 import ./game
 
@@ -30,4 +31,32 @@ pub fn press(event: KeyEvent) {
     :treat => game.drop_treat()
     :lamp(index) => game.switch_lamp(index)
   }
+}
+
+// When the focused element goes, the one that now has its id takes the focus. If there's none, and
+// nothing else has taken it, the start of the side panel does.
+task keep_focus {
+  loop {
+    held = document.active_element
+
+    // Nothing matches while the window is in the background, so look again when it comes back.
+    await race(() => await Window.wait_for_match(":focus"), () => await Window.wait_for(["focus"]))
+    await next_draw()
+    gone = held else continue
+    holder = document.active_element else continue
+    if gone.is_connected { continue }
+
+    // The focus may have fallen to the list or the page that's round the heir.
+    if document.get_element_by_id(gone.id) is some(heir) and holder.contains(heir) {
+      give_focus(heir)
+    } else if holder.tag_name == "BODY"
+        and document.get_element_by_id("panel-start") is some(start) {
+      give_focus(start)
+    }
+  }
+}
+
+// Scrolling could take a phone away from the tank.
+fn give_focus(element: Element) {
+  if element.as<HTMLElement>() is some(target) { target.focus(prevent_scroll: true) }
 }

@@ -193,9 +193,9 @@ pub fn saved_in(tab: BrowserTab) -> Bookmark? {
 fn choices_in(tab: BrowserTab) -> List<Text> {
   questions = tab.texts(css(".confirm-buttons button"))
   if not questions.is_empty() { return questions.reversed() }
-  labels = tab.texts(css(".welcome button, .calendar button:enabled, .verdict button"))
+  labels = tab.texts(css(`.welcome button, .calendar [aria-disabled="false"], .verdict button`))
     + tab.texts(css(".run")).filter(label => label == "Finish")
-  nets: List<Text> = if tab.count(css(`[aria-label="Net a shy fish"]:enabled`)) > 0 {
+  nets: List<Text> = if tab.is_visible("Net a shy fish") and tab.is_enabled("Net a shy fish") {
     ["Net a shy fish"]
   } else {
     []

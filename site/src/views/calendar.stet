@@ -4,8 +4,10 @@ import widgets/dialog
 import ../game
 import ../rules/report { Leaders }
 import ../rules/season { pupils_a_day }
+import ./button { Button }
 
 live is_last_day = game.season.day == game.season.last_day
+live can_move_on = game.can_prepare and not game.sleep_overnight.running
 live teams = game.aquarium.show.hues().map(hue => report.leaders(game.season, hue))
 
 action start_parade() {
@@ -27,26 +29,24 @@ action start_parade() {
 pub view Calendar() {
   <section class="panel calendar" aria-label="The day">
     <div class="controls">
-      <h2 class="grow">"Day {game.season.day} of {game.season.last_day}"</h2>
+      <h2 id="panel-start" tabindex="-1">"Day {game.season.day} of {game.season.last_day}"</h2>
       if @is_last_day {
-        <button
+        <Button
+          id="move-on"
           class.primary={
             game.season.pupils.count(pupil => not pupil.is_in_side_tank) == pupils_a_day
           }
-          disabled={not game.can_prepare or game.sleep_overnight.running}
-          on.click={start_parade()}
+          is_available={@can_move_on}
+          on.press={start_parade()}
         >
           <Icon name={icons.party_popper}/>
           "Start the parade"
-        </button>
+        </Button>
       } else {
-        <button
-          disabled={not game.can_prepare or game.sleep_overnight.running}
-          on.click={game.sleep_overnight()}
-        >
+        <Button id="move-on" is_available={@can_move_on} on.press={game.sleep_overnight()}>
           <Icon name={icons.moon}/>
           "End the day"
-        </button>
+        </Button>
       }
     </div>
     <ul class="teams" aria-label="Trained fish">

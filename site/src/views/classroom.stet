@@ -8,6 +8,7 @@ import ../rules/names { name_of }
 import ../rules/sardine { Temper, temper_of }
 import ../rules/season { Pupil, pupils_a_day }
 import ../rules/vector { at }
+import ./button { Button }
 import ./meter { Meter }
 
 live is_in_use = not game.aquarium.netted().is_empty()
@@ -49,9 +50,9 @@ pub view Classroom() {
       <div class="segmented" role="group" aria-label="Lamp to teach">
         for hue in game.aquarium.show.hues() { <HueButton hue={hue}/> }
       </div>
-      <button class="small grow" disabled={not @is_in_use} on.click={game.feed_by_hand()}>
+      <Button class="small grow" is_available={@is_in_use} on.press={game.feed_by_hand()}>
         "Feed"
-      </button>
+      </Button>
     </div>
     <ol class="pupils" aria-label="Today's pupils" tabindex="-1">
       for pupil in game.season.pupils key pupil.id { <PupilRow pupil={pupil}/> }
@@ -60,16 +61,16 @@ pub view Classroom() {
     <div class="controls" role="group" aria-label="Net a fish">
       <span class="muted">"Net"</span>
       for temper in Temper.all {
-        <button
+        <Button
           class="small grow"
           aria-label="Net a {temper.name} fish"
-          disabled={
-            not game.can_prepare or @places_left == 0 or game.season.newcomer(temper) is none
+          is_available={
+            game.can_prepare and @places_left > 0 and game.season.newcomer(temper) is not none
           }
-          on.click={game.net_newcomer(temper)}
+          on.press={game.net_newcomer(temper)}
         >
           {temper.label}
-        </button>
+        </Button>
       }
       <button
         class="small"
@@ -80,9 +81,9 @@ pub view Classroom() {
         "Roster"
       </button>
     </div>
-    <button disabled={not @is_in_use} on.click={game.release_all()}>
+    <Button is_available={@is_in_use} on.press={game.release_all()}>
       "Return them to the school"
-    </button>
+    </Button>
   </section>
 }
 
@@ -102,6 +103,7 @@ view PupilRow(pupil: Pupil) {
     <Meter lesson={@fish.lesson}/>
     if pupil.is_in_side_tank {
       <button
+        id="pupil-{pupil.id}"
         class="ghost icon small"
         aria-label="Return {@name}"
         data-tip="Return to the school"
@@ -110,15 +112,16 @@ view PupilRow(pupil: Pupil) {
         <Icon name={icons.log_out}/>
       </button>
     } else {
-      <button
+      <Button
+        id="pupil-{pupil.id}"
         class="ghost icon small"
         aria-label="Net {@name} again"
         data-tip="Net again"
-        disabled={not game.can_prepare}
-        on.click={game.net(pupil.id)}
+        is_available={game.can_prepare}
+        on.press={game.net(pupil.id)}
       >
         <Icon name={icons.undo_2}/>
-      </button>
+      </Button>
     }
   </li>
 }

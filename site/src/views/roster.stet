@@ -7,6 +7,7 @@ import ../game
 import ../rules/names { name_of }
 import ../rules/sardine { Id, temper_of }
 import ../rules/season { pupils_a_day }
+import ./button { Button }
 import ./meter { Meter }
 
 data Entry { id: Int, name: Text, boldness: Int, lamp: Text, strength: Int }
@@ -69,14 +70,14 @@ view Cell(id: Id, field: Str) {
     "name" => <b>{name_of(id)}</b>
     "boldness" => "{temper_of(@fish.boldness).label} {@fish.boldness}"
     "strength" => <Meter lesson={@fish.lesson}/>
-    else => <button
+    else => <Button
       class="small"
       class.primary={@is_netted}
       aria-label="{if @is_netted { "Put back" } else { "Net" }} {name_of(id)}"
-      disabled={not game.can_prepare or not game.season.has_place_for(id)}
-      on.click={if @is_netted { game.release(id) } else { game.net(id) }}
+      is_available={game.can_prepare and game.season.has_place_for(id)}
+      on.press={if @is_netted { game.release(id) } else { game.net(id) }}
     >
       if @is_netted { "Put back" } else { "Net" }
-    </button>
+    </Button>
   }
 }

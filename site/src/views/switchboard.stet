@@ -3,6 +3,7 @@ import icons { Icon }
 import ../game
 import ../rules/keeper
 import ../rules/vector { at }
+import ./button { Button }
 
 // How far one press of an arrow key moves a lamp.
 const nudge = 10.0
@@ -29,35 +30,40 @@ pub view Switchboard() {
         </button>
       }
     </div>
-    <button
+    <Button
       id="next-lamp"
       class="grow"
       class.primary={@is_time_to_change}
       aria-label="Next lamp"
-      disabled={game.next_lamp is none}
-      on.click={game.light_next()}
+      is_available={game.next_lamp is not none}
+      on.press={game.light_next()}
     >
       <Icon name={icons.lightbulb}/>
       "Next lamp"
       if game.is_running { <kbd class="wide-only">"Space"</kbd> }
-    </button>
-    <button
+    </Button>
+    <Button
       data-tip="Rewards the trained fish at each lit lamp"
       data-tip-keys="T"
-      disabled={not game.aquarium.can_treat()}
-      on.click={game.drop_treat()}
+      is_available={game.aquarium.can_treat()}
+      on.press={game.drop_treat()}
     >
       <Icon name={icons.shrimp}/>
       "Treat ({game.season.treats} left)"
-    </button>
+    </Button>
     if game.is_running {
-      <button class="run" on.click={game.finish()}>
+      <button id="run" class="run" on.click={game.finish()}>
         <Icon name={icons.flag}/>"Finish"
       </button>
     } else {
-      <button class="run" disabled={not game.can_prepare} on.click={game.start(:rehearsal)}>
+      <Button
+        id="run"
+        class="run"
+        is_available={game.can_prepare}
+        on.press={game.start(:rehearsal)}
+      >
         <Icon name={icons.play}/>"Rehearse"
-      </button>
+      </Button>
     }
   </section>
 }

@@ -14,7 +14,13 @@ table headline(total: Int) -> Str {
 pub view Verdict(tally: Tally) {
   live total = tally.total()
 
-  <section class="panel verdict" aria-label="The final tally" tabindex="-1" autofocus>
+  <section
+    id="panel-start"
+    class="panel verdict"
+    aria-label="The final tally"
+    tabindex="-1"
+    autofocus
+  >
     <Stars total={@total}/>
     <h2>{headline(@total)}</h2>
     <p><b>"{@total} of {school_size}"</b>" passed every hoop in order."</p>

@@ -14,7 +14,7 @@ pub view Welcome() {
     </ol>
     <p class="muted">"In this school, only the ten colored fish have had a lesson."</p>
     if logbook.bookmark is some(saved) {
-      <button class="primary" on.click={game.resume()}>
+      <button id="panel-start" class="primary" on.click={game.resume()}>
         if saved.parade is none {
           "Continue the {saved.show.title}, day {saved.season.day}"
         } else {
@@ -22,7 +22,9 @@ pub view Welcome() {
         }
       </button>
     } else {
-      <button class="primary" on.click={game.choose_show(:matinee)}>"Start teaching"</button>
+      <button id="panel-start" class="primary" on.click={game.choose_show(:matinee)}>
+        "Start teaching"
+      </button>
     }
   </section>
 }
