@@ -55,9 +55,13 @@ also cover methods that are added later. They stop short of these:
 
 - **The numbers.** The claims share the code's constants, such as 20, 35, and how far a fish sees or
   a lamp glows, and its arithmetic on vectors. Tests pin the values.
-- **The page.** Which method a control calls, and what's saved by one tab or two, are only tested.
-  Page tests in Chromium play lessons, nights and a whole matinee, and read back the figures. So is
-  the focus, by pressing each button of eight screens from the keyboard. No test listens to the sound.
+- **The page.** Which method a control calls, what's saved by one tab or two, and where the focus
+  goes are only tested. Page tests in Chromium play lessons, nights and a whole matinee, and read
+  back the figures. They interrupt parades at random, and press every button of eight screens from
+  the keyboard.
+- **The sound.** It's proved that no note is sent to the speaker while Sound is off, which relies on
+  Stet's experimental model of a page. A test counts the notes, but none hears what the browser makes
+  of them.
 - **The picture.** It's proved that a tank's list of fish to draw has just its own, and that a count
   painted by a hoop is that hoop's. The second relies on Stet's experimental model of a page. That
   they reach the canvas is only tested, by the pixels of the lamps, a hoop, the school and the counts,

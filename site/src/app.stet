@@ -18,6 +18,11 @@ import ./views/switchboard { Switchboard }
 import ./views/verdict { Verdict }
 import ./views/welcome { Welcome }
 
+// Sound that's off stays silent, whatever asks for a note.
+claim before sound.Speaker.play(_, _) { sound.is_on }
+
+with sound.Speaker = sound.WebAudio {}
+
 view Page() {
   <div class="page dark" on.keydown={keys.press(event)}>
     <header>
