@@ -1,5 +1,5 @@
 import random
-import test_tabs { TestColor, css, wait }
+import test_tabs { BoundingBox, TestColor, css, wait }
 import ../helpers { click_in_tank, color_in_tank, end_day, lit_lamps, show_button, start_teaching }
 import ../logbook { saved_in }
 import ../rules/show { Show }
@@ -99,5 +99,37 @@ test "the arrow keys take any lamp to where it could be dragged, and move no oth
       saved = saved_in(tab) else panic("a night is saved")
       for j, place in saved.lamp_places { expect place.distance_to(places[j]) < 0.001 }
     }
+  }
+}
+
+test "at 1366 by 650, the Gala's controls are on one row, in a run or out of one" {
+  set_time_limit(120s)
+  tab = start_teaching()
+  tab.resize(1366, 650)
+  tab.click(show_button("Gala"))
+  if each(false, true) { tab.click("Rehearse") }
+  boxes = tab.bounding_boxes(css(".switchboard button"))
+  expect boxes.size == 9 and boxes.all(box => box.y == boxes[0].y)
+  expect not tab.overflows_horizontally(css(".switchboard, #next-lamp"))
+}
+
+// The ring reaches 4 pixels beyond the button.
+test "Next lamp's focus ring is well clear of the other buttons, in any layout" {
+  set_time_limit(3m)
+  tab = start_teaching()
+  tab.click(show_button("Gala"))
+  tab.click("Rehearse")
+  for (width, height) in [(1366, 650), (1920, 1080), (1280, 420), (768, 1024), (360, 640)] {
+    tab.resize(width, height)
+    box = tab.bounding_box("Next lamp")
+    clearing = BoundingBox {
+      x: box.x - 11.0,
+      y: box.y - 11.0,
+      width: box.width + 22.0,
+      height: box.height + 22.0,
+    }
+
+    expect tab.bounding_boxes(css(".switchboard button")).count(it => it.overlaps(clearing)) == 1
+    expect not tab.overflows_horizontally(css(".switchboard, #next-lamp"))
   }
 }
