@@ -94,9 +94,14 @@ button[aria-disabled="true"]:focus-visible {
 #total { min-width: 5.5rem; }
 .urgent dd { color: #ff9d8a; }
 
-.switchboard { position: relative; display: flex; flex-wrap: wrap; align-items: center; padding: 0.5rem 0.75rem; }
+.switchboard { position: relative; display: flex; flex-wrap: wrap; align-items: center; gap: 0.75rem; padding: 0.5rem 0.75rem; }
 .switchboard > button { min-height: 2.5rem; }
-.run { min-width: 7.5rem; }
+.run { min-width: 7rem; }
+
+/* Next lamp takes what the others leave, and gives up its hint before the row has to wrap. */
+#next-lamp { container-type: inline-size; min-width: 7rem; padding-inline: 0.125rem; }
+@container (max-width: 8.5rem) { #next-lamp kbd { display: none; } }
+
 .switch { display: grid; place-content: center; width: 2.5rem; height: 2.5rem; font-weight: 700; border: 2px solid; border-radius: 50%; }
 .switch[aria-pressed="true"] { background: currentColor; box-shadow: 0 0 14px -1px; }
 .switch[aria-pressed="true"] span { color: #10202a; }
@@ -173,7 +178,7 @@ dialog.roster { width: min(40rem, 100vw - 1rem); max-width: none; }
   h1 { font-size: 1.4rem; }
   .playbill { order: 1; width: 100%; }
   .playbill button { flex: 1; padding-inline: 0.25rem; }
-  .stage { --controls-height: 12.25rem; }
+  .stage { --controls-height: 12.5rem; }
   .prompt { gap: 0.75rem; min-height: 4.2rem; }
   #advice { font-size: 0.85rem; }
   .scoreboard { gap: 0.5rem; }
