@@ -26,8 +26,8 @@ and your best tallies. One tab plays at a time: when it saves, any other goes ba
 screen, and can continue from there. The fish wait while a dialog is open.
 
 A season has one parade. After a reload or a closed page, or in a second tab, it's continued from at
-most half a second before it stopped, and every lamp and treat stays as you left it. The opening
-screen holds still until then. A rehearsal isn't continued, and nor is a parade that has ended.
+most a second before it stopped, and every lamp and treat stays as you left it. The opening screen
+holds still until then. A rehearsal isn't continued, and nor is a parade that has ended.
 
 - If the browser has no room to save a parade, the page says so and the parade goes on. The saved
   season is removed, so a reload then loses it rather than giving a second try.
@@ -46,7 +46,7 @@ to the list of pupils or the start of the side panel.
 | A trained fish weighs its remembered lamp against the school. | On every tick, it heeds only its own tank's lamps, and of those only the lit ones of its color. With none, it swims as it would in the dark. The lamp that it picks is the nearest of them. That lamp's weight is always more than nothing and less than everything, and never falls as boldness or the lesson grows. | That it steers for the lamp that it picked, and takes that weight from the school's. That bold fish lead and stray, and shy ones stay. |
 | Each sardine counts once, and only after every hoop in order. | Every run starts from the line-up, with nobody counted. Nobody is in the side tank during it, and the keeper can't move a fish or touch the tally. On every tick, a fish moves on by one hoop just when its move passes its next hoop, which takes crossing in the direction of the arrow. The total is the number of fish that have passed them all, and going round again adds nothing. | That a crossing passes just when it's between the rims. That the line-up is in front of the first hoop. |
 | Runs are timed, and there's one parade, on the last day. | A run's clock starts full, loses one tick with each move of the fish, and stops early only if they're all home or the keeper finishes. After that, no tick changes its tally. A parade only starts on the last day, only by the keeper starting it, nothing starts after it, and its tally is then final. | That 30 ticks take a second on the page, and that a dialog pauses them. That a finished season can't be continued, even in another tab. |
-| An interrupted parade goes on from where it stopped. | A saved parade that's opened is under way, so it can't be started again, and has just the season, the clock and the hoops passed that were saved. A snapshot of a parade is resumed with its fish, hoops, clock, lamps, food and lessons unchanged, so long as it passes the check on where fish, lamps and food can be. | That a real parade always passes that check, and comes back the same from JSON. That one that breaks the rules is ignored. When it's saved, that one tab has it at a time, and that only that tab's tally is recorded. |
+| An interrupted parade goes on from where it stopped. | A season that was saved with its parade never opens to before it. Resuming a snapshot gives a parade that's under way, with just the treats, the clock and the hoops passed that it was given. A snapshot can be taken just while a parade is under way, and is resumed with its fish, hoops, clock, lamps, food and lessons unchanged, so long as it passes the check on where fish, lamps and food can be. | That a real parade always passes that check, and comes back the same from JSON. That one that breaks the rules is ignored. When it's saved, that one tab has it at a time, and that only that tab's tally is recorded. |
 | Five pupils a day. | A fish only takes up a new color in the side tank. A fish that has bitten there has used one of the day's places, and no food is waiting when a fish is netted. At most five fish have a used place, and only the night gives back a used place or a treat. A fish in the school can be netted just when there's a place for it, no run is on and the parade is still to come. | That a reload before the parade gives back neither a place nor a treat. |
 | Lessons fade without rewards. | A lesson changes only by a bite, a let-down or a night. A bite adds 20, up to 100, and a new color starts from nothing. It uses up a crumb that's in reach in the fish's own tank, and no fish passes up one that it wants. A let-down costs 1, once a second, just when a fish in the big tank is in the glow of its lamp and no food of its color is in that glow. A fish that wasn't fed that day loses 35 overnight, and one that was loses nothing. Only a treat puts food in the big tank, the keeper can't move it or make it last, and no food lasts the night. | How crumbs spread, so that a treat stays in its lamp's glow until it dissolves. That a lesson, and who has been fed, outlast a reload. |
 
@@ -70,14 +70,13 @@ also cover methods that are added later. They stop short of these:
   that an untrained school fails, and that rival lamps split it.
 - **Panics.** A claim says nothing of a call that panics, and indexes and ranges that the compiler
   can't prove are checked at run time. So is a saved season, which is ignored if it breaks the limits
-  on pupils or treats, or is past its own last day. One that was edited by hand can have more days
-  than its show.
+  on pupils or treats, is past its own last day, or has a parade that breaks the rules. One that was
+  edited by hand can have more days than its show, or credit a fish with hoops that it never passed.
 
 ## The code
 
 - site/src/rules has the game, with no vars or views. Start with steering, season and tally, which
-  aquarium puts together.
-- site/src/rules/snapshot.stet has what's kept of a parade.
+  aquarium puts together. snapshot has what's kept of a parade.
 - site/src/game.stet has the state and the clock, and logbook.stet has what's saved.
 - site/src/keys.stet has the keys and the focus. A button that replaces another has the same id, and
   one that can be unavailable is a views/button.stet `Button`, and never `disabled`.
