@@ -21,13 +21,14 @@ It's written in Stet, whose pages are experimental. It has only been tried in Ch
 4. **Reward** earlier pupils with a treat (T) at their lamp, or their lessons fade overnight.
 5. **Parade,** once, on the last day. The stars take 100, 160 and 190 fish.
 
-There are three shows, with one, two and three colors of lamp. The browser keeps the season in hand
-and your best tallies. One tab plays at a time: when it saves, any other goes back to the opening
-screen, and can continue from there. The fish wait while a dialog is open.
+Three shows are built in, with one, two and three colors of lamp. The browser keeps the season in
+hand and your best tallies. One tab plays at a time: when it saves, any other goes back to the opening
+screen, and can continue from there. The fish wait while a dialog or the designer is open.
 
 A season has one parade. After a reload or a closed page, or in a second tab, it's continued from at
-most a second before it stopped, and every lamp and treat stays as you left it. The opening screen
-holds still until then. A rehearsal isn't continued, and nor is a parade that has ended.
+most a second before it stopped, and every lamp and treat stays as you left it. Until then, the
+opening screen shows it holding still, with its clock and counts. A rehearsal isn't continued, and
+nor is a parade that has ended.
 
 - If the browser has no room to save a parade, the page says so and the parade goes on. The saved
   season is removed, so a reload then loses it rather than giving a second try.
@@ -37,6 +38,32 @@ holds still until then. A rehearsal isn't continued, and nor is a parade that ha
 The keyboard keeps its place. A button that can't be used any more keeps the focus and does nothing,
 though Tab skips it. One that's replaced hands the focus on, and after one that just goes, it moves
 to the list of pupils or the start of the side panel.
+
+## Designing a show
+
+**Design a show** opens the designer, except during a run. It starts from a copy of any show. Add a
+lamp at the end, and move, recolor or remove any of them. Lamps snap to multiples of 10 in the tank's
+1200 by 680 units, and an arrow key moves one by 10. Each hoop sits 140 before its lamp, on the line
+from the previous lamp, or from the start at (150, 400). Leaving unsaved changes asks first.
+
+A *course* is the lamps' places and colors in order, the days and the seconds. It can only be saved
+if it's *sound*, and otherwise the designer marks the lamps at fault and says what's wrong:
+
+- It has 2 to 8 lamps, each at least 100 from the glass.
+- Each lamp is at least 300 from the previous one, or the first from the start.
+- Any two hoops' middles are at least 160 apart.
+- It has 1 to 5 days and 20 to 120 seconds, in whole numbers.
+
+**Your shows** lists up to twelve designs, to play, edit, delete or share. A title has 1 to 20
+characters once trimmed, and differs from every other show's, ignoring case. A saved design that
+isn't sound is ignored.
+
+- **Records.** Saving a changed course clears that show's best, after asking. A new title keeps it.
+- **The season in hand** keeps the course and title that it began with, whatever is designed, deleted
+  or opened. Its tally is recorded only if its show still exists and has just that course, and
+  otherwise the final tally says why not. Play again uses the show as it is now.
+- **A link** holds a design's title and course, and no record. It opens in the designer, unsaved. One
+  that can't be read, or isn't sound, gets a message and the opening screen.
 
 ## The rules, and how they're checked
 
