@@ -60,7 +60,7 @@ view Page() {
               "A practiced keeper is rehearsing."
             }
           </p>
-          if game.aquarium.run is some(run) and not game.offers_parade { <Scoreboard run={run}/> }
+          if game.on_view.run is some(run) { <Scoreboard run={run}/> }
         </div>
         <div class="glass"><MainTank/><Night/></div>
         if game.is_playing { <Switchboard/> }

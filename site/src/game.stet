@@ -44,6 +44,13 @@ pub live final_tally = if @aquarium.has_paraded() and not @is_running {
 
 pub live offers_parade = not @is_playing and logbook.bookmark?.parade is not none
 
+// The big tank shows a parade that's waiting to be continued, in place of the opening display.
+pub live on_view = if @offers_parade and logbook.bookmark?.open() is some(waiting) {
+  waiting
+} else {
+  @aquarium
+}
+
 live lamp_places = @aquarium.main.lamps.map(lamp => lamp.position)
 
 live parade_stage = if @aquarium.has_paraded() {

@@ -178,12 +178,32 @@ test "nothing moves while a parade waits, and on a phone it goes on with the tan
   wait(250ms)
   (picture, saved) = (water(tab), saved_in(tab))
   wait(2s)
-  expect water(tab) == picture and saved_in(tab) == saved and tab.count(css("#clock")) == 0
+  expect water(tab) == picture and saved_in(tab) == saved and clock(tab) == 40
   tab.click("Continue the Matinee parade")
   wait(1s)
   expect water(tab) != picture and tab.is_focused("Next lamp")
   box = tab.bounding_box(css("#main-tank"))
   expect box.y >= 0.0 and box.y + box.height <= 600.0
+}
+
+test "the opening screen shows the parade that's waiting, with its lamps, clock and counts" {
+  set_time_limit(120s)
+  tab = start_teaching()
+  start_parade(tab)
+  edit_parade(tab, (edit moment) => {
+    moment.ticks_left = 900
+    moment.passed = List.filled_by(200, id => if id < 7 { 3 } else if id < 40 { 2 } else { 1 })
+    for i, edit lamp in moment.lamps { lamp.is_lit = i == 1 }
+  })
+
+  if each(false, true) { tab.reload() }
+  expect digits_by_hoops(tab) == [3, 2, 1]
+  expect tab.texts(css(".scoreboard > div")) == ["Time 30 s", "Parade 7 of 200"]
+  expect helpers.color_in_tank(tab, 1050.0, 290.0) == TestColor { r: 255, g: 190, b: 69, a: 255 }
+  expect helpers.color_in_tank(tab, 550.0, 190.0).r < 40
+  expect not tab.has_text(css(".welcome"), "ten colored fish")
+  tab.store(:local, "sardines.progress", none)
+  expect tab.has_text(css(".welcome"), "ten colored fish") and clock(tab) == 50
 }
 
 // Some points across the line-up.

@@ -39,7 +39,7 @@ fn animate(canvas: HTMLCanvasElement) {
       held_lamp: @held_lamp,
     }
 
-    picture.paint_main(pen, game.aquarium, frame)
+    picture.paint_main(pen, game.on_view, frame)
     _ = await Window.next_frame()
   }
 }

@@ -12,7 +12,9 @@ pub view Welcome() {
       <li><b>"Teach"</b>" them that light means food."</li>
       <li><b>"Light"</b>" the route, one lamp at a time."</li>
     </ol>
-    <p class="muted">"In this school, only the ten colored fish have had a lesson."</p>
+    if not game.offers_parade {
+      <p class="muted">"In this school, only the ten colored fish have had a lesson."</p>
+    }
     if logbook.bookmark is some(saved) {
       <button id="panel-start" class="primary" on.click={game.resume()}>
         if saved.parade is none {
