@@ -224,7 +224,7 @@ test "in any two tabs, a saved season only goes forward, until it's paraded or g
     after = saved_in(tab)
     if choice == "Finish" {
       // A parade uses up a saved season that's on its last day, so no season has two.
-      expect before is some(saved) and saved.season.day == saved.show.days and after is none
+      expect before is some(saved) and saved.season.day == saved.show.days() and after is none
       parades += 1
     } else if choice != "Start afresh" and before is some(saved) {
       expect after is some(kept)

@@ -1,9 +1,9 @@
 // Puts the picture of a tank together, from the back to the front.
 import browser
 import ../rules/aquarium { Aquarium, cord_length, side_basin }
+import ../rules/course { starting_place, tank_height, tank_width }
 import ../rules/names { name_of }
 import ../rules/sardine { Id, temper_of }
-import ../rules/show
 import ../rules/swimmer { Swimmer }
 import ../rules/vector { Vector, at }
 import ./brush { Pen, ring, tag }
@@ -12,7 +12,7 @@ import ./props
 import ./scenery
 
 // The picture goes a little below the water, to leave room for the sand.
-pub const main_size = at(show.water_width, show.water_height + 40.0)
+pub const main_size = at(F64(tank_width), F64(tank_height) + 40.0)
 pub const side_size = at(side_basin.width, side_basin.height)
 
 pub data Frame {
@@ -60,7 +60,7 @@ pub fn paint_main(pen: Pen, aquarium: Aquarium, frame: Frame) {
   (hoops, lamps) = (aquarium.show.hoops(), aquarium.main.lamps)
   school = figures(aquarium, frame, is_side: false)
   scenery.paint(pen, main_size, scenery_time(frame))
-  props.paint_route(pen, show.starting_place, hoops, lamps)
+  props.paint_route(pen, starting_place, hoops, lamps)
   for lamp in lamps { props.paint_light(pen, lamp, 230.0, frame.time) }
   if frame.held_lamp is some(index) and aquarium.show.lamps().get(index) is some(home) {
     ring(pen, home.position, cord_length, "#cdeefa47", 1.5)

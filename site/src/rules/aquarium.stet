@@ -1,11 +1,12 @@
 // The whole game: two tanks, the fish in them, and the passing of time.
 import random
 import ./basin { Basin }
+import ./course { starting_place }
 import ./lesson { Hue, after_bite, after_fading }
 import ./run { Occasion, Run, credit }
 import ./sardine { Boldness, Id, Sardine, school_size }
 import ./season { Season, after_night }
-import ./show { Show, starting_place }
+import ./show { Show }
 import ./snapshot { Snapshot }
 import ./steering { Lamp }
 import ./swimmer { Swimmer, ticks_a_second }
@@ -40,7 +41,7 @@ pub type Aquarium {
   // The parade is on the last day.
   claim if @run is some(run) and run.occasion == :parade { @season.day == @season.last_day }
   // No run has more time than its show allows.
-  claim if @run is some(run) { run.ticks_left <= @show.seconds * ticks_a_second }
+  claim if @run is some(run) { run.ticks_left <= @show.seconds() * ticks_a_second }
   // The hoops that the fish steer round and that the judge watches are the show's.
   claim identical(@main.basin, @show.basin()) and identical(@side.basin, side_basin)
   claim if @run is some(run) { identical(run.tally.hoops, @show.hoops()) }
@@ -108,10 +109,10 @@ spec fn is_side_tank_empty(season: Season) -> Bool {
 
 // Most sardines are middling, and a few are very shy or very bold.
 pub fn new_season(show: Show, seed: Int) -> Season {
-  claim result.day == 1 and result.last_day == show.days
+  claim result.day == 1 and result.last_day == show.days()
 
   var rng = random.new(seed)
-  Season(List.filled_by(school_size, _ => Boldness(rng.below(51) + rng.below(51))), show.days)
+  Season(List.filled_by(school_size, _ => Boldness(rng.below(51) + rng.below(51))), show.days())
 }
 
 pub fn Aquarium.new(show: Show, season: Season) -> Aquarium {

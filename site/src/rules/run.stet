@@ -15,18 +15,18 @@ pub type Run {
 
 pub fn Run.new(show: Show, occasion: Occasion) -> Run {
   claim every count in result.tally.passed { count == 0 }
-  claim result.occasion == occasion and result.ticks_left == show.seconds * ticks_a_second
+  claim result.occasion == occasion and result.ticks_left == show.seconds() * ticks_a_second
 
   Run {
     occasion,
     tally: Tally(show.hoops(), school_size),
-    ticks_left: show.seconds * ticks_a_second,
+    ticks_left: show.seconds() * ticks_a_second,
   }
 }
 
 // Takes up a parade that was saved, unless it has ended or has more time than its show allows.
 pub fn Run.resumed(show: Show, passed: List<Int>, ticks_left: Int) -> Run? {
-  if passed.size != school_size or not (0 < ticks_left <= show.seconds * ticks_a_second) {
+  if passed.size != school_size or not (0 < ticks_left <= show.seconds() * ticks_a_second) {
     return none
   }
 

@@ -1,61 +1,63 @@
 // The three shows, and the route of each.
 import json { Json }
 import ./basin { Basin }
+import ./course { Across, Course, Down, SoundCourse, Stop, tank_height, tank_width }
 import ./hoop { Hoop }
 import ./lesson { Hue }
 import ./steering { Lamp }
-import ./vector { Vector, at }
 
-pub const water_width = 1200.0
-pub const water_height = 680.0
-pub const starting_place = at(150.0, 400.0)
-
-// A lamp hangs this far beyond its hoop, so that a fish on its way there swims through.
-const lamp_setback = 140.0
-
-pub table Show | title: Str | days: Int | seconds: Int {
-  matinee      | "Matinee"  | 2         | 40
-  duet         | "Duet"     | 3         | 50
-  gala         | "Gala"     | 4         | 65
+pub table Show | title: Str {
+  matinee      | "Matinee"
+  duet         | "Duet"
+  gala         | "Gala"
 }
 
 pub Show is Json
 
-// The lamps in the order of the route, where they hang until the keeper moves them.
-pub fn Show.lamps(self) -> List<Lamp> {
+const matinee_course: SoundCourse = Course {
+  lamps: [lamp(560, 190, :amber), lamp(1060, 290, :amber), lamp(640, 560, :amber)],
+  days: 2,
+  seconds: 40,
+}
+
+const duet_course: SoundCourse = Course {
+  lamps: [
+    lamp(520, 190, :amber), lamp(1060, 210, :rose), lamp(900, 570, :amber), lamp(330, 540, :rose),
+  ],
+  days: 3,
+  seconds: 50,
+}
+
+const gala_course: SoundCourse = Course {
+  lamps: [
+    lamp(470, 150, :amber),
+    lamp(830, 560, :rose),
+    lamp(1100, 190, :mint),
+    lamp(660, 130, :amber),
+    lamp(380, 570, :rose),
+    lamp(110, 170, :mint),
+  ],
+  days: 4,
+  seconds: 65,
+}
+
+fn lamp(x: Across, y: Down, hue: Hue) -> Stop { Stop { x, y, hue } }
+
+pub fn Show.course(self) -> SoundCourse {
   match self {
-    :matinee => [
-      lamp(560.0, 190.0, :amber), lamp(1060.0, 290.0, :amber), lamp(640.0, 560.0, :amber),
-    ]
-    :duet => [
-      lamp(520.0, 190.0, :amber),
-      lamp(1060.0, 210.0, :rose),
-      lamp(900.0, 570.0, :amber),
-      lamp(330.0, 540.0, :rose),
-    ]
-    :gala => [
-      lamp(470.0, 150.0, :amber),
-      lamp(830.0, 560.0, :rose),
-      lamp(1100.0, 190.0, :mint),
-      lamp(660.0, 130.0, :amber),
-      lamp(380.0, 570.0, :rose),
-      lamp(110.0, 170.0, :mint),
-    ]
+    :matinee => matinee_course
+    :duet => duet_course
+    :gala => gala_course
   }
 }
 
-fn lamp(x: F64, y: F64, hue: Hue) -> Lamp { Lamp { position: at(x, y), hue } }
+pub fn Show.days(self) -> Int { @course().days }
+pub fn Show.seconds(self) -> Int { @course().seconds }
+pub fn Show.hoops(self) -> List<Hoop> { @course().hoops() }
 
-// Each hoop faces along the straight line from the last lamp to its own.
-pub fn Show.hoops(self) -> List<Hoop> {
-  var hoops = List<Hoop>(), from = starting_place
-  for stop in @lamps() {
-    facing = (stop.position - from).unit()
-    hoops.push(Hoop { center: stop.position - facing * lamp_setback, facing })
-    from = stop.position
-  }
-
-  hoops
+// The lamps in the order of the route, where they hang until the keeper moves them.
+pub fn Show.lamps(self) -> List<Lamp> {
+  @course().lamps.map(stop => Lamp { position: stop.position(), hue: stop.hue })
 }
 
 pub fn Show.hues(self) -> List<Hue> {
@@ -64,5 +66,9 @@ pub fn Show.hues(self) -> List<Hue> {
 }
 
 pub fn Show.basin(self) -> Basin {
-  Basin { width: water_width, height: water_height, rims: @hoops().flat_map(hoop => hoop.rims()) }
+  Basin {
+    width: F64(tank_width),
+    height: F64(tank_height),
+    rims: @hoops().flat_map(hoop => hoop.rims()),
+  }
 }

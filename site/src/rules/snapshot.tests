@@ -6,7 +6,7 @@ import ./vector { at }
 fn parading(show: Show, boldness: Int = 70) -> Aquarium {
   var aquarium = keeper.rehearsing(show, 1, boldness: boldness)
   aquarium.finish()
-  for _ in 1..show.days { aquarium.sleep() }
+  for _ in 1..show.days() { aquarium.sleep() }
   aquarium.start(:parade)
   aquarium
 }

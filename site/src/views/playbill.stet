@@ -7,7 +7,7 @@ import ./stars { Stars }
 fn summary(show: Show) -> Text {
   colors = show.hues().size.with_noun("color", "colors")
   best = logbook.best.get(show).map(total => " Your best is {total}.") else ""
-  "{show.lamps().size} hoops, {colors}, {show.days} days.{best}"
+  "{show.lamps().size} hoops, {colors}, {show.days()} days.{best}"
 }
 
 pub view Playbill() {
