@@ -124,8 +124,8 @@ pub action choose_show(show: Show) {
 
   if logbook.bookmark is some(saved) {
     is_sure = await dialog.confirm(
-      "Start the {show.title} with a new school?",
-      detail: "Your training for the {saved.show.title} will be lost.",
+      "Start the {show.title()} with a new school?",
+      detail: "Your training for the {saved.show.title()} will be lost.",
       accept: "Start afresh",
       is_destructive: true,
     )
@@ -162,7 +162,8 @@ task save_progress {
     parade: @aquarium.snapshot(),
   }
 
-  logbook.keep(if @season.has_begun() { bookmark } else { none })
+  // A show of one day can reach its parade with no training at all.
+  logbook.keep(if @season.has_begun() or @aquarium.has_paraded() { bookmark } else { none })
 }
 
 task save_result {

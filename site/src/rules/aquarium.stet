@@ -42,6 +42,8 @@ pub type Aquarium {
   claim if @run is some(run) and run.occasion == :parade { @season.day == @season.last_day }
   // No run has more time than its show allows.
   claim if @run is some(run) { run.ticks_left <= @show.seconds() * ticks_a_second }
+  // Only a sound course is ever played.
+  claim @show.course().is_sound()
   // The hoops that the fish steer round and that the judge watches are the show's.
   claim identical(@main.basin, @show.basin()) and identical(@side.basin, side_basin)
   claim if @run is some(run) { identical(run.tally.hoops, @show.hoops()) }
@@ -123,7 +125,7 @@ pub fn Aquarium.new(show: Show, season: Season) -> Aquarium {
     main: Tank { basin: show.basin(), lamps: show.lamps() },
     side: Tank {
       basin: side_basin,
-      lamps: [Lamp { position: side_middle, hue: :amber, is_lit: true }],
+      lamps: [Lamp { position: side_middle, hue: show.hues()[0], is_lit: true }],
     },
   }
 }

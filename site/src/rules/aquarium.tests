@@ -1,3 +1,5 @@
+import ./course { Course, dash }
+import ./show { any_show, built_in_shows, designed }
 import ./lesson { Lesson, strength_for }
 
 fn matinee() -> Aquarium { Aquarium(:matinee, new_season(:matinee, 1)) }
@@ -97,13 +99,28 @@ test "a parade that follows a rehearsal starts lined up, with nobody counted" {
 }
 
 test "the line-up is in the water, short of the first hoop and facing it" {
-  for show in Show.all {
+  for show in built_in_shows + List.filled_by(200, seed => any_show(seed)) {
     (basin, first) = (show.basin(), show.hoops()[0])
     for fish in lined_up(show) {
       expect basin.inside(fish.position) == fish.position and fish.heading == first.facing
       expect (fish.position - first.center).dot(first.facing) < 0.0
     }
   }
+}
+
+test "the side tank's lamp starts as a color that the show has" {
+  var course: Course = dash()
+  course.lamps[0].hue = :mint
+  show = designed(course)
+  expect show.hues() == [:rose, :mint]
+  expect Aquarium(show, new_season(show, 1)).lesson_lamp().hue == :rose
+}
+
+test "a show of one day has no night, and its parade is on day 1" {
+  var aquarium = Aquarium(designed(dash()), new_season(designed(dash()), 1))
+  aquarium.sleep()
+  aquarium.start(:parade)
+  expect aquarium.season.day == 1 and aquarium.has_paraded() and aquarium.run?.seconds_left() == 20
 }
 
 test "a treat that's dropped last thing at night isn't there to reward anyone in the morning" {
@@ -215,10 +232,11 @@ type Moves = List<Move> where it.size <= 12
 
 // A position that wasn't a number would fail this too, which the proofs don't rule out.
 test "whatever the keeper does, each fish and lamp is in its own tank's water" (
-  show: Show,
+  seed: u16,
   moves: Moves,
 ) {
   set_time_limit(120s)
+  show = any_show(seed)
   var aquarium = Aquarium(show, new_season(show, 1))
   for move in moves {
     match move {

@@ -1,4 +1,6 @@
 // These play whole runs, to show that the rules add up to the game that the page describes.
+import ./show { built_in_shows, designed }
+import ./course
 
 fn total_of(take aquarium: Aquarium) -> Int {
   while aquarium.is_running() { conduct(edit aquarium) }
@@ -7,7 +9,12 @@ fn total_of(take aquarium: Aquarium) -> Int {
 
 test "five good pupils for each lamp can lead the school round every show" {
   set_time_limit(120s)
-  for show in Show.all { expect total_of(rehearsing(show, 1)) >= 190 }
+  for show in built_in_shows { expect total_of(rehearsing(show, 1)) >= 190 }
+}
+
+test "they can earn a star on a designed show too" {
+  set_time_limit(120s)
+  expect total_of(rehearsing(designed(course.Course { ..course.dash(), days: 2 }), 1)) >= 100
 }
 
 test "an untrained school doesn't find the route" {

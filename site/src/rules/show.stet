@@ -1,18 +1,24 @@
-// The three shows, and the route of each.
+// The three built-in shows, and those that the keeper designs.
 import json { Json }
+import unicode
 import ./basin { Basin }
 import ./course { Across, Course, Down, SoundCourse, Stop, tank_height, tank_width }
 import ./hoop { Hoop }
 import ./lesson { Hue }
 import ./steering { Lamp }
 
-pub table Show | title: Str {
-  matinee      | "Matinee"
-  duet         | "Duet"
-  gala         | "Gala"
-}
+pub const longest_title = 20
 
+pub type Title = Text where is_title(it)
+
+// A design as it was at one moment, which is how a season keeps it. Its id outlasts any edit.
+pub data Design { id: Text, title: Title, course: SoundCourse }
+pub Design is Json
+
+pub type Show = matinee | duet | gala | designed(Design)
 pub Show is Json
+
+pub const built_in_shows: List<Show> = [:matinee, :duet, :gala]
 
 const matinee_course: SoundCourse = Course {
   lamps: [lamp(560, 190, :amber), lamp(1060, 290, :amber), lamp(640, 560, :amber)],
@@ -43,11 +49,26 @@ const gala_course: SoundCourse = Course {
 
 fn lamp(x: Across, y: Down, hue: Hue) -> Stop { Stop { x, y, hue } }
 
+// Characters are counted as a reader sees them, so an accent or an emoji's parts add nothing.
+pub fn is_title(text: Str) -> Bool {
+  unicode.trim(text) == text and 1 <= unicode.grapheme_count(text) <= longest_title
+}
+
+pub fn Show.title(self) -> Text {
+  match self {
+    :matinee => "Matinee"
+    :duet => "Duet"
+    :gala => "Gala"
+    :designed(design) => design.title
+  }
+}
+
 pub fn Show.course(self) -> SoundCourse {
   match self {
     :matinee => matinee_course
     :duet => duet_course
     :gala => gala_course
+    :designed(design) => design.course
   }
 }
 

@@ -1,5 +1,6 @@
 import ./aquarium { Aquarium, new_season }
 import ./keeper
+import ./show { any_show }
 import ./vector { at }
 
 // A parade that has just begun, with five leaders for each of the show's lamps.
@@ -44,9 +45,9 @@ type Coordinate = Int where -500 <= it <= 2000
 type Move = switch(Few) | hang(Few, Coordinate, Coordinate) | treat | wait(Few)
 type Moves = List<Move> where it.size <= 12
 
-test "whatever the keeper does in a parade, it can be resumed" (show: Show, moves: Moves) {
+test "whatever the keeper does in a parade, it can be resumed" (seed: u16, moves: Moves) {
   set_time_limit(120s)
-  var aquarium = parading(show)
+  var aquarium = parading(any_show(seed))
   for move in moves {
     match move {
       :switch(index) => aquarium.switch_lamp(index)

@@ -1,7 +1,7 @@
 // The three shows, each with the stars of its best parade.
 import ../game
 import ../logbook
-import ../rules/show { Show }
+import ../rules/show { Show, built_in_shows }
 import ./stars { Stars }
 
 fn summary(show: Show) -> Text {
@@ -12,14 +12,14 @@ fn summary(show: Show) -> Text {
 
 pub view Playbill() {
   <nav class="playbill" aria-label="Shows">
-    for show in Show.all {
+    for show in built_in_shows key show.title() {
       <button
         class="ghost"
         aria-current={if game.is_playing and game.aquarium.show == show { "true" } else { "false" }}
         data-tip={summary(show)}
         on.click={game.choose_show(show)}
       >
-        {show.title}
+        {show.title()}
         <Stars total={logbook.best.get(show) else 0}/>
       </button>
     }

@@ -2,7 +2,7 @@
 import ../game
 import ../rules/report
 import ../rules/sardine { school_size }
-import ../rules/show { Show }
+import ../rules/show { built_in_shows }
 import ../rules/tally { Tally }
 import ./stars { Stars }
 
@@ -44,9 +44,10 @@ pub view Verdict(tally: Tally) {
     }
     <div class="controls">
       <button class="grow" on.click={game.choose_show(game.aquarium.show)}>"Play again"</button>
-      if Show.all.get(Int(game.aquarium.show) + 1) is some(next) {
+      if built_in_shows.find(game.aquarium.show) is some(index)
+          and built_in_shows.get(index + 1) is some(next) {
         <button class="primary grow" on.click={game.choose_show(next)}>
-          "On to the {next.title}"
+          "On to the {next.title()}"
         </button>
       }
     </div>

@@ -18,9 +18,9 @@ pub view Welcome() {
     if logbook.bookmark is some(saved) {
       <button id="panel-start" class="primary" on.click={game.resume()}>
         if saved.parade is none {
-          "Continue the {saved.show.title}, day {saved.season.day}"
+          "Continue the {saved.show.title()}, day {saved.season.day}"
         } else {
-          "Continue the {saved.show.title} parade"
+          "Continue the {saved.show.title()} parade"
         }
       </button>
     } else {
