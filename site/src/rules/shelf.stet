@@ -1,0 +1,160 @@
+// The designs that have been saved, and the best tally of each.
+import json { Json }
+import unicode
+import ./course { Course, SoundCourse }
+import ./show { Design, Show, Title, built_in_shows }
+
+pub const most_designs = 12
+
+pub data Entry { title: Title, course: SoundCourse, best: Int? = none }
+pub Entry is Json
+
+// The entries are by their designs' ids, in the order that they were first saved.
+pub type Shelf { pub readonly entries: Map<Text, Entry> = Map() }
+  claim @entries.size <= 12
+  // allow(slow-guard): the claim above keeps them to twelve.
+  claim every id, entry in @entries {
+    every other_id, other in @entries { id == other_id or not are_alike(entry.title, other.title) }
+  }
+  claim every _, entry in @entries {
+    every show in built_in_shows { not are_alike(entry.title, show.title()) }
+  }
+  // A best only comes from a parade, and never outlasts the course that it was won on.
+  claim every method except [record] {
+    every id, entry in @entries {
+      entry.best is none
+        or (old @entries.get(id) is some(was)
+          and was.course == entry.course
+          and was.best == entry.best)
+    }
+  }
+
+pub Shelf is Json
+
+pub type Refusal =
+  | unsound
+  | blank_title
+  | long_title
+  | title_taken(by: Text)
+  | full
+  | would_clear(best: Int)
+
+// What became of a parade's tally.
+pub type Outcome = recorded | course_changed | deleted
+
+pub fn Shelf.new() -> Shelf { Shelf {} }
+
+data Unchecked { entries: Map<Text, json.RawJson> = Map() }
+Unchecked is Json
+
+// Each design is read by itself, so that one that breaks the rules doesn't take the others with it.
+pub fn read(text: Str) -> Shelf? {
+  var entries = Map<Text, Entry>()
+  for id, raw in (try json.try_decode<Unchecked>(text)).entries {
+    entry = raw.decode<Entry>() catch _ { continue }
+    if entries.size < most_designs and namesake(entries, id, entry.title) is none {
+      entries[id] = entry
+    }
+  }
+
+  Shelf { entries }
+}
+
+fn are_alike(title: Str, other: Str) -> Bool { unicode.name_key(title) == unicode.name_key(other) }
+
+// The title of any other show that differs from this one's only in case.
+fn namesake(entries: Map<Text, Entry>, id: Str, title: Str) -> Text? {
+  for show in built_in_shows {
+    if are_alike(title, show.title()) { return show.title() }
+  }
+
+  for other_id, other in entries {
+    if other_id != id and are_alike(title, other.title) { return other.title }
+  }
+
+  none
+}
+
+pub fn Shelf.designs(self) -> List<Design> {
+  @entries.map((id, entry) => Design { id, title: entry.title, course: entry.course })
+}
+
+// A show as it is now, or none if it has been deleted.
+pub fn Shelf.current(self, show: Show) -> Show? {
+  :designed(design) = show else return show
+  entry = try @entries.get(design.id)
+  :designed(Design { id: design.id, title: entry.title, course: entry.course })
+}
+
+// Adds a design, or changes the one that has this id.
+pub fn Shelf.save(edit self, id: Str, title: Str, course: Course, may_clear_best: Bool) {
+  spec was = old @entries.get(id)
+  spec is_changed = was is some(entry) and entry.course != course
+  claim succeeds
+    == (course.is_sound()
+      and show.is_title(unicode.trim(title))
+      and built_in_shows.all(other => not are_alike(unicode.trim(title), other.title()))
+      and (every other_id, other in old @entries {
+        other_id == id or not are_alike(unicode.trim(title), other.title)
+      })
+      and (was is not none or old @entries.size < 12)
+      and (may_clear_best or not is_changed or was?.best is none))
+  claim if fails {
+    identical(self, old self)
+  } else {
+    @entries.get(id) is some(saved)
+      and saved.title == unicode.trim(title)
+      and saved.course == course
+      and saved.best == if is_changed { none } else { was?.best }
+  }
+
+  claim every other: Text {
+    other == id or @entries.get(other) == old @entries.get(other)
+  }
+
+  sound_course = SoundCourse.of(course) else fail Refusal.unsound
+  if not @has_room_for(id) { fail Refusal.full }
+  trimmed = unicode.trim(title)
+  fair_title = Title.of(trimmed)
+    else fail if trimmed.is_empty() { Refusal.blank_title } else { Refusal.long_title }
+  if namesake(@entries, id, trimmed) is some(other) { fail Refusal.title_taken(other) }
+  var best = @entries.get(id)?.best
+  if best is some(total) and @entries[id].course != course {
+    if not may_clear_best { fail Refusal.would_clear(total) }
+    best = none
+  }
+
+  @entries[id] = Entry { title: fair_title, course: sound_course, best }
+}
+
+fn Shelf.has_room_for(self, id: Str) -> Bool { @entries.has(id) or @entries.size < most_designs }
+
+pub fn Shelf.delete(edit self, id: Str) {
+  claim not @entries.has(id)
+  claim every other: Text {
+    other == id or @entries.get(other) == old @entries.get(other)
+  }
+
+  @entries.retain((other, _) => other != id)
+}
+
+// Takes the tally of a parade, and the design as it was when that season began.
+pub fn Shelf.record(edit self, played: Design, total: Int) -> Outcome {
+  spec was = old @entries.get(played.id)
+  claim (result == :deleted) == (was is none)
+  claim (result == :recorded) == (was is some(entry) and entry.course == played.course)
+  claim if result == :recorded and was is some(entry) {
+    @entries.get(played.id) == Entry { ..entry, best: max(total, entry.best else total) }
+  } else {
+    identical(self, old self)
+  }
+
+  claim every other: Text {
+    other == played.id or @entries.get(other) == old @entries.get(other)
+  }
+
+  edit entry = @entries.get(played.id) else return :deleted
+  if entry.course != played.course { return :course_changed }
+  entry.best = max(total, entry.best else total)
+  :recorded
+}
