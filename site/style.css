@@ -31,7 +31,7 @@ body { min-height: 100dvh; background: radial-gradient(120% 70% at 40% 0, #0b2a3
   padding: 0 1.25rem 1rem;
 }
 
-.page > header { display: flex; align-items: center; gap: 0.5rem 1.5rem; min-height: 3.75rem; }
+.page > header { display: flex; align-items: center; gap: 0.5rem 1rem; min-height: 3.75rem; }
 h2, p { margin: 0; }
 h1 { margin: 0 auto 0 0; font: italic 500 1.7rem/1.1 var(--font-heading); color: #eaf6fb; }
 
@@ -76,7 +76,7 @@ button[aria-disabled="true"]:focus-visible {
   background: color-mix(in srgb, var(--secondary) 50%, transparent);
 }
 
-.calendar h2:focus-visible, .pupils:focus-visible { outline: 2px solid var(--ring); outline-offset: 3px; border-radius: 4px; }
+.calendar h2:focus-visible, .pupils:focus-visible, .designs ul:focus-visible { outline: 2px solid var(--ring); outline-offset: 3px; border-radius: 4px; }
 
 .playbill { display: flex; gap: 0.25rem; }
 .playbill button { gap: 0.4rem; }
@@ -107,6 +107,7 @@ button[aria-disabled="true"]:focus-visible {
 .switch[aria-pressed="true"] span { color: #10202a; }
 
 .calendar h2 { margin-right: auto; font: 500 1.35rem var(--font-heading); }
+.billing { font: italic 1.05rem/1.1 var(--font-heading); color: #ffd484; }
 .teams { display: grid; gap: 0.1rem; margin: 0; padding: 0; list-style: none; font-size: 0.83rem; }
 .teams li { display: flex; align-items: center; gap: 0.5rem; margin: 0; }
 .teams small { margin-left: auto; font-size: 0.75rem; }
@@ -138,7 +139,7 @@ button[aria-disabled="true"]:focus-visible {
 .welcome h2 { font: 500 1.75rem/1.15 var(--font-heading); }
 .welcome ol { display: grid; gap: 0.4rem; margin: 0; padding-left: 1.3rem; }
 .welcome b { color: #ffd484; }
-.welcome button { min-height: 2.9rem; font-size: 1.05rem; }
+.welcome button { height: auto; min-height: 2.9rem; white-space: normal; font-size: 1.05rem; }
 
 .classroom .glass { border-radius: 9px; box-shadow: 0 0 0 1px #5fb4d044; }
 .vacancy { position: absolute; inset: 0; display: grid; place-content: center; color: #a9cfdd; font: italic 1.05rem var(--font-heading); }
@@ -166,18 +167,30 @@ dialog.roster { width: min(40rem, 100vw - 1rem); max-width: none; }
 .roster-body { display: grid; grid-template-columns: minmax(0, 1fr); gap: 0.75rem; }
 .roster .meter { min-width: 7rem; }
 .roster h2 { margin-right: 0.5rem; }
+dialog.designs { width: min(38rem, 100vw - 1rem); max-width: none; }
+.designs h2 { margin-right: 0.5rem; }
+.designs ul { margin: 0.5rem 0 0; padding: 0; list-style: none; }
+.designs li { display: flex; flex-wrap: wrap; align-items: center; gap: 0.5rem; margin: 0; padding-block: 0.75rem; border-top: 1px solid var(--border); }
+.designs li > :first-child { flex: 1 1 14rem; }
+.designs h3 { display: inline; margin: 0 0.5rem 0 0; font: 500 1.2rem var(--font-heading); }
+
+/* A title can be one long word. */
+.designs h3, .billing, .welcome button, dialog.confirm { overflow-wrap: anywhere; }
 
 @media (max-width: 56rem) {
+  .page > header { flex-wrap: wrap; gap: 0.25rem; padding-top: 0.5rem; }
+  h1 { flex-basis: 60%; }
+  .playbill, .workshop { order: 1; }
+  .workshop { margin-left: auto; }
   .page { padding-inline: 0.625rem; }
   main { grid-template-columns: minmax(0, 1fr); }
   aside { width: min(28rem, 100%); margin-inline: auto; }
 }
 
 @media (max-width: 36rem) {
-  .page > header { flex-wrap: wrap; gap: 0.25rem; padding-top: 0.5rem; }
   h1 { font-size: 1.4rem; }
-  .playbill { order: 1; width: 100%; }
-  .playbill button { flex: 1; padding-inline: 0.25rem; }
+  .playbill, .workshop { width: 100%; }
+  .playbill button, .workshop button { flex: 1; padding-inline: 0.25rem; }
   .stage { --controls-height: 12.5rem; }
   .prompt { gap: 0.75rem; min-height: 4.2rem; }
   #advice { font-size: 0.85rem; }

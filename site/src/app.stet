@@ -9,6 +9,7 @@ import ./rules/advice { advice }
 import ./sound
 import ./views/calendar { Calendar, Night }
 import ./views/classroom { Classroom }
+import ./views/designs { Designs }
 import ./views/help { Help }
 import ./views/main_tank { MainTank }
 import ./views/playbill { Playbill }
@@ -28,6 +29,11 @@ view Page() {
     <header>
       <h1>"Teach Five Sardines"</h1>
       <Playbill/>
+      <div class="controls workshop">
+        <button class="ghost" on.click={game.show_overlay(:designs)}>
+          <Icon name={icons.library}/>"Your shows"
+        </button>
+      </div>
       <div class="controls">
         <button
           class="ghost icon"
@@ -78,6 +84,7 @@ view Page() {
     </main>
     if game.overlay == :roster { <Roster/> }
     if game.overlay == :help { <Help/> }
+    if game.overlay == :designs { <Designs/> }
     <dialog.ConfirmDialog/>
     <toasts.ToastList/>
     <tooltips.Tooltips/>

@@ -7,6 +7,7 @@ import ./rules/keeper
 import ./rules/lesson { Hue, gain_per_bite }
 import ./rules/run { Occasion }
 import ./rules/sardine { Id, Temper }
+import ./rules/shelf { Outcome }
 import ./rules/show { Show }
 import ./rules/swimmer { tick_seconds, ticks_a_second }
 import ./rules/vector { Vector }
@@ -15,7 +16,7 @@ import ./sound
 // A parade is saved this often, and whenever its lamps, lessons or treats change.
 const ticks_between_saves = ticks_a_second / 2
 
-pub type Overlay = roster | help
+pub type Overlay = roster | help | designs
 
 // Until the player begins, a practiced keeper is putting on a display.
 pub var is_playing = false
@@ -30,6 +31,9 @@ pub var lag = 0.0
 pub var bites = Map<Id, F64>()
 
 pub var overlay: Overlay? = none
+
+// What became of the final tally, at the moment that its parade ended.
+pub var outcome = Outcome.recorded
 
 pub live season = @aquarium.season
 pub live can_prepare = @is_playing and @aquarium.can_prepare()
@@ -118,13 +122,13 @@ pub fn resume() {
   if @is_running { turn_to_tank() }
 }
 
-// Begins a show, but asks first if that would throw away some training.
-pub action choose_show(show: Show) {
+// Begins a show as it is now, but asks first if that would throw away some training.
+pub action choose_show(chosen: Show) {
   skip if running
 
   if logbook.bookmark is some(saved) {
     is_sure = await dialog.confirm(
-      "Start the {show.title()} with a new school?",
+      "Start the {chosen.title()} with a new school?",
       detail: "Your training for the {saved.show.title()} will be lost.",
       accept: "Start afresh",
       is_destructive: true,
@@ -132,7 +136,10 @@ pub action choose_show(show: Show) {
     if not is_sure { return }
   }
 
+  logbook.catch_up()
+  show = logbook.shelf.current(chosen) else return toasts.show("{chosen.title()} has been deleted.")
   @aquarium = Aquarium(show, new_season(show, Random.below(1_000_000)))
+  @overlay = none
   @is_playing = true
   logbook.take_charge()
 }
@@ -170,7 +177,7 @@ task save_result {
   run while @final_tally is not none
 
   tally = @final_tally else return
-  if not logbook.record(@aquarium.show, tally.total()) { step_aside() }
+  @outcome = logbook.record(@aquarium.show, tally.total()) else return step_aside()
 }
 
 pub fn net(id: Id) {

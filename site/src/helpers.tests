@@ -1,5 +1,9 @@
 // Steps that several of the page's tests take.
+import json
 import test_tabs { BrowserTab, TestColor, css, open_tab, wait }
+import ./rules/course { SoundCourse }
+import ./rules/shelf { Entry }
+import ./rules/show { Title }
 
 // The game runs at the same speed at any frame rate, so a low one only saves drawing.
 pub fn open_page() -> BrowserTab {
@@ -81,4 +85,32 @@ pub fn digits_by_hoops(tab: BrowserTab) -> List<Int> {
     last = [12.5, 17.5, 22.5].find_last_where(reach => color_in_tank(tab, x + reach, y).b < 68)
     last.map(index => index + 1) else 0
   })
+}
+
+pub fn entry(title: Title, course: SoundCourse, best: Int? = none) -> Entry {
+  Entry { title, course, best }
+}
+
+// Saves these designs as another tab would. Each one's id is its place in the list.
+pub fn shelve(tab: BrowserTab, entries: [Entry], is_heard: Bool = true) {
+  members = List.filled_by(entries.size, i => "\"{i}\":{json.encode(entries[i])}").join(",")
+  tab.store(:local, "sardines.designs", "\{\"entries\":\{{members}}}", is_heard: is_heard)
+}
+
+// Opens Your shows, if it isn't open already.
+pub fn open_list(tab: BrowserTab) {
+  if tab.count(css(".designs")) == 0 { tab.click("Your shows") }
+}
+
+// Each design's title and summary.
+pub fn listed(tab: BrowserTab) -> List<Text> {
+  open_list(tab)
+  texts = tab.texts(css(".designs h3, .designs li p"))
+  tab.click("Close")
+  texts
+}
+
+pub fn play(tab: BrowserTab, title: Str) {
+  open_list(tab)
+  tab.click("Play {title}")
 }

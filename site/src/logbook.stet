@@ -1,9 +1,11 @@
-// What the browser keeps between visits: the season in hand, and the best tally for each show.
+// What the browser keeps between visits: the season in hand, the designs, and each show's best
+// tally.
 import json { Json }
 import page
 import storage
 import ./rules/aquarium { Aquarium }
 import ./rules/season { Season }
+import ./rules/shelf { Outcome, Shelf }
 import ./rules/show { Show }
 import ./rules/snapshot { Snapshot }
 import ./rules/vector { Vector }
@@ -36,6 +38,8 @@ pub fn Bookmark.open(self) -> Aquarium? {
 data Progress { bookmark: Bookmark? = none, parading_tab: Text? = none }
 Progress is Json
 
+// These are the built-in shows' records. A design's is on the shelf, so that it's saved with its
+// course.
 data Records { best: Map<Show, Int> = Map() }
 Records is Json
 
@@ -47,6 +51,7 @@ var this_tab = page.uuid()
 live progress = storage.slot(progress_key, Progress {}, on.outside_change: @is_in_charge = false)
 
 live records = storage.slot("sardines.records", Records {})
+live designs = storage.slot("sardines.designs", Shelf(), from_text: shelf.read)
 
 pub live bookmark = if @progress.value.bookmark is some(saved) and saved.open() is not none {
   saved
@@ -54,12 +59,23 @@ pub live bookmark = if @progress.value.bookmark is some(saved) and saved.open() 
   none
 }
 
-pub live best = @records.value.best
+pub live shelf = @designs.value
+
+pub fn best(show: Show) -> Int? {
+  if show is :designed(design) {
+    @shelf.entries.get(design.id)?.best
+  } else {
+    @records.value.best.get(show)
+  }
+}
 
 pub fn take_charge() { @is_in_charge = true }
 
 // A tab may not have heard what the others have saved, if that was just now or it was frozen.
-pub fn catch_up() { @progress.read_again() }
+pub fn catch_up() {
+  @progress.read_again()
+  @designs.read_again()
+}
 
 pub fn keep(latest: Bookmark?) {
   catch_up()
@@ -73,10 +89,13 @@ pub fn keep(latest: Bookmark?) {
   }
 }
 
-// Ends the season with its tally. Returns false if another tab had taken the parade over.
-pub fn record(show: Show, total: Int) -> Bool {
+// Ends the season with its tally. Returns none if another tab had taken the parade over.
+pub fn record(show: Show, total: Int) -> Outcome? {
   keep(none)
-  if not @is_in_charge { return false }
+  if not @is_in_charge { return none }
+  if show is :designed(design) { return @designs.change(it => it.record(design, total)) }
   @records.change(it => it.best[show] = max(total, it.best.get(show) else 0))
-  true
+  :recorded
 }
+
+pub fn delete_design(id: Str) { @designs.change(it => it.delete(id)) }

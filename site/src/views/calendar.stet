@@ -28,6 +28,8 @@ action start_parade() {
 
 pub view Calendar() {
   <section class="panel calendar" aria-label="The day">
+    // The playbill names the built-in shows.
+    if game.aquarium.show is :designed(design) { <p class="billing">{design.title}</p> }
     <div class="controls">
       <h2 id="panel-start" tabindex="-1">"Day {game.season.day} of {game.season.last_day}"</h2>
       if @is_last_day {

@@ -1,13 +1,13 @@
-// The three shows, each with the stars of its best parade.
+// The three built-in shows, each with the stars of its best parade.
 import ../game
 import ../logbook
 import ../rules/show { Show, built_in_shows }
 import ./stars { Stars }
 
-fn summary(show: Show) -> Text {
+pub fn summary(show: Show) -> Text {
   colors = show.hues().size.with_noun("color", "colors")
-  best = logbook.best.get(show).map(total => " Your best is {total}.") else ""
-  "{show.lamps().size} hoops, {colors}, {show.days()} days.{best}"
+  best = logbook.best(show).map(total => " Your best is {total}.") else ""
+  "{show.lamps().size} hoops, {colors}, {show.days().with_noun("day", "days")}.{best}"
 }
 
 pub view Playbill() {
@@ -20,7 +20,7 @@ pub view Playbill() {
         on.click={game.choose_show(show)}
       >
         {show.title()}
-        <Stars total={logbook.best.get(show) else 0}/>
+        <Stars total={logbook.best(show) else 0}/>
       </button>
     }
   </nav>

@@ -1,5 +1,6 @@
 // The final tally, once the parade has ended.
 import ../game
+import ../logbook
 import ../rules/report
 import ../rules/sardine { school_size }
 import ../rules/show { built_in_shows }
@@ -24,6 +25,15 @@ pub view Verdict(tally: Tally) {
     <Stars total={@total}/>
     <h2>{headline(@total)}</h2>
     <p><b>"{@total} of {school_size}"</b>" passed every hoop in order."</p>
+    match game.outcome {
+      :recorded => {}
+      :course_changed => <p class="warning">
+        "This tally wasn't recorded, because the course has changed."
+      </p>
+      :deleted => <p class="warning">
+        "This tally wasn't recorded, because the show has been deleted."
+      </p>
+    }
     <ol class="funnel">
       for i, lamp in game.aquarium.main.lamps key i {
         through = tally.through(i + 1)
@@ -43,7 +53,9 @@ pub view Verdict(tally: Tally) {
       <p class="muted">"The next star takes {needed}."</p>
     }
     <div class="controls">
-      <button class="grow" on.click={game.choose_show(game.aquarium.show)}>"Play again"</button>
+      if logbook.shelf.current(game.aquarium.show) is some(show) {
+        <button class="grow" on.click={game.choose_show(show)}>"Play again"</button>
+      }
       if built_in_shows.find(game.aquarium.show) is some(index)
           and built_in_shows.get(index + 1) is some(next) {
         <button class="primary grow" on.click={game.choose_show(next)}>
