@@ -86,6 +86,7 @@ button[aria-disabled="true"]:focus-visible {
 .prompt { display: flex; align-items: center; gap: 1.25rem; min-height: 3rem; }
 
 #advice { font-size: 1rem; line-height: 1.3; color: #d6ebf4; }
+#advice.danger { color: #ff9d8a; }
 
 .scoreboard { display: flex; flex: none; gap: 1.25rem; margin: 0 0 0 auto; text-align: right; }
 .scoreboard dt { font-size: 0.68rem; letter-spacing: 0.08em; text-transform: uppercase; color: var(--muted-foreground); }
@@ -105,6 +106,16 @@ button[aria-disabled="true"]:focus-visible {
 .switch { display: grid; place-content: center; width: 2.5rem; height: 2.5rem; font-weight: 700; border: 2px solid; border-radius: 50%; }
 .switch[aria-pressed="true"] { background: currentColor; box-shadow: 0 0 14px -1px; }
 .switch[aria-pressed="true"] span { color: #10202a; }
+
+.at-fault { position: relative; }
+.at-fault::after { content: "!"; position: absolute; top: -0.4rem; right: -0.4rem; width: 1rem; font-size: 0.75rem; line-height: 1rem; text-align: center; color: #fff; background: #d92d20; border-radius: 50%; }
+
+.design h2 { font: 500 1.35rem var(--font-heading); }
+.design input { min-width: 0; width: 100%; }
+.design .segmented { display: flex; width: auto; }
+.faults { margin: 0; padding-left: 1.1rem; font-size: 0.85rem; }
+.faults:empty { display: none; }
+.prompt:focus-visible { outline: 2px solid var(--ring); outline-offset: 3px; border-radius: 4px; }
 
 .calendar h2 { margin-right: auto; font: 500 1.35rem var(--font-heading); }
 .billing { font: italic 1.05rem/1.1 var(--font-heading); color: #ffd484; }

@@ -3,13 +3,17 @@ import icons { Icon }
 import widgets/dialog
 import widgets/toasts
 import widgets/tooltips
+import ./designer
 import ./game
 import ./keys
 import ./rules/advice { advice }
 import ./sound
+import ./views/button { Button }
 import ./views/calendar { Calendar, Night }
 import ./views/classroom { Classroom }
+import ./views/design_form { DesignForm }
 import ./views/designs { Designs }
+import ./views/drawing_board { DrawingBoard }
 import ./views/help { Help }
 import ./views/main_tank { MainTank }
 import ./views/playbill { Playbill }
@@ -33,6 +37,16 @@ view Page() {
         <button class="ghost" on.click={game.show_overlay(:designs)}>
           <Icon name={icons.library}/>"Your shows"
         </button>
+        <Button
+          id="design"
+          class="ghost"
+          is_available={not game.is_running and not designer.is_open}
+          on.press={designer.start_from(
+            if game.is_playing { game.aquarium.show } else { :matinee }
+          )}
+        >
+          <Icon name={icons.pencil_ruler}/>"Design a show"
+        </Button>
       </div>
       <div class="controls">
         <button
@@ -55,32 +69,12 @@ view Page() {
       </div>
     </header>
     <main>
-      <div class="stage">
-        <div class="prompt">
-          <p id="advice" role="status">
-            if game.is_playing {
-              {advice(game.aquarium)}
-            } else if game.offers_parade {
-              "The parade has begun, and will go on from where it stopped."
-            } else {
-              "A practiced keeper is rehearsing."
-            }
-          </p>
-          if game.on_view.run is some(run) { <Scoreboard run={run}/> }
-        </div>
-        <div class="glass"><MainTank/><Night/></div>
-        if game.is_playing { <Switchboard/> }
-      </div>
-      <aside>
-        if not game.is_playing {
-          <Welcome/>
-        } else if game.final_tally is some(tally) {
-          <Verdict tally={tally}/>
-        } else {
-          <Calendar/>
-          <Classroom/>
-        }
-      </aside>
+      if designer.is_open {
+        <div class="stage"><DrawingBoard/></div>
+        <aside><DesignForm/></aside>
+      } else {
+        <Game/>
+      }
     </main>
     if game.overlay == :roster { <Roster/> }
     if game.overlay == :help { <Help/> }
@@ -89,4 +83,33 @@ view Page() {
     <toasts.ToastList/>
     <tooltips.Tooltips/>
   </div>
+}
+
+view Game() {
+  <div class="stage">
+    <div class="prompt">
+      <p id="advice" role="status">
+        if game.is_playing {
+          {advice(game.aquarium)}
+        } else if game.offers_parade {
+          "The parade has begun, and will go on from where it stopped."
+        } else {
+          "A practiced keeper is rehearsing."
+        }
+      </p>
+      if game.on_view.run is some(run) { <Scoreboard run={run}/> }
+    </div>
+    <div class="glass"><MainTank/><Night/></div>
+    if game.is_playing { <Switchboard/> }
+  </div>
+  <aside>
+    if not game.is_playing {
+      <Welcome/>
+    } else if game.final_tally is some(tally) {
+      <Verdict tally={tally}/>
+    } else {
+      <Calendar/>
+      <Classroom/>
+    }
+  </aside>
 }

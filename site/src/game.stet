@@ -1,6 +1,7 @@
 // The page's state: the aquarium, the clock that drives it, and what the keeper can do to it.
 import widgets/dialog
 import widgets/toasts
+import ./designer
 import ./logbook { Bookmark }
 import ./rules/aquarium { Aquarium, new_season }
 import ./rules/keeper
@@ -65,8 +66,11 @@ live parade_stage = if @aquarium.has_paraded() {
 
 fn opening_display() -> Aquarium { keeper.rehearsing(:duet, 1) }
 
-// The fish wait while any dialog is open, since the keeper can't reach the lamps then.
-fn is_covered() -> Bool { not Window.find("dialog[open]", "open").is_empty() }
+// The fish wait while the designer or any dialog is open, since the keeper can't reach the lamps
+// then.
+fn is_covered() -> Bool {
+  designer.is_open or not Window.find("dialog[open]", "open").is_empty()
+}
 
 task keep_time {
   var last_frame = await Window.next_frame()
@@ -122,10 +126,11 @@ pub fn resume() {
   if @is_running { turn_to_tank() }
 }
 
-// Begins a show as it is now, but asks first if that would throw away some training.
+// Begins a show as it is now, but asks first if that would throw away a draft or some training.
 pub action choose_show(chosen: Show) {
   skip if running
 
+  if not await designer.may_leave() { return }
   if logbook.bookmark is some(saved) {
     is_sure = await dialog.confirm(
       "Start the {chosen.title()} with a new school?",
@@ -139,6 +144,7 @@ pub action choose_show(chosen: Show) {
   logbook.catch_up()
   show = logbook.shelf.current(chosen) else return toasts.show("{chosen.title()} has been deleted.")
   @aquarium = Aquarium(show, new_season(show, Random.below(1_000_000)))
+  designer.close()
   @overlay = none
   @is_playing = true
   logbook.take_charge()

@@ -1,6 +1,7 @@
 // The keyboard, and its focus. Each key does what one of the switchboard's buttons does.
 import browser
 import widgets/shortcuts { Command }
+import ./designer
 import ./game
 
 pub type Key = next_lamp | treat | lamp(index: Int)
@@ -20,7 +21,7 @@ pub live commands = [
   })
 
 pub fn press(event: KeyEvent) {
-  if not game.is_playing { return }
+  if not game.is_playing or designer.is_open { return }
 
   // Outside a run, Space is left to press whichever button has the focus.
   if event.key == " " and not game.is_running { return }

@@ -4,6 +4,7 @@ import json { Json }
 import page
 import storage
 import ./rules/aquarium { Aquarium }
+import ./rules/course { Course }
 import ./rules/season { Season }
 import ./rules/shelf { Outcome, Shelf }
 import ./rules/show { Show }
@@ -96,6 +97,12 @@ pub fn record(show: Show, total: Int) -> Outcome? {
   if show is :designed(design) { return @designs.change(it => it.record(design, total)) }
   @records.change(it => it.best[show] = max(total, it.best.get(show) else 0))
   :recorded
+}
+
+// Returns false if the browser had no room for it.
+pub fn save_design(id: Str, title: Str, course: Course, may_clear_best: Bool) -> Bool {
+  @designs.change(it => it.save(id, title, course, may_clear_best))
+  not @designs.has_failed
 }
 
 pub fn delete_design(id: Str) { @designs.change(it => it.delete(id)) }

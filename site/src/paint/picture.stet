@@ -1,9 +1,10 @@
 // Puts the picture of a tank together, from the back to the front.
 import browser
 import ../rules/aquarium { Aquarium, cord_length, side_basin }
-import ../rules/course { starting_place, tank_height, tank_width }
+import ../rules/course { Course, glass_gap, starting_place, tank_height, tank_width }
 import ../rules/names { name_of }
 import ../rules/sardine { Id, temper_of }
+import ../rules/steering { Lamp }
 import ../rules/swimmer { Swimmer }
 import ../rules/vector { Vector, at }
 import ./brush { Pen, ring, tag }
@@ -80,6 +81,30 @@ pub fn paint_main(pen: Pen, aquarium: Aquarium, frame: Frame) {
 
   for figure in school {
     if frame.pointed_at == figure.id { paint_name_tag(pen, figure, frame.zoom) }
+  }
+}
+
+// A course in the designer. A dashed line shows how near the glass a lamp may hang.
+pub fn paint_plan(pen: Pen, course: Course, selected: Int?, at_fault: [Bool], zoom: F64) {
+  hoops = course.hoops()
+  lamps = List.filled_by(hoops.size, i => Lamp { ..course.lamps[i].lamp(), is_lit: selected == i })
+  scenery.paint(pen, main_size, 0.0)
+  pen.set_line_dash([8.0, 10.0])
+  pen.stroke_style = "#cdeefa33"
+  pen.line_width = 1.5 * zoom
+  pen.stroke_rect(glass_gap, glass_gap, tank_width - 2 * glass_gap, tank_height - 2 * glass_gap)
+  props.paint_route(pen, starting_place, hoops, lamps)
+  tag(pen, "Start", starting_place, 16.0 * zoom, "#f2fbff")
+  for lamp in lamps { props.paint_light(pen, lamp, 120.0, 0.0) }
+  for i, hoop in hoops {
+    for is_near_half in [false, true] {
+      props.paint_hoop(pen, hoop, lamps[i], is_near_half: is_near_half)
+    }
+  }
+
+  for i, lamp in lamps {
+    props.paint_lamp(pen, lamp, "{i + 1}", zoom)
+    if at_fault[i] { props.paint_fault(pen, lamp, zoom) }
   }
 }
 

@@ -71,6 +71,13 @@ pub fn paint_lamp(pen: Pen, lamp: Lamp, label: Str, zoom: F64) {
   words(pen, label, center, 17.0 * zoom, if lamp.is_lit { "#10202a" } else { color })
 }
 
+pub fn paint_fault(pen: Pen, lamp: Lamp, zoom: F64) {
+  ring(pen, lamp.position, 26.0 * zoom, "#ff4d3d", 5.0 * zoom)
+  badge = lamp.position + at(19.0, -19.0) * zoom
+  disc(pen, badge, 10.0 * zoom, "#ff4d3d")
+  words(pen, "!", badge, 16.0 * zoom, "#ffffff")
+}
+
 pub fn paint_crumbs(pen: Pen, crumbs: [Crumb]) {
   for crumb in crumbs {
     disc(pen, crumb.position, 2.4, tint("#fff0cf", tank.crumb_seconds - crumb.age))

@@ -2,6 +2,7 @@
 import json { Json }
 import ./hoop { Hoop }
 import ./lesson { Hue }
+import ./steering { Lamp }
 import ./vector { Vector, at }
 
 pub const tank_width = 1200
@@ -35,6 +36,8 @@ pub data Stop { x: Across, y: Down, hue: Hue }
 pub Stop is Json
 
 pub fn Stop.position(self) -> Vector { at(F64(@x), F64(@y)) }
+
+pub fn Stop.lamp(self) -> Lamp { Lamp { position: @position(), hue: @hue } }
 
 pub data Course { lamps: List<Stop>, days: Int, seconds: Int }
 pub Course is Json

@@ -77,9 +77,7 @@ pub fn Show.seconds(self) -> Int { @course().seconds }
 pub fn Show.hoops(self) -> List<Hoop> { @course().hoops() }
 
 // The lamps in the order of the route, where they hang until the keeper moves them.
-pub fn Show.lamps(self) -> List<Lamp> {
-  @course().lamps.map(stop => Lamp { position: stop.position(), hue: stop.hue })
-}
+pub fn Show.lamps(self) -> List<Lamp> { @course().lamps.map(stop => stop.lamp()) }
 
 pub fn Show.hues(self) -> List<Hue> {
   lamps = @lamps()

@@ -1,10 +1,12 @@
 // The keeper's own shows.
 import icons { Icon }
 import widgets/dialog
+import ../designer
 import ../game
 import ../logbook
 import ../rules/shelf { most_designs }
 import ../rules/show { Design }
+import ./button { Button }
 import ./playbill { summary }
 import ./stars { Stars }
 
@@ -60,6 +62,14 @@ view Listing(design: Design) {
       >
         <Icon name={icons.play}/>"Play"
       </button>
+      <Button
+        class="small ghost"
+        aria-label="Edit {design.title}"
+        is_available={not game.is_running}
+        on.press={designer.revise(design)}
+      >
+        <Icon name={icons.pencil}/>"Edit"
+      </Button>
       <button class="small ghost" aria-label="Delete {design.title}" on.click={delete(design)}>
         <Icon name={icons.trash}/>"Delete"
       </button>

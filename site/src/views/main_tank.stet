@@ -8,7 +8,7 @@ import ../rules/vector { Vector, at }
 
 const narrow_tank = 560
 const net_reach = 45.0
-const lamp_reach = 28.0
+pub const lamp_reach = 28.0
 
 var pointer: Vector? = none
 var pointed_at: Id? = none
@@ -24,10 +24,19 @@ live lamp_at_pointer = if game.is_playing and @pointer is some(point) {
   none
 }
 
+pub fn zoom_for(canvas: HTMLCanvasElement) -> F64 {
+  if canvas.client_width < narrow_tank { 2.0 } else { 1.0 }
+}
+
+// Where the pointer is, in the tank's units.
+pub fn place_of(event: PointerEvent) -> Vector {
+  at(event.x, event.y) * (main_size.x / event.width)
+}
+
 fn animate(canvas: HTMLCanvasElement) {
   pen = canvas.get_context("2d", alpha: false) else return
   loop {
-    @zoom = if canvas.client_width < narrow_tank { 2.0 } else { 1.0 }
+    @zoom = zoom_for(canvas)
     @pointed_at = fish_at_pointer()
     picture.prepare(pen, main_size, F64(canvas.client_width) * window.device_pixel_ratio)
     frame = Frame {
@@ -56,9 +65,7 @@ fn fish_at_pointer() -> Id? {
   game.aquarium.fish_near(point, reach)
 }
 
-fn follow(event: PointerEvent) {
-  @pointer = at(event.x, event.y) * (main_size.x / event.width)
-}
+fn follow(event: PointerEvent) { @pointer = place_of(event) }
 
 // A press on a lamp may turn out to be a tap that switches it, or a drag that moves it.
 fn press(event: PointerEvent) {
