@@ -183,6 +183,8 @@ dialog.designs { width: min(38rem, 100vw - 1rem); max-width: none; }
 .designs ul { margin: 0.5rem 0 0; padding: 0; list-style: none; }
 .designs li { display: flex; flex-wrap: wrap; align-items: center; gap: 0.5rem; margin: 0; padding-block: 0.75rem; border-top: 1px solid var(--border); }
 .designs li > :first-child { flex: 1 1 14rem; }
+.sharing { flex-basis: 100%; }
+.sharing input { min-width: 0; min-height: 1.75rem; padding-block: 0; font-size: 0.75rem; color: var(--muted-foreground); border-color: var(--border); }
 .designs h3 { display: inline; margin: 0 0.5rem 0 0; font: 500 1.2rem var(--font-heading); }
 
 /* A title can be one long word. */

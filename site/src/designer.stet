@@ -2,11 +2,13 @@
 import page
 import router
 import widgets/dialog
+import widgets/toasts
 import ./game
 import ./logbook
 import ./rules/course { Course, grid }
 import ./rules/draft { Draft }
 import ./rules/lesson { Hue }
+import ./rules/link
 import ./rules/shelf { Refusal }
 import ./rules/show { Design, Show }
 import ./rules/vector { Vector }
@@ -76,6 +78,19 @@ pub action revise(design: Design) {
   skip if running
 
   if await may_leave() { open(Draft(design.title, design.course), design.id) }
+}
+
+// A link's design is in its query, so opening one always loads the page afresh. It's then taken out
+// of the address, so that a reload comes back to the season.
+task open_link {
+  value = router.query(link.parameter) else return
+  router.replace("./")
+  if link.read(value) is some(shared) {
+    open(Draft(shared.title, shared.course), none)
+    @untouched = none
+  } else {
+    toasts.show("That link can't be read, or its course isn't sound.", kind: :error, duration: 0s)
+  }
 }
 
 pub fn set_title(title: Str) {

@@ -67,8 +67,10 @@ pub fn Course.is_sound(self) -> Bool { @faults().is_empty() }
 pub fn Course.faults(self) -> List<Fault> {
   claim result.is_empty() == is_by_the_book(self)
 
+  // A link could have thousands of lamps, which would take too long to compare.
+  if @lamps.size > most_lamps { return [:lamp_count] }
   var faults = List<Fault>()
-  if not (fewest_lamps <= @lamps.size <= most_lamps) { faults.push(:lamp_count) }
+  if @lamps.size < fewest_lamps { faults.push(:lamp_count) }
   if not (1 <= @days <= most_days) { faults.push(:days) }
   if not (fewest_seconds <= @seconds <= most_seconds) { faults.push(:seconds) }
   for index, lamp in @lamps {

@@ -50,6 +50,7 @@ test "a course has 2 to 8 lamps" {
   var ninth: Course = longest()
   ninth.lamps.push(Stop { x: 1100, y: 580, hue: :amber })
   expect ninth.faults() == [:lamp_count]
+  expect faults_of(List.filled(50_000, (450, 400))) == [:lamp_count]
 }
 
 test "a lamp is at least 100 from each side of the glass" {

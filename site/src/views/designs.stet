@@ -1,14 +1,19 @@
 // The keeper's own shows.
+import browser
 import icons { Icon }
 import widgets/dialog
+import widgets/toasts
 import ../designer
 import ../game
 import ../logbook
+import ../rules/link
 import ../rules/shelf { most_designs }
 import ../rules/show { Design }
 import ./button { Button }
 import ./playbill { summary }
 import ./stars { Stars }
+
+var page_address = "{window.origin}{window.location.pathname}"
 
 action delete(design: Design) {
   skip if running
@@ -20,6 +25,13 @@ action delete(design: Design) {
     is_destructive: true,
   )
   if is_sure { logbook.delete_design(design.id) }
+}
+
+action copy_link(address: Text) {
+  skip if running
+
+  is_copied = await Clipboard.write(address)
+  toasts.show(if is_copied { "The link is copied." } else { "Select the link, and copy it from there." })
 }
 
 pub view Designs() {
@@ -44,6 +56,7 @@ pub view Designs() {
 
 view Listing(design: Design) {
   live best = logbook.best(:designed(design))
+  live address = "{@page_address}?{link.query_for(design)}"
 
   <li>
     <div>
@@ -72,6 +85,12 @@ view Listing(design: Design) {
       </Button>
       <button class="small ghost" aria-label="Delete {design.title}" on.click={delete(design)}>
         <Icon name={icons.trash}/>"Delete"
+      </button>
+    </div>
+    <div class="controls sharing">
+      <input readonly class="grow" aria-label="Link to {design.title}" value={@address}/>
+      <button class="small" aria-label="Copy the link to {design.title}" on.click={copy_link(@address)}>
+        <Icon name={icons.link}/>"Copy link"
       </button>
     </div>
   </li>
