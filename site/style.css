@@ -31,7 +31,7 @@ body { min-height: 100dvh; background: radial-gradient(120% 70% at 40% 0, #0b2a3
   padding: 0 1.25rem 1rem;
 }
 
-.page > header { display: flex; align-items: center; gap: 0.5rem 1rem; min-height: 3.75rem; }
+.page > header { display: flex; align-items: center; gap: 0.5rem; min-height: 3.75rem; }
 h2, p { margin: 0; }
 h1 { margin: 0 auto 0 0; font: italic 500 1.7rem/1.1 var(--font-heading); color: #eaf6fb; }
 
@@ -79,7 +79,7 @@ button[aria-disabled="true"]:focus-visible {
 .calendar h2:focus-visible, .pupils:focus-visible, .designs ul:focus-visible { outline: 2px solid var(--ring); outline-offset: 3px; border-radius: 4px; }
 
 .playbill { display: flex; gap: 0.25rem; }
-.playbill button { gap: 0.4rem; }
+.playbill button, .workshop button { gap: 0.4rem; padding-inline: 0.5rem; }
 .playbill [aria-current="true"] { color: var(--foreground); background: var(--secondary); }
 .playbill .stars { font-size: 0.7rem; }
 
@@ -103,7 +103,9 @@ button[aria-disabled="true"]:focus-visible {
 #next-lamp { container-type: inline-size; min-width: 7rem; padding-inline: 0.125rem; }
 @container (max-width: 8.5rem) { #next-lamp kbd { display: none; } }
 
-.switch { display: grid; place-content: center; width: 2.5rem; height: 2.5rem; font-weight: 700; border: 2px solid; border-radius: 50%; }
+.switch { display: grid; place-content: center; width: var(--size, 2.5rem); height: var(--size, 2.5rem); font-weight: 700; border: 2px solid; border-radius: 50%; }
+/* Seven or eight lamps are a little smaller, to take no more of the row than the Gala's six. */
+.switchboard > .controls:has(:nth-child(7 of .switch)) { --size: 1.875rem; gap: 0.25rem; }
 .switch[aria-pressed="true"] { background: currentColor; box-shadow: 0 0 14px -1px; }
 .switch[aria-pressed="true"] span { color: #10202a; }
 
@@ -150,7 +152,7 @@ button[aria-disabled="true"]:focus-visible {
 .welcome h2 { font: 500 1.75rem/1.15 var(--font-heading); }
 .welcome ol { display: grid; gap: 0.4rem; margin: 0; padding-left: 1.3rem; }
 .welcome b { color: #ffd484; }
-.welcome button { height: auto; min-height: 2.9rem; white-space: normal; font-size: 1.05rem; }
+.welcome button { height: auto; min-height: 2.9rem; padding-block: 0.4rem; white-space: normal; font-size: 1.05rem; }
 
 .classroom .glass { border-radius: 9px; box-shadow: 0 0 0 1px #5fb4d044; }
 .vacancy { position: absolute; inset: 0; display: grid; place-content: center; color: #a9cfdd; font: italic 1.05rem var(--font-heading); }
@@ -212,6 +214,7 @@ dialog.designs { width: min(38rem, 100vw - 1rem); max-width: none; }
   #total { min-width: 4.6rem; }
   .switchboard > * { flex: 1 1 40%; }
   .switchboard > .controls { flex-basis: 100%; justify-content: center; }
+  .switchboard > .controls:has(:nth-child(7 of .switch)) { --size: min(2.5rem, (100vw - 4.75rem) / 8); }
   #next-lamp { flex-basis: 100%; }
   dialog.roster { padding-inline: 0.875rem; }
   .roster .meter { min-width: 0; }

@@ -73,7 +73,7 @@ fn best(tab: BrowserTab) -> Text? {
 }
 
 // Changes the saved parade, as another tab or a hand might.
-fn edit_parade(tab: BrowserTab, change: fn(edit Snapshot), is_heard: Bool = true) {
+pub fn edit_parade(tab: BrowserTab, change: fn(edit Snapshot), is_heard: Bool = true) {
   var saved = saved_in(tab) else panic("a parade is saved")
   if edit saved.parade is some(moment) { change(edit moment) }
   tab.store(:local, "sardines.progress", "\{\"bookmark\":{json.encode(saved)}}", is_heard: is_heard)

@@ -1,6 +1,7 @@
 // The hoops, the lamps and the food.
 import browser
 import math { pi }
+import ../rules/course { tank_width }
 import ../rules/hoop { Hoop }
 import ../rules/steering { Lamp }
 import ../rules/tank { Crumb }
@@ -41,7 +42,7 @@ fn trace_path(pen: Pen, color: Str, width: F64) {
   pen.stroke()
 }
 
-// The number of fish through a hoop goes by its upper rim, unless that's too near the surface.
+// The number of fish through a hoop goes by its upper rim, unless that's too near the glass.
 pub fn paint_count(pen: Pen, gate: Hoop, count: Int, zoom: F64) {
   claim before tag(_, text, _, _, _) { text == "{count}" }
   claim tag.calls.size == if count == 0 { 0 } else { 1 }
@@ -49,7 +50,9 @@ pub fn paint_count(pen: Pen, gate: Hoop, count: Int, zoom: F64) {
   if count == 0 { return }
   side = gate.facing.sideways() * (hoop.radius + 22.0 * zoom)
   up = if side.y < 0.0 { side } else { -side }
-  place = if (gate.center + up).y > 20.0 * zoom { gate.center + up } else { gate.center - up }
+  upper = gate.center + up
+  has_room = upper.y > 20.0 * zoom and 26.0 * zoom < upper.x < F64(tank_width) - 26.0 * zoom
+  place = if has_room { upper } else { gate.center - up }
   tag(pen, "{count}", place, 17.0 * zoom, "#f2fbff")
 }
 

@@ -31,7 +31,9 @@ action copy_link(address: Text) {
   skip if running
 
   is_copied = await Clipboard.write(address)
-  toasts.show(if is_copied { "The link is copied." } else { "Select the link, and copy it from there." })
+  toasts.show(
+    if is_copied { "The link is copied." } else { "Select the link, and copy it from there." }
+  )
 }
 
 pub view Designs() {
@@ -89,7 +91,11 @@ view Listing(design: Design) {
     </div>
     <div class="controls sharing">
       <input readonly class="grow" aria-label="Link to {design.title}" value={@address}/>
-      <button class="small" aria-label="Copy the link to {design.title}" on.click={copy_link(@address)}>
+      <button
+        class="small"
+        aria-label="Copy the link to {design.title}"
+        on.click={copy_link(@address)}
+      >
         <Icon name={icons.link}/>"Copy link"
       </button>
     </div>

@@ -4,7 +4,7 @@ import ../helpers {
   color_in_tank, end_day, entry, listed, open_list, open_page, play, readings, shelve, start_parade,
   start_teaching, teach,
 }
-import ../rules/course { Course, dash, longest }
+import ../rules/course { Course, course_through, dash, longest }
 
 with test_tabs
 
@@ -132,4 +132,19 @@ test "a design that's deleted while the page asks about it isn't begun, and the 
   expect tab.is_visible("Dash has been deleted.")
   tab.reload()
   expect tab.is_visible("Continue the Matinee, day 2")
+}
+
+// Hoop 3 is at (1100, 440), facing down, so its rims are level and one is 25 from the glass.
+test "the count of a hoop by the glass is painted on its inner side" {
+  set_time_limit(120s)
+  tab = open_page()
+  places = [(700, 100), (1100, 100), (1100, 580), (100, 580), (100, 100)]
+  shelve(tab, [entry("Edges", course_through(places))])
+  play(tab, "Edges")
+  start_parade(tab)
+  wait(250ms)
+  expect color_in_tank(tab, 1003.0 - 22.5, 440.0).b >= 50
+  game.edit_parade(tab, (edit moment) => moment.passed = List.filled(200, 4))
+  wait(250ms)
+  expect color_in_tank(tab, 1003.0 - 22.5, 440.0).b < 50
 }
