@@ -488,3 +488,14 @@ test "twelve designs, the widest title and eight lamps fit a phone and a short w
   expect tab.is_visible("Continue the {widest_title} parade")
   expect_no_sideways_scroll(tab)
 }
+
+test "the help explains designing" {
+  set_time_limit(120s)
+  tab = open_page()
+  tab.click("How to play")
+  expect tab.has_text(
+    css(".help"),
+    "2 to 8 lamps, each 100 from the glass and 300 from the one before",
+  )
+  expect tab.has_text(css(".help"), "Your shows keeps up to 12 designs")
+}

@@ -3,9 +3,11 @@ import widgets/dialog
 import widgets/shortcuts
 import ../game
 import ../keys
+import ../rules/course { fewest_lamps, glass_gap, hoop_gap, lamp_gap, most_lamps }
 import ../rules/lesson { gain_per_bite }
 import ../rules/report { star_totals }
 import ../rules/season { nightly_loss }
+import ../rules/shelf { most_designs }
 
 pub view Help() {
   <dialog.Dialog class="help" aria-label="How to play" on.close={game.show_overlay(none)}>
@@ -35,6 +37,14 @@ pub view Help() {
       <dt>"Parade"</dt>
       <dd>
         "There's one parade, on the last day. A sardine counts once it has passed every hoop in order, the way that the arrows point. The stars take {star_totals[0]}, {star_totals[1]} and {star_totals[2]}."
+      </dd>
+      <dt>"Design"</dt>
+      <dd>
+        "Design a show starts from a copy of any show. Add, drag, recolor or remove lamps, or move one with the arrow keys, and its hoop follows. It needs {fewest_lamps} to {most_lamps} lamps, each {glass_gap} from the glass and {lamp_gap} from the one before, and its hoops {hoop_gap} apart."
+      </dd>
+      <dt>"Share"</dt>
+      <dd>
+        "Your shows keeps up to {most_designs} designs, each with a link that opens it in anyone's designer. Changing a course clears its best, and a season that began on the old one isn't recorded."
       </dd>
     </dl>
     <shortcuts.Sheet commands={keys.commands}/>
