@@ -76,7 +76,7 @@ button[aria-disabled="true"]:focus-visible {
   background: color-mix(in srgb, var(--secondary) 50%, transparent);
 }
 
-.calendar h2:focus-visible, .pupils:focus-visible, .designs ul:focus-visible { outline: 2px solid var(--ring); outline-offset: 3px; border-radius: 4px; }
+.calendar h2:focus-visible, .pupils:focus-visible, .designs :is(ul, li):focus-visible { outline: 2px solid var(--ring); outline-offset: 3px; border-radius: 4px; }
 
 .playbill { display: flex; gap: 0.25rem; }
 .playbill button, .workshop button { gap: 0.4rem; padding-inline: 0.5rem; }

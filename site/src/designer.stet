@@ -161,6 +161,7 @@ fn try_to_save(may_clear_best: Bool = false) -> Refusal? {
   if is_stored {
     close()
     game.show_overlay(:designs)
+    Window.focus("design-{id}")
   }
 
   none

@@ -435,6 +435,8 @@ test "a thirteenth design is refused, but any of the twelve can be edited, up to
   copy_show(tab, "Show 4")
   expect tab.is_disabled("Add a lamp") and tab.is_visible("8 is the most.")
   save_as(tab, widest_title)
+  expect tab.texts(css(".designs li:focus h3")) == [Text(widest_title)]
+  expect tab.bounding_box("Play {widest_title}").y < 800.0
   expect listed(tab)[22..] == [Text(widest_title), "8 hoops, 3 colors, 1 day. No best yet."]
   tab.click("Design a show")
   save_as(tab, "Thirteen")

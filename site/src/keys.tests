@@ -3,6 +3,7 @@ import test_tabs { BrowserTab, css, wait }
 import ./helpers {
   click_in_tank, end_day, lit_lamps, open_page, show_button, start_parade, start_teaching, teach,
 }
+import ./rules/course
 
 with test_tabs
 
@@ -121,11 +122,22 @@ test "Tab skips a button that can't be used, and goes on from one that has kept 
   expect tab.is_focused("Roster")
 }
 
-type Screen = opening | waiting_season | lesson | roster | rehearsal | question | parade | verdict
+type Screen =
+  | opening
+  | waiting_season
+  | lesson
+  | roster
+  | rehearsal
+  | question
+  | parade
+  | verdict
+  | designer
+  | designs
 
 // Opens a screen with the focus on the last button before it, or else on its dialog's first.
 fn go_to(tab: BrowserTab, screen: Screen) {
   tab.store(:local, "sardines.progress", none)
+  helpers.shelve(tab, [helpers.entry("Dash", course.dash())])
   tab.reload()
   if screen != :opening { tab.click("Start teaching") }
   if screen is :waiting_season | :question { end_day(tab) }
@@ -138,6 +150,8 @@ fn go_to(tab: BrowserTab, screen: Screen) {
     :rehearsal => tab.click("Rehearse")
     :question => tab.click("Start the parade")
     :verdict => tab.press_in("Finish", "enter")
+    :designer => tab.click("Design a show")
+    :designs => tab.click("Your shows")
   }
 
   if tab.count(css("dialog")) == 0 { tab.focus("How to play") }

@@ -60,7 +60,7 @@ view Listing(design: Design) {
   live best = logbook.best(:designed(design))
   live address = "{@page_address}?{link.query_for(design)}"
 
-  <li>
+  <li id="design-{design.id}" tabindex="-1">
     <div>
       <h3>{design.title}</h3>
       <Stars total={@best else 0}/>
