@@ -6,6 +6,7 @@ import widgets/tooltips
 import ./designer
 import ./game
 import ./keys
+import ./logbook
 import ./rules/advice { advice }
 import ./sound
 import ./views/button { Button }
@@ -25,6 +26,13 @@ import ./views/welcome { Welcome }
 
 // Sound that's off stays silent, whatever asks for a note.
 claim before sound.Speaker.play(_, _) { sound.is_on }
+
+// A design, or its best, only goes after a yes.
+claim before logbook.delete_design(_) { dialog.confirm returned true }
+
+claim before logbook.save_design(_, _, _, may_clear_best) {
+  not may_clear_best or dialog.confirm returned true
+}
 
 with sound.Speaker = sound.WebAudio {}
 

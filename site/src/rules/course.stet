@@ -55,6 +55,8 @@ pub type Fault =
 
 // Each hoop faces along the straight line from the last lamp to its own.
 pub fn Course.hoop(self, index: Int) -> Hoop {
+  require 0 <= index < @lamps.size
+
   from = if index == 0 { starting_place } else { @lamps[index - 1].position() }
   facing = (@lamps[index].position() - from).unit()
   Hoop { center: @lamps[index].position() - facing * lamp_setback, facing }
@@ -73,13 +75,21 @@ pub fn Course.faults(self) -> List<Fault> {
   if @lamps.size < fewest_lamps { faults.push(:lamp_count) }
   if not (1 <= @days <= most_days) { faults.push(:days) }
   if not (fewest_seconds <= @seconds <= most_seconds) { faults.push(:seconds) }
+  spec is_in_range = faults.is_empty()
   for index, lamp in @lamps {
+    invariant faults.is_empty()
+      == (is_in_range and every done in 0..index { is_well_placed(self, done) })
+
     if min(min(lamp.x, tank_width - lamp.x), min(lamp.y, tank_height - lamp.y)) < glass_gap {
       faults.push(:near_glass(index))
     }
 
     if @is_near_previous(index) { faults.push(:near_previous(index)) }
+    spec was_clear = faults.is_empty()
     for earlier in 0..index {
+      invariant faults.is_empty()
+        == (was_clear and every done in 0..earlier { are_apart(self, done, index) })
+
       if @hoop(earlier).center.distance_to(@hoop(index).center) < F64(hoop_gap) - hair {
         faults.push(:close_hoops(earlier, index))
       }
@@ -120,7 +130,11 @@ spec fn is_well_placed(course: Course, index: Int) -> Bool {
   100 <= lamp.x <= 1100
     and 100 <= lamp.y <= 580
     and dx * dx + dy * dy >= 300 * 300
-    and every earlier in 0..index {
-      not (course.hoop(earlier).center.distance_to(course.hoop(index).center) < 160.0 - 1e-9)
-    }
+    and every earlier in 0..index { are_apart(course, earlier, index) }
+}
+
+spec fn are_apart(course: Course, earlier: Int, later: Int) -> Bool {
+  require 0 <= earlier < later < course.lamps.size
+
+  not (course.hoop(earlier).center.distance_to(course.hoop(later).center) < 160.0 - 1e-9)
 }

@@ -16,9 +16,7 @@ pub type Shelf { pub readonly entries: Map<Text, Entry> = Map() }
   claim every id, entry in @entries {
     every other_id, other in @entries { id == other_id or not are_alike(entry.title, other.title) }
   }
-  claim every _, entry in @entries {
-    every show in built_in_shows { not are_alike(entry.title, show.title()) }
-  }
+  claim every _, entry in @entries { not is_built_in(entry.title) }
   // A best only comes from a parade, and never outlasts the course that it was won on.
   claim every method except [record] {
     every id, entry in @entries {
@@ -51,6 +49,14 @@ Unchecked is Json
 pub fn read(text: Str) -> Shelf? {
   var entries = Map<Text, Entry>()
   for id, raw in (try json.try_decode<Unchecked>(text)).entries {
+    invariant every one_id, one in entries {
+      every other_id, other in entries {
+        one_id == other_id or not are_alike(one.title, other.title)
+      }
+    }
+
+    invariant every _, one in entries { not is_built_in(one.title) }
+
     entry = raw.decode<Entry>() catch _ { continue }
     if entries.size < most_designs and namesake(entries, id, entry.title) is none {
       entries[id] = entry
@@ -62,8 +68,20 @@ pub fn read(text: Str) -> Shelf? {
 
 fn are_alike(title: Str, other: Str) -> Bool { unicode.name_key(title) == unicode.name_key(other) }
 
+spec fn is_built_in(title: Str) -> Bool {
+  are_alike(title, "Matinee") or are_alike(title, "Duet") or are_alike(title, "Gala")
+}
+
 // The title of any other show that differs from this one's only in case.
 fn namesake(entries: Map<Text, Entry>, id: Str, title: Str) -> Text? {
+  claim if result is none {
+    every other_id, other in entries {
+      other_id == id or not (are_alike(title, other.title) or are_alike(other.title, title))
+    }
+  }
+
+  claim if result is none { not is_built_in(title) }
+
   for show in built_in_shows {
     if are_alike(title, show.title()) { return show.title() }
   }
@@ -93,7 +111,7 @@ pub fn Shelf.save(edit self, id: Str, title: Str, course: Course, may_clear_best
   claim succeeds
     == (course.is_sound()
       and show.is_title(unicode.trim(title))
-      and built_in_shows.all(other => not are_alike(unicode.trim(title), other.title()))
+      and not is_built_in(unicode.trim(title))
       and (every other_id, other in old @entries {
         other_id == id or not are_alike(unicode.trim(title), other.title)
       })
