@@ -77,6 +77,7 @@ pub fn Course.faults(self) -> List<Fault> {
   if not (fewest_seconds <= @seconds <= most_seconds) { faults.push(:seconds) }
   spec is_in_range = faults.is_empty()
   for index, lamp in @lamps {
+    // No fault has been found just when every lamp so far is well placed.
     invariant faults.is_empty()
       == (is_in_range and every done in 0..index { is_well_placed(self, done) })
 

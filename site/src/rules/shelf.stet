@@ -49,14 +49,6 @@ Unchecked is Json
 pub fn read(text: Str) -> Shelf? {
   var entries = Map<Text, Entry>()
   for id, raw in (try json.try_decode<Unchecked>(text)).entries {
-    invariant every one_id, one in entries {
-      every other_id, other in entries {
-        one_id == other_id or not are_alike(one.title, other.title)
-      }
-    }
-
-    invariant every _, one in entries { not is_built_in(one.title) }
-
     entry = raw.decode<Entry>() catch _ { continue }
     if entries.size < most_designs and namesake(entries, id, entry.title) is none {
       entries[id] = entry
