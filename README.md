@@ -22,8 +22,9 @@ It's written in Stet, whose pages are experimental. It has only been tried in Ch
 5. **Parade,** once, on the last day. The stars take 100, 160 and 190 fish.
 
 Three shows are built in, with one, two and three colors of lamp. The browser keeps the season in
-hand and your best tallies. One tab plays at a time: when it saves, any other goes back to the opening
-screen, and can continue from there. The fish wait while a dialog or the designer is open.
+hand, your designs and your best tallies. One tab plays at a time: when it saves, any other goes back
+to the opening screen, and can continue from there. The fish wait while a dialog or the designer is
+open.
 
 A season has one parade. After a reload or a closed page, or in a second tab, it's continued from at
 most a second before it stopped, and every lamp and treat stays as you left it. Until then, the
@@ -41,10 +42,11 @@ to the list of pupils or the start of the side panel.
 
 ## Designing a show
 
-**Design a show** opens the designer, except during a run. It starts from a copy of any show. Add a
-lamp at the end, and move, recolor or remove any of them. Lamps snap to multiples of 10 in the tank's
-1200 by 680 units, and an arrow key moves one by 10. Each hoop sits 140 before its lamp, on the line
-from the previous lamp, or from the start at (150, 400). Leaving unsaved changes asks first.
+**Design a show** opens the designer, except during a run. It starts from a copy of the show that
+you're playing, or of the Matinee, and **Copy a show** starts from any other. Add a lamp at the end,
+and drag, recolor or remove any of them. Lamps snap to multiples of 10 in the tank's 1200 by 680
+units, and an arrow key or an arrow button moves one by 10. Each hoop sits 140 before its lamp, on the
+line from the previous lamp, or from the start at (150, 400). Leaving unsaved changes asks first.
 
 A *course* is the lamps' places and colors in order, the days and the seconds. It can only be saved
 if it's *sound*, and otherwise the designer marks the lamps at fault and says what's wrong:
@@ -65,27 +67,44 @@ isn't sound is ignored.
 - **A link** holds a design's title and course, and no record. It opens in the designer, unsaved. One
   that can't be read, or isn't sound, gets a message and the opening screen.
 
+These were left open by the request, and decided here:
+
+- A changed course is saved without a question if its show has no best to lose.
+- The designer can be opened while a parade waits on the opening screen, and the parade goes on
+  waiting. Opening a link loads the page afresh, so it does to that tab just what a reload would.
+- A link or a saved design is unreadable if a lamp is off the grid or its title isn't 1 to 20
+  characters. An accented letter or an emoji is one character. An ignored design takes no place among
+  the twelve, and goes at the next save.
+- A design that's deleted while it's being edited is saved as a new one. One that the browser has no
+  room for stays in the designer.
+- A sound course needn't be one that can be won. Eight lamps in 20 seconds can be saved.
+
 ## The rules, and how they're checked
 
 | Rule | Proved | Only tested |
 |-|-|-|
 | Untrained fish steer only by nearby fish and obstacles. | On every tick, a fish moves by the fish and obstacles of its own tank alone. An untrained one moves just as it would with no lamps, and in the big tank it stays untrained. Taking away the fish that are out of its sight changes nothing. No move ends beyond the glass. | Which way neighbors, rims and the glass turn it, and from how far. That a fish is put in the water when it's netted or released, and that its position stays a number. |
 | A trained fish weighs its remembered lamp against the school. | On every tick, it heeds only its own tank's lamps, and of those only the lit ones of its color. With none, it swims as it would in the dark. The lamp that it picks is the nearest of them. That lamp's weight is always more than nothing and less than everything, and never falls as boldness or the lesson grows. | That it steers for the lamp that it picked, and takes that weight from the school's. That bold fish lead and stray, and shy ones stay. |
-| Each sardine counts once, and only after every hoop in order. | Every run starts from the line-up, with nobody counted. Nobody is in the side tank during it, and the keeper can't move a fish or touch the tally. On every tick, a fish moves on by one hoop just when its move passes its next hoop, which takes crossing in the direction of the arrow. The total is the number of fish that have passed them all, and going round again adds nothing. | That a crossing passes just when it's between the rims. That the line-up is in front of the first hoop. |
+| Each sardine counts once, and only after every hoop in order. | Every run starts from the line-up, with nobody counted. Nobody is in the side tank during it, and the keeper can't move a fish or touch the tally. On every tick, a fish moves on by one hoop just when its move passes its next hoop, which takes crossing in the direction of the arrow. The total is the number of fish that have passed them all, and going round again adds nothing. | That a crossing passes just when it's between the rims. That the line-up is in front of the first hoop, on the built-in shows and on random courses. |
 | Runs are timed, and there's one parade, on the last day. | A run's clock starts full, loses one tick with each move of the fish, and stops early only if they're all home or the keeper finishes. After that, no tick changes its tally. A parade only starts on the last day, only by the keeper starting it, nothing starts after it, and its tally is then final. | That 30 ticks take a second on the page, and that a dialog pauses them. That a finished season can't be continued, even in another tab. |
 | An interrupted parade goes on from where it stopped. | A season that was saved with its parade never opens to before it. Resuming a snapshot gives a parade that's under way, with just the treats, the clock and the hoops passed that it was given. A snapshot can be taken just while a parade is under way, and is resumed with its fish, hoops, clock, lamps, food and lessons unchanged, so long as it passes the check on where fish, lamps and food can be. | That a real parade always passes that check, and comes back the same from JSON. That one that breaks the rules is ignored. When it's saved, that one tab has it at a time, and that only that tab's tally is recorded. |
 | Five pupils a day. | A fish only takes up a new color in the side tank. A fish that has bitten there has used one of the day's places, and no food is waiting when a fish is netted. At most five fish have a used place, and only the night gives back a used place or a treat. A fish in the school can be netted just when there's a place for it, no run is on and the parade is still to come. | That a reload before the parade gives back neither a place nor a treat. |
 | Lessons fade without rewards. | A lesson changes only by a bite, a let-down or a night. A bite adds 20, up to 100, and a new color starts from nothing. It uses up a crumb that's in reach in the fish's own tank, and no fish passes up one that it wants. A let-down costs 1, once a second, just when a fish in the big tank is in the glow of its lamp and no food of its color is in that glow. A fish that wasn't fed that day loses 35 overnight, and one that was loses nothing. Only a treat puts food in the big tank, the keeper can't move it or make it last, and no food lasts the night. | How crumbs spread, so that a treat stays in its lamp's glow until it dissolves. That a lesson, and who has been fed, outlast a reload. |
+| Only a sound course is played. | A course passes the check just when it keeps the four rules above, allowing a billionth of a unit for rounding between hoops. Every aquarium's course has passed that check, which is run whenever one is saved, or read from storage or a link. The rows above hold on all of them. | Where a hoop sits. Which lamps are marked, and what's said about them. That a link comes back as its title and course. |
+| A design's best was won on the course that it has now. | A best is only set by recording a tally, and that happens just when the design that was played is still there with the same course. Saving keeps the best if the course is the same, and clears it if not. Saving, deleting or recording one design leaves the others alone. | That the page records a season against the design that it began with, and says why if it can't. That Play again has the show as it is now. |
+| Twelve designs, each with its own title. | There are never more than twelve, and no two shows' titles are alike. A save is refused just when its course isn't sound, its title is unfit or taken, it would be a thirteenth, or it would clear a best without leave. The page only gives that leave, or deletes a design, after a yes to a question, which relies on Stet's experimental model of a page. | How a title's characters are counted, and which titles are alike. That a bad saved design is ignored and the rest open. That two tabs keep each other's designs. |
+| Designing never changes the season in hand. | No method of an aquarium changes its show, which holds its own copy of the title and course. | That the fish and the game's keys wait behind the designer, and that designing, deleting and opening a link leave the saved season as it was. That a parade on day 1 is saved. |
 
-The proofs are about an `Aquarium` and its methods, and those that speak of anything the keeper does
-also cover methods that are added later. They stop short of these:
+The proofs are about an `Aquarium`, a `Shelf` of designs and their methods, and those that speak of
+anything the keeper does also cover methods that are added later. They stop short of these:
 
 - **The numbers.** The claims share the code's constants, such as 20, 35, and how far a fish sees or
   a lamp glows, and its arithmetic on vectors. Tests pin the values.
 - **The page.** Which method a control calls, what's saved by one tab or two, and where the focus
   goes are only tested. Page tests in Chromium play lessons, nights and a whole matinee, and read
-  back the figures. They interrupt parades at random, and press every button of eight screens from
-  the keyboard.
+  back the figures. They interrupt parades at random, and press every button of ten screens from
+  the keyboard. A browser has no lock on its storage, so if two tabs save designs within a few
+  milliseconds, one change may be lost.
 - **The sound.** It's proved that no note is sent to the speaker while Sound is off, which relies on
   Stet's experimental model of a page. A test counts the notes, but none hears what the browser makes
   of them.
@@ -93,8 +112,8 @@ also cover methods that are added later. They stop short of these:
   painted by a hoop is that hoop's. The second relies on Stet's experimental model of a page. That
   they reach the canvas is only tested, by the pixels of the lamps, a hoop, the school and the counts,
   of which a test reads how many digits there are and not which.
-- **The balance.** Tests play whole runs on a few fixed schools, to show that each show can be won,
-  that an untrained school fails, and that rival lamps split it.
+- **The balance.** Tests play whole runs on a few fixed schools, to show that each built-in show can be
+  won, that an untrained school fails, and that rival lamps split it.
 - **Panics.** A claim says nothing of a call that panics, and indexes and ranges that the compiler
   can't prove are checked at run time. So is a saved season, which is ignored if it breaks the limits
   on pupils or treats, is past its own last day, or has a parade that breaks the rules. One that was
@@ -103,12 +122,16 @@ also cover methods that are added later. They stop short of these:
 ## The code
 
 - site/src/rules has the game, with no vars or views. Start with steering, season and tally, which
-  aquarium puts together. snapshot has what's kept of a parade.
-- site/src/game.stet has the state and the clock, and logbook.stet has what's saved.
+  aquarium puts together. snapshot has what's kept of a parade. course says what's sound, draft is a
+  design in the making, and shelf has the saved ones.
+- site/src/game.stet has the state and the clock, designer.stet has the designer's state, and
+  logbook.stet has what's saved.
 - site/src/keys.stet has the keys and the focus. A button that replaces another has the same id, and
   one that can be unavailable is a views/button.stet `Button`, and never `disabled`.
 - site/src/paint draws the tanks, and site/src/views has the controls.
 
-The page uses Stet's look, data table, dialogs, toasts, tooltips, shortcuts, gestures and icons. It
-leaves out the tabs widget for choosing a show, since an arrow key selects a tab, and choosing a show
-starts a new season.
+The page uses Stet's look, data table, dialogs, menus, toasts, tooltips, shortcuts, gestures and
+icons. It leaves out the tabs widget for choosing a show, since an arrow key selects a tab, and
+choosing a show starts a new season. Your shows is a list and not a data table, since its few entries
+each have a link and four buttons, and nothing to sort or filter. The designer has no use for
+sortable, as lamps are only added at the end, or for zoomable, as a drag there moves a lamp.
