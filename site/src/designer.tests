@@ -501,3 +501,10 @@ test "the help explains designing" {
   )
   expect tab.has_text(css(".help"), "Your shows keeps up to 12 designs")
 }
+
+test "random clicks and keys never break the designer" {
+  set_time_limit(10m)
+  tab = editing_dash(best: 150)
+  tab.click("Add a lamp")
+  tab.run_random_steps(80)
+}
