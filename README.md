@@ -18,7 +18,8 @@ It's written in Stet, whose pages are experimental. It has only been tried in Ch
 3. **Rehearse.** Light each lamp in turn, with Space, the number keys or a click. Change too soon
    and the tail cuts the corner. Light two colors, and the school may split between its teachers.
    A lamp can be dragged a little way, or moved with the arrow keys on its button.
-4. **Reward** earlier pupils with a treat (T) at their lamp, or their lessons fade overnight.
+4. **Reward** earlier pupils with a treat (T) at their lamp, or top them up in the side tank.
+   Otherwise their lessons fade overnight.
 5. **Parade,** once, on the last day. The stars take 100, 160 and 190 fish.
 
 Three shows are built in, with one, two and three colors of lamp. The browser keeps the season in
@@ -39,6 +40,24 @@ nor is a parade that has ended.
 The keyboard keeps its place. A button that can't be used any more keeps the focus and does nothing,
 though Tab skips it. One that's replaced hands the focus on, and after one that just goes, it moves
 to the list of pupils or the start of the side panel.
+
+## Topping up a color
+
+A fish *needs topping up* if it knows a color, and its lesson is under 100 or it hasn't been fed today.
+**Top up**, on that color's line in the day's panel, returns any other fish to the school, nets those
+that need it, and turns the side tank's lamp to their color. Then feed them and return them as usual.
+The press itself changes no lesson and costs no treat, and it never nets an untrained fish or one of
+another color. A color that no fish knows has no button. It's unavailable during a run, and when no
+fish of its color needs it.
+
+**It keeps to five pupils a day.** The request asks for every fish that needs topping up, but a
+refresher uses one of the day's places, and there can be more such fish than places. Then:
+
+- Those that are in the side tank stay, and those that have had a place today come back to it.
+- The free places, including any that an unfed fish has just given back, go first to fish that will
+  fade tonight, and then to the weakest. On the last day nothing fades, so they go to the weakest.
+- The page says how many were left in the school, where a treat can still reach them. If there's no
+  place for any, the press still returns the other fish and turns the lamp.
 
 ## Designing a show
 
