@@ -294,6 +294,24 @@ pub fn Aquarium.choose_lesson(edit self, hue: Hue) {
   @side.lamps[0].hue = hue
 }
 
+pub fn Aquarium.can_top_up(self, hue: Hue) -> Bool {
+  @can_prepare() and not @season.top_up_queue(hue).is_empty()
+}
+
+// Gets the side tank ready for a refresher, with as many fish as the day's places allow.
+pub fn Aquarium.top_up(edit self, hue: Hue) {
+  if not @can_top_up(hue) { return }
+
+  // The others go first, since one that hasn't eaten gives its place back.
+  for id in @netted() {
+    if not @season.needs_top_up(id, hue) { @release(id) }
+  }
+
+  for id in @season.top_up_queue(hue) { _ = @net(id) }
+
+  @choose_lesson(hue)
+}
+
 // Brings the side tank's lamp to a point, clear of the glass, and drops food under it.
 pub fn Aquarium.drop_pinch(edit self, point: Vector) {
   // A pinch is free, so none of it may reach the school.

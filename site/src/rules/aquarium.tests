@@ -221,6 +221,7 @@ type Move =
   | release(Few)
   | pinch(Coordinate, Coordinate)
   | feed
+  | top_up(Hue)
   | switch(Few)
   | hang(Few, Coordinate, Coordinate)
   | treat
@@ -244,6 +245,7 @@ test "whatever the keeper does, each fish and lamp is in its own tank's water" (
       :release(id) => aquarium.release(id)
       :pinch(x, y) => aquarium.drop_pinch(at(F64(x), F64(y)))
       :feed => aquarium.feed_by_hand()
+      :top_up(hue) => aquarium.top_up(hue)
       :switch(index) => aquarium.switch_lamp(index)
       :hang(index, x, y) => aquarium.hang_lamp(index, at(F64(x), F64(y)))
       :treat => aquarium.drop_treat()
@@ -317,4 +319,95 @@ test "pupils that are netted while the fish wait never share a spot" (first: Id,
   expect aquarium.net(second)
   expect (aquarium.swimmers[second].position == spot) == (first == second)
   expect_all_in_water(aquarium)
+}
+
+fn gala() -> Aquarium { Aquarium(:gala, new_season(:gala, 1)) }
+
+// Gives each fish just so many bites in the side tank, and puts it back.
+fn coach(edit aquarium: Aquarium, ids: [Id], hue: Hue, bites: Int = 5) {
+  for id in ids {
+    expect aquarium.net(id)
+    for _ in 0..bites { aquarium.season.feed(id, hue) }
+    aquarium.release(id)
+  }
+}
+
+test "a top-up nets faded fish as they are, and then each bite adds 20" {
+  var aquarium = Aquarium(:duet, new_season(:duet, 1))
+  coach(edit aquarium, [1, 2, 3], :amber)
+  for _ in 0..2 { aquarium.sleep() }
+  aquarium.top_up(:amber)
+  expect aquarium.netted() == [1, 2, 3]
+  var strengths: List<Int> = [strength_for(aquarium.season.sardines[1].lesson, :amber)]
+  aquarium.drop_pinch(aquarium.swimmers[1].position)
+  for _ in 0..ticks_a_second {
+    if aquarium.tick().has(1) {
+      strengths.push(strength_for(aquarium.season.sardines[1].lesson, :amber))
+    }
+  }
+
+  expect strengths == [65, 85, 100]
+}
+
+test "a top-up leaves a fish that needs it where it is, and returns every other kind" {
+  var aquarium = gala()
+  coach(edit aquarium, [1], :amber, bites: 2)
+  coach(edit aquarium, [2], :amber)
+  coach(edit aquarium, [3], :rose, bites: 2)
+  for id in 1..=4 { expect aquarium.net(id) }
+  pass_seconds(edit aquarium, 1)
+  before = copy aquarium.swimmers[1]
+  aquarium.top_up(:amber)
+  expect aquarium.netted() == [1] and aquarium.swimmers[1] == before
+  expect_all_in_water(aquarium)
+}
+
+test "a top-up lets no leftover food reach a fish that it nets, or wipe out one that stays" {
+  for (pupil, food) in [(Id(2), Hue.amber), (2, :rose), (1, :rose)] {
+    var aquarium = gala()
+    coach(edit aquarium, [1], :amber, bites: 2)
+    aquarium.choose_lesson(food)
+    expect aquarium.net(pupil)
+    aquarium.drop_pinch(aquarium.swimmers[pupil].position)
+    aquarium.top_up(:amber)
+    pass_seconds(edit aquarium, 1)
+    expect aquarium.season.sardines[1].lesson == Lesson { hue: :amber, strength: 40 }
+  }
+}
+
+test "with too few places, a top-up keeps who's there, and gives the rest to the weakest" {
+  var aquarium = gala()
+  coach(edit aquarium, [5, 6, 7, 8], :amber)
+  aquarium.sleep()
+  coach(edit aquarium, [1, 2, 3], :amber)
+  aquarium.sleep()
+  expect aquarium.net(3) and aquarium.net(50)
+  aquarium.top_up(:amber)
+  expect aquarium.netted() == [3, 5, 6, 7, 8]
+}
+
+test "the last place goes to a fish that will fade tonight, or on the last day to the weakest" {
+  for (show, chosen) in [(Show.duet, Id(2)), (:matinee, 1)] {
+    var aquarium = Aquarium(show, new_season(show, 1))
+    coach(edit aquarium, [1], :amber, bites: 1)
+    coach(edit aquarium, [2], :amber)
+    aquarium.sleep()
+    aquarium.season.feed(1, :amber)
+    coach(edit aquarium, [3, 4, 5, 6], :amber)
+    aquarium.top_up(:amber)
+    expect aquarium.netted() == [chosen]
+  }
+}
+
+test "once the day's places have gone, a top-up only nets today's pupils" {
+  var aquarium = gala()
+  coach(edit aquarium, [1], :amber, bites: 1)
+  coach(edit aquarium, [2], :mint)
+  aquarium.sleep()
+  coach(edit aquarium, [3, 4, 5, 6], :rose)
+  coach(edit aquarium, [7], :amber, bites: 4)
+  aquarium.top_up(:amber)
+  expect aquarium.netted() == [7]
+  aquarium.top_up(:mint)
+  expect aquarium.netted().is_empty() and aquarium.lesson_lamp().hue == :mint
 }
