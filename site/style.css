@@ -121,9 +121,12 @@ button[aria-disabled="true"]:focus-visible {
 
 .calendar h2 { margin-right: auto; font: 500 1.35rem var(--font-heading); }
 .billing { font: italic 1.05rem/1.1 var(--font-heading); color: #ffd484; }
-.teams { display: grid; gap: 0.1rem; margin: 0; padding: 0; list-style: none; font-size: 0.83rem; }
-.teams li { display: flex; align-items: center; gap: 0.5rem; margin: 0; }
-.teams small { margin-left: auto; font-size: 0.75rem; }
+.teams { display: grid; gap: 0.25rem; margin: 0; padding: 0; list-style: none; font-size: 0.83rem; }
+/* A line keeps its height as its warning or button comes and goes, so the side tank holds still during a feed. */
+.teams li { display: grid; grid-template: 1fr auto / auto 1fr auto; align-items: center; column-gap: 0.5rem; min-height: 1.875rem; margin: 0; line-height: 1.1; }
+.teams small { grid-area: 2 / 2; font-size: 0.75rem; line-height: inherit; }
+.teams button { grid-area: 1 / 3 / span 2; }
+@media (pointer: coarse) { .teams li { min-height: 2.25rem; } }
 
 .night {
   position: absolute;

@@ -17,6 +17,8 @@ import ./sound
 // A parade is saved this often, and whenever its lamps, lessons or treats change.
 const ticks_between_saves = ticks_a_second / 2
 
+const day_is_full = "You only have time for five pupils a day."
+
 pub type Overlay = roster | help | designs
 
 // Until the player begins, a practiced keeper is putting on a display.
@@ -191,12 +193,20 @@ pub fn net(id: Id) {
   if @season.has_place_for(id) {
     _ = @aquarium.net(id)
   } else {
-    toasts.show("You only have time for five pupils a day.")
+    toasts.show(day_is_full)
   }
 }
 
 pub fn net_newcomer(temper: Temper) {
   if @season.newcomer(temper) is some(id) { net(id) }
+}
+
+pub fn top_up(hue: Hue) {
+  @aquarium.top_up(hue)
+  left_out = @season.top_up_queue(hue).count(id => not @season.is_netted(id))
+  if left_out > 0 {
+    toasts.show("{day_is_full} That leaves {left_out} {hue.name} fish without a top-up.")
+  }
 }
 
 pub fn release(id: Id) { @aquarium.release(id) }

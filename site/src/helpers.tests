@@ -64,7 +64,7 @@ pub fn start_parade(tab: BrowserTab) {
   if tab.is_visible("Start anyway") { tab.click("Start anyway") }
 }
 
-pub fn teams(tab: BrowserTab) -> List<Text> { tab.texts(css(".teams li > :not(.bulb)")) }
+pub fn teams(tab: BrowserTab) -> List<Text> { tab.texts(css(".teams li > :not(.bulb, button)")) }
 
 // Changes lamps whenever the page says to, until the run is over or the last hoop has been cleared.
 pub fn follow_advice(tab: BrowserTab) {

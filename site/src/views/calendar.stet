@@ -68,6 +68,16 @@ view Team(team: Leaders) {
     if team.unrewarded > 0 and not @is_last_day {
       <small class="warning">"{team.unrewarded} will fade tonight"</small>
     }
+    if team.count > 0 {
+      <Button
+        class="small"
+        aria-label="Top up {team.hue.name}"
+        is_available={game.aquarium.can_top_up(team.hue)}
+        on.press={game.top_up(team.hue)}
+      >
+        "Top up"
+      </Button>
+    }
   </li>
 }
 
