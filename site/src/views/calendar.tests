@@ -249,3 +249,10 @@ test "each of the Gala's lines fits its figures, warning and button, without mov
   expect not tab.overflows_horizontally(css("html, .teams li, .teams li > *"))
   expect panel.height == at_first
 }
+
+test "the help explains Top up" {
+  set_time_limit(120s)
+  tab = start_teaching()
+  tab.click("How to play")
+  expect tab.texts(css(".topics dt")).has("Top up")
+}

@@ -30,6 +30,10 @@ pub view Help() {
       <dd>
         "A fish that has had no food all day loses {nightly_loss} overnight, and one that waits at an empty lamp loses 1 a second. A treat feeds the trained fish at each lit lamp."
       </dd>
+      <dt>"Top up"</dt>
+      <dd>
+        "Top up nets a color's fish that are under 100 or haven't been fed today, returns any others, and turns the side tank's lamp to that color. Then feed them as usual. They count among the day's five, and any that will fade tonight come first."
+      </dd>
       <dt>"Light"</dt>
       <dd>
         "Trained fish head for the nearest lit lamp of their color, and the rest only follow their neighbors. Change lamps too soon, and the tail cuts the corner. To change the line that they take, drag a lamp, or press the arrow keys on its button."
