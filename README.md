@@ -109,6 +109,7 @@ These were left open by the request, and decided here:
 | An interrupted parade goes on from where it stopped. | A season that was saved with its parade never opens to before it. Resuming a snapshot gives a parade that's under way, with just the treats, the clock and the hoops passed that it was given. A snapshot can be taken just while a parade is under way, and is resumed with its fish, hoops, clock, lamps, food and lessons unchanged, so long as it passes the check on where fish, lamps and food can be. | That a real parade always passes that check, and comes back the same from JSON. That one that breaks the rules is ignored. When it's saved, that one tab has it at a time, and that only that tab's tally is recorded. |
 | Five pupils a day. | A fish only takes up a new color in the side tank. A fish that has bitten there has used one of the day's places, and no food is waiting when a fish is netted. At most five fish have a used place, and only the night gives back a used place or a treat. A fish in the school can be netted just when there's a place for it, no run is on and the parade is still to come. | That a reload before the parade gives back neither a place nor a treat. |
 | Lessons fade without rewards. | A lesson changes only by a bite, a let-down or a night. A bite adds 20, up to 100, and a new color starts from nothing. It uses up a crumb that's in reach in the fish's own tank, and no fish passes up one that it wants. A let-down costs 1, once a second, just when a fish in the big tank is in the glow of its lamp and no food of its color is in that glow. A fish that wasn't fed that day loses 35 overnight, and one that was loses nothing. Only a treat puts food in the big tank, the keeper can't move it or make it last, and no food lasts the night. | How crumbs spread, so that a treat stays in its lamp's glow until it dissolves. That a lesson, and who has been fed, outlast a reload. |
+| Top up nets the fish that need it, and helps none by itself. | It acts just when some fish of its color needs it, no run is on and the parade is still to come. The side tank then has that color's lamp and only such fish. Any that was there hasn't moved, and one is left out only if other fish have all five places. It changes no lesson, counts as no fish's meal, costs no treat and drops no food, and no food is waiting for a fish that it nets. | Which fish get the places when there are too few, and the count of those left out. Which colors have a button. |
 | Only a sound course is played. | A course passes the check just when it keeps the four rules above, allowing a billionth of a unit for rounding between hoops. Every aquarium's course has passed that check, which is run whenever one is saved, or read from storage or a link. The rows above hold on all of them. | Where a hoop sits. Which lamps are marked, and what's said about them. That a link comes back as its title and course. |
 | A design's best was won on the course that it has now. | A best is only set by recording a tally, and that happens just when the design that was played is still there with the same course. Saving keeps the best if the course is the same, and clears it if not. Saving, deleting or recording one design leaves the others alone. | That the page records a season against the design that it began with, and says why if it can't. That Play again has the show as it is now. |
 | Twelve designs, each with its own title. | There are never more than twelve, and no two shows' titles are alike. A save is refused just when its course isn't sound, its title is unfit or taken, it would be a thirteenth, or it would clear a best without leave. The page only gives that leave, or deletes a design, after a yes to a question, which relies on Stet's experimental model of a page. | How a title's characters are counted, and which titles are alike. That a bad saved design is ignored and the rest open. That two tabs keep each other's designs. |

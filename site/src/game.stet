@@ -190,11 +190,7 @@ task save_result {
 
 pub fn net(id: Id) {
   if not @can_prepare { return }
-  if @season.has_place_for(id) {
-    _ = @aquarium.net(id)
-  } else {
-    toasts.show(day_is_full)
-  }
+  if @season.has_place_for(id) { _ = @aquarium.net(id) } else { toasts.show(day_is_full) }
 }
 
 pub fn net_newcomer(temper: Temper) {

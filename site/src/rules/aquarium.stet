@@ -295,19 +295,75 @@ pub fn Aquarium.choose_lesson(edit self, hue: Hue) {
 }
 
 pub fn Aquarium.can_top_up(self, hue: Hue) -> Bool {
+  claim result == (@can_prepare() and any id: Id { @season.needs_top_up(id, hue) })
+
   @can_prepare() and not @season.top_up_queue(hue).is_empty()
 }
 
 // Gets the side tank ready for a refresher, with as many fish as the day's places allow.
 pub fn Aquarium.top_up(edit self, hue: Hue) {
+  // The side tank has only fish that need it, and any that's left out had no place.
+  claim if old @can_top_up(hue) {
+    @lesson_lamp().hue == hue and every id: Id {
+      @season.is_netted(id) == (@season.needs_top_up(id, hue) and @season.has_place_for(id))
+    }
+  } else {
+    identical(self, old self)
+  }
+
+  // One that's there already stays just where it is.
+  claim every id: Id {
+    if old (@season.is_netted(id) and @season.needs_top_up(id, hue)) {
+      @season.is_netted(id) and identical(@swimmers[id], old @swimmers[id])
+    }
+  }
+
+  // It changes no lesson, counts as nobody's meal, and costs no treat.
+  claim @season.sardines == old @season.sardines and @season.treats == old @season.treats
+
+  // It drops no food, and the next bite can't wipe out the lesson of a fish that it nets.
+  claim @side.crumbs.is_empty() or identical(@side.crumbs, old @side.crumbs)
+  claim every id: Id {
+    if @season.is_netted(id) and not old @season.is_netted(id) {
+      @season.sardines[id].lesson?.hue == some(@lesson_lamp().hue)
+    }
+  }
+
   if not @can_top_up(hue) { return }
 
   // The others go first, since one that hasn't eaten gives its place back.
-  for id in @netted() {
+  netted = @netted()
+  for done, id in netted {
+    invariant identical(@side, old @side)
+    invariant every other: Id {
+      if @season.needs_top_up(other, hue) {
+        @season.is_netted(other) == old @season.is_netted(other)
+          and identical(@swimmers[other], old @swimmers[other])
+      } else if @season.is_netted(other) {
+        netted[done..].has(other)
+      }
+    }
+
     if not @season.needs_top_up(id, hue) { @release(id) }
   }
 
-  for id in @season.top_up_queue(hue) { _ = @net(id) }
+  queue = @season.top_up_queue(hue)
+  for done, id in queue {
+    invariant @side.crumbs.is_empty() or identical(@side.crumbs, old @side.crumbs)
+    invariant every other in queue[..done] {
+      @season.is_netted(other) or not @season.has_place_for(other)
+    }
+
+    invariant every other: Id {
+      if old (@season.is_netted(other) and @season.needs_top_up(other, hue)) {
+        @season.is_netted(other) and identical(@swimmers[other], old @swimmers[other])
+      } else if @season.is_netted(other) {
+        queue.has(other) and @side.crumbs.is_empty()
+      }
+    }
+
+    _ = @net(id)
+  }
 
   @choose_lesson(hue)
 }

@@ -79,25 +79,31 @@ pub fn Season.newcomer(self, temper: Temper) -> Id? {
 }
 
 pub fn Season.needs_top_up(self, id: Id, hue: Hue) -> Bool {
+  claim result == match @sardines[id].lesson {
+    some(known) => known.hue == hue and (known.strength < 100 or not @sardines[id].was_rewarded)
+    none => false
+  }
+
   @sardines[id].lesson?.hue == hue and @has_appetite(id, hue)
 }
 
 // The fish that need topping up, in the order that they're offered a place: those that will fade
 // tonight, and then the weakest.
 pub fn Season.top_up_queue(self, hue: Hue) -> List<Id> {
-  sardine.all_ids()
-    .filter(id => @needs_top_up(id, hue))
-    .sorted_by(id => {
-      fish = @sardines[id]
-      is_safe_tonight = fish.was_rewarded or @day == @last_day
-      (is_safe_tonight, strength_for(fish.lesson, hue))
-    })
+  claim every id: Id { result.has(id) == @needs_top_up(id, hue) }
+
+  sardine.all_ids().filter(id => @needs_top_up(id, hue)).sorted_by(id => {
+    fish = @sardines[id]
+    is_safe_tonight = fish.was_rewarded or @day == @last_day
+    (is_safe_tonight, strength_for(fish.lesson, hue))
+  })
 }
 
 // Moves a fish to the side tank, and returns false if the day's places have all gone.
 pub fn Season.net(edit self, id: Id) -> Bool {
   claim result == old @has_place_for(id)
   claim if result { @is_netted(id) } else { identical(self, old self) }
+  claim every other: Id { other == id or @is_netted(other) == old @is_netted(other) }
   claim identical(self, Season { ..old self, pupils: @pupils })
   claim every other: Id { @was_taught(other) == old @was_taught(other) }
 
