@@ -98,6 +98,18 @@ test "when a button just goes, the focus moves nearby" {
   expect tab.count(css("body :focus")) == 1
 }
 
+test "Top up hands the focus on when the last fish of its color learns another" {
+  set_time_limit(120s)
+  tab = start_teaching()
+  tab.click(show_button("Duet"))
+  teach(tab, 1)
+  end_day(tab)
+  for button in ["Top up amber", "Rose", "Feed"] { tab.click(button) }
+  tab.focus("Top up amber")
+  wait(2s)
+  expect tab.is_visible("No fish knows amber") and tab.is_focused(css("h2", text: "Day 2 of 3"))
+}
+
 test "a tab that steps aside has the focus on Continue, even after a question" {
   set_time_limit(3m)
   first = start_teaching()
