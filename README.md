@@ -100,44 +100,53 @@ These were left open by the request, and decided here:
 
 ## The rules, and how they're checked
 
+A *tick* is one step of the game, in which every fish moves once. A *run* is a rehearsal or the parade.
+
 | Rule | Proved | Only tested |
 |-|-|-|
-| Untrained fish steer only by nearby fish and obstacles. | On every tick, a fish moves by the fish and obstacles of its own tank alone. An untrained one moves just as it would with no lamps, and in the big tank it stays untrained. Taking away the fish that are out of its sight changes nothing. No move ends beyond the glass. | Which way neighbors, rims and the glass turn it, and from how far. That a fish is put in the water when it's netted or released, and that its position stays a number. |
-| A trained fish weighs its remembered lamp against the school. | On every tick, it heeds only its own tank's lamps, and of those only the lit ones of its color. With none, it swims as it would in the dark. The lamp that it picks is the nearest of them. That lamp's weight is always more than nothing and less than everything, and never falls as boldness or the lesson grows. | That it steers for the lamp that it picked, and takes that weight from the school's. That bold fish lead and stray, and shy ones stay. |
-| Each sardine counts once, and only after every hoop in order. | Every run starts from the line-up, with nobody counted. Nobody is in the side tank during it, and the keeper can't move a fish or touch the tally. On every tick, a fish moves on by one hoop just when its move passes its next hoop, which takes crossing in the direction of the arrow. The total is the number of fish that have passed them all, and going round again adds nothing. | That a crossing passes just when it's between the rims. That the line-up is in front of the first hoop, on the built-in shows and on random courses. |
-| Runs are timed, and there's one parade, on the last day. | A run's clock starts full, loses one tick with each move of the fish, and stops early only if they're all home or the keeper finishes. After that, no tick changes its tally. A parade only starts on the last day, only by the keeper starting it, nothing starts after it, and its tally is then final. | That 30 ticks take a second on the page, and that a dialog pauses them. That a finished season can't be continued, even in another tab. |
-| An interrupted parade goes on from where it stopped. | A season that was saved with its parade never opens to before it. Resuming a snapshot gives a parade that's under way, with just the treats, the clock and the hoops passed that it was given. A snapshot can be taken just while a parade is under way, and is resumed with its fish, hoops, clock, lamps, food and lessons unchanged, so long as it passes the check on where fish, lamps and food can be. | That a real parade always passes that check, and comes back the same from JSON. That one that breaks the rules is ignored. When it's saved, that one tab has it at a time, and that only that tab's tally is recorded. |
-| Five pupils a day. | A fish only takes up a new color in the side tank. A fish that has bitten there has used one of the day's places, and no food is waiting when a fish is netted. At most five fish have a used place, and only the night gives back a used place or a treat. A fish in the school can be netted just when there's a place for it, no run is on and the parade is still to come. | That a reload before the parade gives back neither a place nor a treat. |
-| Lessons fade without rewards. | A lesson changes only by a bite, a let-down or a night. A bite adds 20, up to 100, and a new color starts from nothing. It uses up a crumb that's in reach in the fish's own tank, and no fish passes up one that it wants. A let-down costs 1, once a second, just when a fish in the big tank is in the glow of its lamp and no food of its color is in that glow. A fish that wasn't fed that day loses 35 overnight, and one that was loses nothing. Only a treat puts food in the big tank, the keeper can't move it or make it last, and no food lasts the night. | How crumbs spread, so that a treat stays in its lamp's glow until it dissolves. That a lesson, and who has been fed, outlast a reload. |
-| Top up nets the fish that need it, and helps none by itself. | It acts just when some fish of its color needs it, no run is on and the parade is still to come. The side tank then has that color's lamp and only such fish. Any that was there hasn't moved, and one is left out only if other fish have all five places. It changes no lesson, counts as no fish's meal, costs no treat and drops no food, and no food is waiting for a fish that it nets. | Which fish get the places when there are too few, and the count of those left out. Which colors have a button. |
-| Only a sound course is played. | A course passes the check just when it keeps the four rules above, allowing a billionth of a unit for rounding between hoops. Every aquarium's course has passed that check, which is run whenever one is saved, or read from storage or a link. The rows above hold on all of them. | Where a hoop sits. Which lamps are marked, and what's said about them. That a link comes back as its title and course. |
-| A design's best was won on the course that it has now. | A best is only set by recording a tally, and that happens just when the design that was played is still there with the same course. Saving keeps the best if the course is the same, and clears it if not. Saving, deleting or recording one design leaves the others alone. | That the page records a season against the design that it began with, and says why if it can't. That Play again has the show as it is now. |
-| Twelve designs, each with its own title. | There are never more than twelve, and no two shows' titles are alike. A save is refused just when its course isn't sound, its title is unfit or taken, it would be a thirteenth, or it would clear a best without leave. The page only gives that leave, or deletes a design, after a yes to a question, which relies on Stet's experimental model of a page. | How a title's characters are counted, and which titles are alike. That a bad saved design is ignored and the rest open. That two tabs keep each other's designs. |
-| Designing never changes the season in hand. | No method of an aquarium changes its show, which holds its own copy of the title and course. | That the fish and the game's keys wait behind the designer, and that designing, deleting and opening a link leave the saved season as it was. That a parade on day 1 is saved. |
+| Untrained fish steer only by nearby fish and obstacles. | An untrained fish moves just as it would with no lamps, and in the big tank it stays untrained. No fish is swayed by anything in the other tank, or by a fish that's out of its sight. No move ends beyond the glass. | Which way neighbors, rims and the glass turn it, and from how far. That a fish is put in the water when it's netted or released, and that its position stays a number. |
+| A trained fish weighs its remembered lamp against the school. | It heeds only lit lamps of its color in its own tank, and picks the nearest. With none, it swims as it would in the dark. That lamp's weight is always more than nothing and less than everything, and never falls as boldness or the lesson grows. | That it steers for the lamp that it picked, and takes that weight from the school's. That bold fish lead and stray, and shy ones stay. |
+| Each sardine counts once, and only after every hoop in order. | Every run starts from the line-up, with nobody counted. Nobody is in the side tank during it, and you can't move a fish or touch the tally. A fish is credited with a hoop just when it passes its next one, and only in the direction of the arrow. The total is the number that have passed them all, and going round again adds nothing. | That a crossing counts as a pass just when it's between the rims. That the line-up is in front of the first hoop, on the built-in shows and on random courses. |
+| Runs are timed, and there's one parade, on the last day. | A run's clock starts full and counts down with every tick. It stops early only if every fish is home or you finish, and the tally is then final. The parade starts only on the last day, and only when you start it. No run starts after it. | That 30 ticks take a second, and that a dialog pauses them. That a finished season can't be continued, even in another tab. |
+| An interrupted parade goes on from where it stopped. | A season that was saved with its parade never opens to before it. A parade that's under way can always be copied for saving. If that copy passes a check on where fish, lamps and food can be, it resumes with the same fish, hoops passed, clock, lamps, food, lessons and treats. | That a real parade always passes that check, and comes back the same from storage. That one that breaks the rules is ignored. When it's saved, that one tab has it at a time, and that only that tab's tally is recorded. |
+| Five pupils a day. | A fish only takes up a new color in the side tank, and a bite there uses one of the day's five places. Only the night gives back a used place or a treat. A fish in the school can be netted just when there's a place for it, no run is on and the parade is still to come. It finds no food waiting. | That a fish that's returned unfed gives its place back. That a reload before the parade gives back neither a used place nor a treat. |
+| Lessons fade without rewards. | Only three things change a lesson. A bite adds 20, up to 100, and a new color starts from nothing. A night costs 35, unless the fish was fed that day. Waiting in the glow of its lamp in the big tank costs 1 a second, unless food of its color is in that glow. Each bite uses up a crumb that's in reach, and no fish passes up one that it wants. Only a treat puts food in the big tank, you can't move it or make it last, and no food lasts the night. | How crumbs spread, so that a treat stays in its lamp's glow until it dissolves. That a lesson, and who has been fed, outlast a reload. |
+| Top up nets the fish that need it, and helps none by itself. | It acts just when some fish of its color needs it, no run is on and the parade is still to come. The side tank then has that color's lamp, and only fish that need it. Any of those that was there already hasn't moved, and one is left out only if other fish have all five places. It changes no lesson, counts as no fish's meal, costs no treat and drops no food. | Which fish get the places when there are too few, and the count of those left out. Which colors have a button. |
+| Only a sound course is played. | Every season's course has passed the check for soundness, and so has every saved design's and every link's that opens. A course passes just when it keeps the four rules under Designing a show, allowing a billionth of a unit for rounding between hoops. What's proved above holds on every such course. | That a design is played on its own course, with a hoop for each lamp, and where each hoop sits. Which lamps are marked, and what's said about them. That a link comes back as its title and course. |
+| A design's best was won on the course that it has now. | A design's best is only set by recording a tally, which works just when the design is still there with the course that was played. Saving keeps the best if the course is the same, and clears it if not. Saving, deleting or recording one design leaves the others alone. | That what's recorded is the parade's final tally, against the design that its season began with, and that the page says why if it can't be. That Play again has the show as it is now. The built-in shows' bests. |
+| Twelve designs, each with its own title. | There are never more than twelve, and no two shows' titles are alike. A save is refused just when its course isn't sound, its title is unfit or taken, it would be a thirteenth, or it would clear a best without permission. | How a title's characters are counted, and which titles are alike. That a bad saved design is ignored and the rest open. That two tabs keep the designs that each has added. |
+| A design is only deleted, or its best cleared, after you say yes. | Delete, and the permission to clear a best, each wait for a yes to a question. This relies on Stet's experimental model of a page. | That the question is the right one, and that nothing else deletes a design or clears a best. |
+| Designing never changes the season in hand. | A season has its own copy of the title and course, and nothing that's done in the season changes it. | That designing, deleting and opening a link leave the saved season as it was. That the fish and the game's keys wait behind the designer. That a parade on day 1 is saved. |
 
-The proofs are about an `Aquarium`, a `Shelf` of designs and their methods, and those that speak of
-anything the keeper does also cover methods that are added later. They stop short of these:
+Most of the proofs are about the game (`Aquarium`) and the list of designs (`Shelf`), as the page holds
+them in memory. What they say you can't do also covers methods that are added to those two later.
+They stop short of these:
 
 - **The numbers.** The claims share the code's constants, such as 20, 35, and how far a fish sees or
   a lamp glows, and its arithmetic on vectors. Tests pin the values.
-- **The page.** Which method a control calls, what's saved by one tab or two, and where the focus
-  goes are only tested. Page tests in Chromium play lessons, nights and a whole matinee, and read
-  back the figures. They interrupt parades at random, and press every button of ten screens from
-  the keyboard. A browser has no lock on its storage, so if two tabs save designs within a few
-  milliseconds, one change may be lost.
+- **The page.** What each control does, and where the focus goes, are only tested. Page tests in
+  Chromium play lessons, nights and a whole matinee, and read back the figures. They interrupt
+  parades at random, and press every button of ten screens from the keyboard.
+- **Storage.** What's saved and read back, by one tab or two, is only tested. A design can lose work
+  in these cases:
+  - If two tabs save designs within a few milliseconds, one change may be lost.
+  - If two tabs edit the same design, the later save replaces the earlier one.
+  - If a save fails for want of room, the edit can still replace the design and clear its best, even
+    after Leave without saving. That's a bug, which REVIEWS.md describes.
 - **The sound.** It's proved that no note is sent to the speaker while Sound is off, which relies on
   Stet's experimental model of a page. A test counts the notes, but none hears what the browser makes
   of them.
 - **The picture.** It's proved that a tank's list of fish to draw has just its own, and that a count
   painted by a hoop is that hoop's. The second relies on Stet's experimental model of a page. That
-  they reach the canvas is only tested, by the pixels of the lamps, a hoop, the school and the counts,
-  of which a test reads how many digits there are and not which.
+  they reach the canvas is only tested, by the pixels of the lamps, a hoop, the school and the counts.
+  That test reads how many digits a count has, and not which.
 - **The balance.** Tests play whole runs on a few fixed schools, to show that each built-in show can be
   won, that an untrained school fails, and that rival lamps split it.
-- **Panics.** A claim says nothing of a call that panics, and indexes and ranges that the compiler
-  can't prove are checked at run time. So is a saved season, which is ignored if it breaks the limits
-  on pupils or treats, is past its own last day, or has a parade that breaks the rules. One that was
-  edited by hand can have more days than its show, or credit a fish with hoops that it never passed.
+- **Panics.** A claim says nothing of a call that panics. Indexes and ranges that the compiler can't
+  prove are checked at run time.
+- **Saves that are edited by hand.** A saved season is ignored if it breaks the limits on pupils or
+  treats, is past its own last day, or has a parade that breaks the rules. But an edited save can have
+  more days than its show, credit a fish with hoops that it never passed, or have any best.
 
 ## The code
 
