@@ -53,3 +53,75 @@ Also seen after a failed save and Leave without saving:
 The limits that the owner has accepted aren't raised again. A parade with full storage did as
 README.md says. A save that's edited by hand can show "Day 7 of 9" for the Matinee, or a best of 9999,
 which hurts no other player.
+
+## 2027-01-09, a second review, at 3ee3cef
+
+The code is as it was for the review above, so its bug and its questions still stand.
+
+### What was tried
+
+- The built page in Chromium, with its touch screen emulated: double taps at nine sizes, two fingers,
+  a finger and a mouse together, a drag that ends off the tank, and the keys after a click on the tank.
+- Each canvas's pixels against its size on the page, and sideways scrolling from 320 to 1,400 wide.
+- Questions left open while another tab played on, Escape in nested dialogs, and Back in the designer.
+- Seasons, a parade and records that were saved by builds of 7726414 and decb755. Storage that's
+  blocked, a hidden tab, a processor four times slower, and opening the designer over and over.
+- Seventeen odd links, such as cut short, badly escaped, deeply nested, or with huge numbers. Odd
+  numbers typed a key at a time, and the roster's sorting and search.
+- In a test that isn't committed, 30 whole runs with the boldest leaders, most on random courses and
+  half with the lamps at the ends of their cords. A separate judge agreed on every fish's hoops. In 40
+  lessons, Feed never took more than four presses to teach every pupil in full.
+
+### Bug 1: a yes can erase a season, or a best, that the question didn't name
+
+It takes a question that's left open while another tab plays.
+
+**Input.**
+
+1. In tab A, teach a fish in the Matinee, and press Duet. It asks "Start the Duet with a new school?
+   Your training for the Matinee will be lost." Leave that open.
+2. In tab B, start the Gala afresh, teach two fish and end the day.
+3. Go back to A, which still asks about the Matinee, and press Start afresh.
+
+**Right answer.** The Gala is kept, or the page asks about the Gala. The player only agreed to lose
+the Matinee's training, which had already gone.
+
+**What it did.** The Gala was erased. Tab B offered only "Start teaching", also after a reload.
+
+A best goes the same way. Give a design a best of 0, by finishing its parade at once. In A, add a lamp
+to it and save, and leave "Clear this show's best of 0?" open. In B, play it and bring all 200 home. A
+still asks about a best of 0, and Save and clear it erased the 200.
+
+### Bug 2: after one interrupted touch, the big tank ignores taps and clicks until a reload
+
+It takes a touch screen with a mouse or a keyboard. A second finger didn't do it.
+
+**Input.** Start teaching. Rest a finger on the big tank, and press Design a show by mouse or
+keyboard. Lift the finger, and press Leave the designer. Then tap a lamp, or the school.
+
+**Right answer.** The lamp is switched, or a fish is netted, as README.md says under How to play.
+
+**What it did.** Nothing, for any of the three lamps or the school. A mouse click on a lamp did nothing
+either, and starting a new season didn't help. After a reload, the same taps worked.
+
+### Bug 3: a tank that's exactly 300 pixels wide is drawn stretched, and taps miss its lamps
+
+It takes a screen with one device pixel to each CSS pixel, and a page that's loaded at that size.
+
+**Input.** Load the page at 320 by 640 with touch, or at 335 by 640 with a scroll bar. Start teaching,
+and tap or click each lamp where it's drawn.
+
+**Right answer.** The whole tank is shown and each lamp lights, as happens one pixel wider.
+
+**What it did.** The picture was a fifth too tall, so the bottom sixth was cut off, with the floor and
+the lowest water. Taps on lamps 2 and 3 did nothing. In the designer, a tap on lamp 3 didn't select it,
+and one on the empty water above it did. Resizing the window and back put the picture right.
+
+The big tank's canvas has the same wrong height in a window of 900 by 316. The side tank's is 150
+pixels high in place of 190 at 346 wide with touch, or 361 with a scroll bar.
+
+### For the owner to decide
+
+- **Should Finish ask before it ends the parade?** On a phone, Start the parade scrolls the page, and
+  can put Finish under the finger. A second tap within half a second is dropped. But at 390 by 664 and
+  390 by 844, one that came 0.55 or 0.7 seconds later ended the season's only parade at 0 of 200.
