@@ -307,3 +307,27 @@ test "however it's interrupted, a parade has one try, in one tab, and loses a se
     expect offer(tab) == ["Start teaching"]
   }
 }
+
+test "Finish asks before it ends the parade, and the fish wait for the answer" {
+  set_time_limit(3m)
+  tab = helpers.open_phone(390, 844)
+  tab.tap("Start teaching")
+  teach(tab, 5)
+  end_day(tab)
+  tab.tap("Start the parade")
+  wait(700ms)
+  tab.tap("Finish")
+  expect tab.is_visible("Finish the parade with 0 of 200 home?")
+  wait(5s)
+  expect clock(tab) == 40
+  tab.tap("Keep going")
+  wait(2s)
+  expect clock(tab) == 38
+  tab.tap("Finish")
+  tab.reload()
+  tab.tap("Continue the Matinee parade")
+  wait(1s)
+  tab.tap("Finish")
+  tab.tap("End the parade")
+  expect tab.texts(css(".verdict p b")) == ["0 of 200"] and best(tab) == "0."
+}

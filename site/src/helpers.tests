@@ -1,6 +1,6 @@
 // Steps that several of the page's tests take.
 import json
-import test_tabs { BrowserTab, TestColor, css, open_tab, wait }
+import test_tabs { BrowserTab, TestColor, css, open_blank_tab, open_tab, wait }
 import ./rules/course { SoundCourse }
 import ./rules/shelf { Entry }
 import ./rules/show { Title }
@@ -9,6 +9,16 @@ import ./rules/show { Title }
 pub fn open_page() -> BrowserTab {
   tab = open_tab("/")
   tab.resize(1280, 800)
+  tab.set_frame_rate(4)
+  tab
+}
+
+// Loads the page at this size, on a touch screen.
+pub fn open_phone(width: Int, height: Int) -> BrowserTab {
+  tab = open_blank_tab()
+  tab.add_touch_screen()
+  tab.resize(width, height)
+  tab.visit("/")
   tab.set_frame_rate(4)
   tab
 }
