@@ -8,6 +8,7 @@ import ./game
 import ./keys
 import ./logbook
 import ./rules/advice { advice }
+import ./rules/aquarium { Aquarium }
 import ./sound
 import ./views/button { Button }
 import ./views/calendar { Calendar, Night }
@@ -26,6 +27,11 @@ import ./views/welcome { Welcome }
 
 // Sound that's off stays silent, whatever asks for a note.
 claim before sound.Speaker.play(_, _) { sound.is_on }
+
+// The season's only parade is never cut short without a yes.
+claim before Aquarium.finish(aquarium) {
+  not aquarium.has_paraded() or dialog.confirm returned true
+}
 
 // A design, or its best, only goes after a yes.
 claim before logbook.delete_design(_) { dialog.confirm returned true }
