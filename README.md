@@ -20,12 +20,13 @@ It's written in Stet, whose pages are experimental. It has only been tried in Ch
    A lamp can be dragged a little way, or moved with the arrow keys on its button.
 4. **Reward** earlier pupils with a treat (T) at their lamp, or top them up in the side tank.
    Otherwise their lessons fade overnight.
-5. **Parade,** once, on the last day. The stars take 100, 160 and 190 fish.
+5. **Parade,** once, on the last day. The stars take 100, 160 and 190 fish. Finish ends a
+   rehearsal at once, but in the parade it asks first, and says how many are home.
 
 Three shows are built in, with one, two and three colors of lamp. The browser keeps the season in
 hand, your designs and your best tallies. One tab plays at a time: when it saves, any other goes back
-to the opening screen, and can continue from there. The fish wait while a dialog or the designer is
-open.
+to the opening screen, and can continue from there. If that one was asking whether to finish the
+parade, the question goes too. The fish wait while a dialog or the designer is open.
 
 A season has one parade. After a reload or a closed page, or in a second tab, it's continued from at
 most a second before it stopped, and every lamp and treat stays as you left it. Until then, the

@@ -1,7 +1,7 @@
 import test_tabs { TestColor, becomes_true, css, wait }
 import ./helpers {
-  click_in_tank, color_in_tank, end_day, follow_advice, open_page, readings, start_teaching, teach,
-  teams, show_button,
+  click_in_tank, color_in_tank, end_day, end_parade, follow_advice, open_page, readings,
+  start_teaching, teach, teams, show_button,
 }
 
 with test_tabs
@@ -71,7 +71,7 @@ test "a keeper who does what the page says wins the matinee, and the figures agr
   tab.click("Start the parade")
   follow_advice(tab)
   wait(3s)
-  if tab.is_visible("Finish") { tab.click("Finish") }
+  if tab.is_visible("Finish") { end_parade(tab) }
   through = tab.texts(css(".funnel b")).filter_map(count => count.to_int())
   expect through.size == 3 and 200 >= through[0] >= through[1] >= through[2] >= 160
   expect tab.texts(css("#total")) == ["{through[2]} of 200"]

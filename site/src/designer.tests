@@ -2,8 +2,8 @@
 import json
 import test_tabs { BrowserTab, TestColor, becomes_true, css, open_blank_tab, open_tab, role, wait }
 import ./helpers {
-  color_in_tank, entry, listed, open_list, open_page, play, point_in_tank, shelve, show_button,
-  start_parade, start_teaching, teach,
+  color_in_tank, end_parade, entry, listed, open_list, open_page, play, point_in_tank, shelve,
+  show_button, start_parade, start_teaching, teach,
 }
 import ./rules/course { dash, longest }
 import ./rules/show { Title }
@@ -242,7 +242,7 @@ test "a season keeps the course that it began with, and Play again has the new o
   expect tab.texts(css(".segmented button")) == ["Amber", "Rose"]
   start_parade(tab)
   wait(1s)
-  tab.click("Finish")
+  end_parade(tab)
   expect tab.is_visible("This tally wasn't recorded, because the course has changed.")
   expect listed(tab) == ["Dash", "3 hoops, 3 colors, 1 day. No best yet."]
   tab.click("Play again")
@@ -302,12 +302,13 @@ test "the designer isn't available during a run" {
   tab = open_page()
   shelve(tab, [entry("Dash", dash())])
   play(tab, "Dash")
-  if each(true, false) { tab.click("Rehearse") } else { start_parade(tab) }
+  is_rehearsal = each(true, false)
+  if is_rehearsal { tab.click("Rehearse") } else { start_parade(tab) }
   expect tab.is_disabled("Design a show")
   open_list(tab)
   expect tab.is_disabled("Edit Dash")
   tab.click("Close")
-  tab.click("Finish")
+  if is_rehearsal { tab.click("Finish") } else { end_parade(tab) }
   expect tab.is_enabled("Design a show")
 }
 

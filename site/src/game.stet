@@ -7,7 +7,7 @@ import ./rules/aquarium { Aquarium, new_season }
 import ./rules/keeper
 import ./rules/lesson { Hue, gain_per_bite }
 import ./rules/run { Occasion }
-import ./rules/sardine { Id, Temper }
+import ./rules/sardine { Id, Temper, school_size }
 import ./rules/shelf { Outcome }
 import ./rules/show { Show }
 import ./rules/swimmer { tick_seconds, ticks_a_second }
@@ -160,6 +160,8 @@ task follow_other_tabs {
 }
 
 fn step_aside() {
+  // The parade that Finish may be asking about isn't this tab's to end any more.
+  finish.stop()
   toasts.show("The game has moved on in another tab.")
   @aquarium = opening_display()
   @overlay = none
@@ -234,7 +236,23 @@ fn turn_to_tank() {
   Window.scroll_into_view("advice")
 }
 
-pub fn finish() { @aquarium.finish() }
+// A rehearsal can be run again, so only the parade asks first.
+pub action finish() {
+  skip if running
+
+  if @aquarium.has_paraded() and @aquarium.run is some(run) {
+    is_sure = await dialog.confirm(
+      "Finish the parade with {run.tally.total()} of {school_size} home?",
+      detail: "There's only one parade, and that will be its final tally.",
+      accept: "End the parade",
+      decline: "Keep going",
+      is_destructive: true,
+    )
+    if not is_sure { return }
+  }
+
+  @aquarium.finish()
+}
 
 // The night takes a moment, so that a double click can't sleep through two days.
 pub action sleep_overnight() {

@@ -3,7 +3,8 @@ import json
 import random
 import test_tabs { BrowserTab, TestColor, becomes_true, css, wait }
 import ./helpers {
-  digits_by_hoops, end_day, lit_lamps, open_page, show_button, start_parade, start_teaching, teach,
+  digits_by_hoops, end_day, end_parade, lit_lamps, open_page, show_button, start_parade,
+  start_teaching, teach,
 }
 import ./logbook { saved_in }
 import ./rules/snapshot { Snapshot }
@@ -58,7 +59,7 @@ test "a second tab takes a parade over, and once it has ended neither can contin
   second.click("Continue the Duet parade")
   expect offer(first) == ["Continue the Duet parade"] and not first.is_visible("Finish")
   wait(1s)
-  second.click("Finish")
+  end_parade(second)
   expect second.texts(css(".verdict p b")) == ["0 of 200"] and offer(first) == ["Start teaching"]
   for tab in [first, second] {
     tab.reload()
@@ -105,7 +106,7 @@ test "the counts at the hoops are kept, and the fish that then pass the last mak
     wait(750ms)
   }
 
-  tab.click("Finish")
+  end_parade(tab)
   expect tab.texts(css(".funnel b")) == ["200", "200", "150"] and best(tab) == "150."
 }
 
@@ -131,7 +132,7 @@ test "a tab that hasn't heard that its parade was taken over can't end it, or se
   start_parade(tab)
   wait(1s)
   edit_parade(tab, (edit moment) => moment.ticks_left = 900, is_heard: false)
-  tab.click("Finish")
+  end_parade(tab)
   expect offer(tab) == ["Continue the Matinee parade"] and best(tab) is none
 }
 
@@ -255,7 +256,7 @@ test "a parade whose end can't be saved can't be continued either" {
   start_parade(tab)
   wait(1s)
   tab.set_storage_full(true)
-  tab.click("Finish")
+  end_parade(tab)
   expect tab.is_visible("The final tally")
   tab.reload()
   expect offer(tab) == ["Start teaching"]
@@ -301,7 +302,7 @@ test "however it's interrupted, a parade has one try, in one tab, and loses a se
 
   expect least_seen < 38
   wait(1s)
-  tabs[front].click("Finish")
+  end_parade(tabs[front])
   for tab in tabs {
     tab.reload()
     expect offer(tab) == ["Start teaching"]
@@ -330,4 +331,19 @@ test "Finish asks before it ends the parade, and the fish wait for the answer" {
   tab.tap("Finish")
   tab.tap("End the parade")
   expect tab.texts(css(".verdict p b")) == ["0 of 200"] and best(tab) == "0."
+}
+
+test "Finish counts only the fish that are home, and stops asking if another tab takes over" {
+  set_time_limit(120s)
+  tab = start_teaching()
+  start_parade(tab)
+  edit_parade(tab, (edit moment) => moment.passed =
+    List.filled_by(200, id => if id < 7 { 3 } else { 2 }))
+  tab.click("Continue the Matinee parade")
+  tab.press_in("Finish", "enter")
+  expect tab.is_visible("Finish the parade with 7 of 200 home?")
+  second = open_page()
+  second.click("Continue the Matinee parade")
+  expect tab.count(css("dialog")) == 0 and tab.is_focused("Continue the Matinee parade")
+  expect second.is_visible("Finish") and best(second) is none
 }

@@ -74,6 +74,11 @@ pub fn start_parade(tab: BrowserTab) {
   if tab.is_visible("Start anyway") { tab.click("Start anyway") }
 }
 
+pub fn end_parade(tab: BrowserTab) {
+  tab.click("Finish")
+  tab.click("End the parade")
+}
+
 pub fn teams(tab: BrowserTab) -> List<Text> { tab.texts(css(".teams li > :not(.bulb, button)")) }
 
 // Changes lamps whenever the page says to, until the run is over or the last hoop has been cleared.

@@ -63,6 +63,11 @@ test "a button that takes another's place takes its focus" {
   tab.press("enter")
   expect tab.is_focused("Next lamp")
   tab.press_in("Finish", "enter")
+  expect tab.is_focused("Keep going")
+  tab.press("enter")
+  expect tab.is_focused("Finish")
+  tab.press("enter")
+  tab.press_in("End the parade", "enter")
   expect tab.is_focused("The final tally")
 }
 
@@ -161,7 +166,7 @@ fn go_to(tab: BrowserTab, screen: Screen) {
     :roster => tab.click("Roster")
     :rehearsal => tab.click("Rehearse")
     :question => tab.click("Start the parade")
-    :verdict => tab.press_in("Finish", "enter")
+    :verdict => for button in ["Finish", "End the parade"] { tab.press_in(button, "enter") }
     :designer => tab.click("Design a show")
     :designs => tab.click("Your shows")
   }

@@ -1,6 +1,6 @@
 import random
 import test_tabs { BrowserTab, becomes_true, css, wait }
-import ./helpers { end_day, open_page, show_button, start_teaching, teach, teams }
+import ./helpers { end_day, end_parade, open_page, show_button, start_teaching, teach, teams }
 
 with test_tabs
 
@@ -40,7 +40,7 @@ test "a worse parade leaves the record standing, and a finished season can't be 
   tab.click("Start the parade")
   tab.click("Start anyway")
   wait(1s)
-  tab.click("Finish")
+  end_parade(tab)
   tab.reload()
   expect tab.attribute(show_button("Matinee"), "data-tip")
     == "3 hoops, 1 color, 2 days. Your best is 165."
@@ -140,7 +140,7 @@ test "a first parade sets a record, and keeps one that another tab set meanwhile
   tab.click("Start anyway")
   wait(1s)
   tab.store(:local, "sardines.records", `{"best":[["gala",120]]}`)
-  tab.click("Finish")
+  end_parade(tab)
   expect tab.attribute(show_button("Matinee"), "data-tip")?.ends_with("Your best is 0.") == true
   expect tab.attribute(show_button("Gala"), "data-tip")?.ends_with("Your best is 120.") == true
 }
@@ -173,7 +173,7 @@ test "playing again after a parade asks first, if another tab has trained since"
   finished.click("Start the parade")
   finished.click("Start anyway")
   wait(1s)
-  finished.click("Finish")
+  end_parade(finished)
   end_day(start_teaching())
   for button in ["Play again", "On to the Duet"] {
     finished.click(button)
@@ -222,7 +222,7 @@ test "in any two tabs, a saved season only goes forward, until it's paraded or g
     if choice == "End the day" { end_day(tab) } else { tab.click(choice) }
     wait(500ms)
     after = saved_in(tab)
-    if choice == "Finish" {
+    if choice == "End the parade" {
       // A parade uses up a saved season that's on its last day, so no season has two.
       expect before is some(saved) and saved.season.day == saved.show.days() and after is none
       parades += 1

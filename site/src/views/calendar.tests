@@ -1,5 +1,5 @@
 import test_tabs { BrowserTab, becomes_true, css, open_blank_tab, role, wait }
-import ../helpers { end_day, readings, show_button, start_teaching, teach, teams }
+import ../helpers { end_day, end_parade, readings, show_button, start_teaching, teach, teams }
 import ../rules/course
 
 with test_tabs
@@ -34,7 +34,7 @@ test "a parade with no leaders asks first, and then there's no second try" {
   tab.click("Start the parade")
   tab.click("Start anyway")
   wait(1s)
-  tab.click("Finish")
+  end_parade(tab)
   expect tab.texts(css(".verdict p"))
     == ["0 of 200 passed every hoop in order.", "The next star takes 100."]
   expect tab.texts(css(".funnel b")) == ["0", "0", "0"]

@@ -1,8 +1,8 @@
 // Listing, playing and deleting designs.
 import test_tabs { BrowserTab, TestColor, css, wait }
 import ../helpers {
-  color_in_tank, end_day, entry, listed, open_list, open_page, play, readings, shelve, start_parade,
-  start_teaching, teach,
+  color_in_tank, end_day, end_parade, entry, listed, open_list, open_page, play, readings, shelve,
+  start_parade, start_teaching, teach,
 }
 import ../rules/course { Course, course_through, dash, longest }
 
@@ -18,7 +18,7 @@ fn playing_dash() -> BrowserTab {
 fn finish_parade(tab: BrowserTab) {
   start_parade(tab)
   wait(1s)
-  tab.click("Finish")
+  end_parade(tab)
 }
 
 test "each design is listed with its stars, and one that isn't sound is ignored" {
@@ -96,7 +96,7 @@ test "a tab that hasn't heard of a change to the course doesn't record its tally
   start_parade(tab)
   wait(1s)
   shelve(tab, [entry("Dash", longest())], is_heard: false)
-  tab.click("Finish")
+  end_parade(tab)
   expect tab.is_visible("This tally wasn't recorded, because the course has changed.")
   expect listed(tab) == ["Dash", "8 hoops, 3 colors, 1 day. No best yet."]
 }

@@ -1,7 +1,7 @@
 import test_tabs { BrowserTab, TestColor, css, open_blank_tab, wait }
 import ../helpers {
-  click_in_tank, color_in_tank, digits_by_hoops, end_day, lit_lamps, point_in_tank, show_button,
-  start_teaching, teach,
+  click_in_tank, color_in_tank, digits_by_hoops, end_day, end_parade, lit_lamps, point_in_tank,
+  show_button, start_teaching, teach,
 }
 
 with test_tabs
@@ -76,7 +76,7 @@ test "each hoop has its own count painted beside it, once a fish has passed it" 
   tab.click("Start the parade")
   expect digits_by_hoops(tab) == [0, 0, 0]
   wait(7s)
-  tab.click("Finish")
+  end_parade(tab)
   through = tab.texts(css(".funnel b"))
   expect through[0].size == 3 and through[1..] == ["0", "0"]
   expect digits_by_hoops(tab) == [3, 0, 0]
