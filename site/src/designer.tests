@@ -358,6 +358,50 @@ test "a design that the browser has no room for stays in the designer, for anoth
   expect listed(tab) == ["Encore", "3 hoops, 1 color, 2 days. No best yet."]
 }
 
+const no_room = "Your changes couldn't be saved on this device."
+
+fn discard(tab: BrowserTab) {
+  tab.click("Leave the designer")
+  tab.click("Leave without saving")
+}
+
+test "an edit that fails to save and is left changes nothing, and its show's season is recorded" {
+  set_time_limit(3m)
+  tab = open_page()
+  shelve(tab, [entry("Old", longest()), entry("Dash", dash(), best: 150)])
+  play(tab, "Dash")
+  teach(tab, 1)
+  tab.set_storage_full(true)
+  start_editing(tab, "Dash")
+  for button in ["Add a lamp", "Save", "Save and clear it"] { tab.click(button) }
+  expect tab.is_visible(no_room)
+  discard(tab)
+  expect listed(tab)[2..] == ["Dash", "2 hoops, 2 colors, 1 day. Your best is 150."]
+  tab.set_storage_full(false)
+  start_parade(tab)
+  wait(1s)
+  end_parade(tab)
+  expect tab.is_visible("The final tally") and tab.count(css(".verdict .warning")) == 0
+  for button in ["Your shows", "Delete Old", "Delete"] { tab.click(button) }
+  tab.reload()
+  expect listed(tab) == ["Dash", "2 hoops, 2 colors, 1 day. Your best is 150."]
+}
+
+test "a new design that fails to save and is left isn't listed, and its title stays free" {
+  set_time_limit(120s)
+  tab = open_page()
+  tab.click("Design a show")
+  tab.set_storage_full(true)
+  save_as(tab, "Encore")
+  expect tab.is_visible(no_room) and tab.is_visible("A new show")
+  discard(tab)
+  expect listed(tab).is_empty()
+  tab.set_storage_full(false)
+  tab.click("Design a show")
+  save_as(tab, "Encore")
+  expect listed(tab) == ["Encore", "3 hoops, 1 color, 2 days. No best yet."]
+}
+
 // The path and query of a design's link.
 fn link_to(title: Title) -> Text {
   tab = open_tab("/", browser: "sender")
