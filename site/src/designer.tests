@@ -402,6 +402,46 @@ test "a new design that fails to save and is left isn't listed, and its title st
   expect listed(tab) == ["Encore", "3 hoops, 1 color, 2 days. No best yet."]
 }
 
+type Change = add | rename | reshape | delete | record
+
+test "whatever change fails for want of room, Your shows has what's saved, then and afterwards" {
+  set_time_limit(10m)
+  change = each(Change.all)
+  tab = open_page()
+  shelve(tab, [entry("Old", longest()), entry("Dash", dash())])
+  (before, saved) = (listed(tab), tab.stored(:local, "sardines.designs"))
+  tab.set_storage_full(true)
+  match change {
+    :add => tab.click("Design a show")
+    :rename | :reshape => start_editing(tab, "Dash")
+    :delete => for button in ["Your shows", "Delete Dash", "Delete"] { tab.click(button) }
+    :record => {
+      play(tab, "Dash")
+      start_parade(tab)
+      wait(1s)
+      end_parade(tab)
+    }
+  }
+
+  if is_designing(tab) {
+    if change == :reshape { tab.click("Add a lamp") }
+    save_as(tab, if change == :reshape { "Dash" } else { "Sprint" })
+    discard(tab)
+  }
+
+  expect tab.is_visible(no_room) and tab.stored(:local, "sardines.designs") == saved
+  expect listed(tab) == before
+
+  // The next save, by this tab or another, makes its own change and no other.
+  tab.set_storage_full(false)
+  saver = if each(true, false) { tab } else { open_page() }
+  start_editing(saver, "Old")
+  save_as(saver, "New")
+  expect listed(tab) == ["New"] + before[1..]
+  tab.reload()
+  expect listed(tab) == ["New"] + before[1..]
+}
+
 // The path and query of a design's link.
 fn link_to(title: Title) -> Text {
   tab = open_tab("/", browser: "sender")
