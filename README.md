@@ -81,6 +81,9 @@ characters once trimmed, and differs from every other show's, ignoring case. A s
 isn't sound is ignored.
 
 - **Records.** Saving a changed course clears that show's best, after asking. A new title keeps it.
+- **Full storage.** Your shows lists only what's really saved. If the browser has no room for a save,
+  a deletion or a design's new best, the page says so and the list stays as it was. An edit stays in
+  the designer, for another try.
 - **The season in hand** keeps the course and title that it began with, whatever is designed, deleted
   or opened. Its tally is recorded only if its show still exists and has just that course, and
   otherwise the final tally says why not. Play again uses the show as it is now.
@@ -95,8 +98,7 @@ These were left open by the request, and decided here:
 - A link or a saved design is unreadable if a lamp is off the grid or its title isn't 1 to 20
   characters. An accented letter or an emoji is one character. An ignored design takes no place among
   the twelve, and goes at the next save.
-- A design that's deleted while it's being edited is saved as a new one. One that the browser has no
-  room for stays in the designer.
+- A design that's deleted while it's being edited is saved as a new one.
 - A sound course needn't be one that can be won. Eight lamps in 20 seconds can be saved.
 
 ## The rules, and how they're checked
@@ -132,8 +134,6 @@ They stop short of these:
   in these cases:
   - If two tabs save designs within a few milliseconds, one change may be lost.
   - If two tabs edit the same design, the later save replaces the earlier one.
-  - If a save fails for want of room, the edit can still replace the design and clear its best, even
-    after Leave without saving. That's a bug, which REVIEWS.md describes.
 - **The sound.** It's proved that no note is sent to the speaker while Sound is off, which relies on
   Stet's experimental model of a page. A test counts the notes, but none hears what the browser makes
   of them.

@@ -157,7 +157,6 @@ fn try_to_save(may_clear_best: Bool = false) -> Refusal? {
   }
 
   // If the browser has no room, the page says so, and the draft stays for another try.
-  @editing = id
   if is_stored {
     close()
     game.show_overlay(:designs)

@@ -420,6 +420,7 @@ test "whatever change fails for want of room, Your shows has what's saved, then 
       start_parade(tab)
       wait(1s)
       end_parade(tab)
+      expect tab.is_visible("This tally wasn't recorded, because the browser has no room for it.")
     }
   }
 

@@ -12,6 +12,7 @@ import ./rules/snapshot { Snapshot }
 import ./rules/vector { Vector }
 
 const progress_key = "sardines.progress"
+const designs_key = "sardines.designs"
 
 pub data Bookmark {
   show: Show,
@@ -52,7 +53,11 @@ var this_tab = page.uuid()
 live progress = storage.slot(progress_key, Progress {}, on.outside_change: @is_in_charge = false)
 
 live records = storage.slot("sardines.records", Records {})
-live designs = storage.slot("sardines.designs", Shelf(), from_text: shelf.read)
+
+// A slot whose save fails keeps the change, and stops heeding other tabs. So the page reads one slot,
+// which always has what's stored, and saves through another.
+live designs = storage.slot(designs_key, Shelf(), from_text: shelf.read)
+live designs_writer = storage.slot(designs_key, Shelf(), from_text: shelf.read)
 
 pub live bookmark = if @progress.value.bookmark is some(saved) and saved.open() is not none {
   saved
@@ -94,15 +99,38 @@ pub fn keep(latest: Bookmark?) {
 pub fn record(show: Show, total: Int) -> Outcome? {
   keep(none)
   if not @is_in_charge { return none }
-  if show is :designed(design) { return @designs.change(it => it.record(design, total)) }
+  if show is :designed(design) {
+    var changed = latest_shelf()
+    outcome = changed.record(design, total)
+    return if store(changed) { outcome } else { :no_room }
+  }
+
   @records.change(it => it.best[show] = max(total, it.best.get(show) else 0))
   :recorded
 }
 
 // Returns false if the browser had no room for it.
 pub fn save_design(id: Str, title: Str, course: Course, may_clear_best: Bool) -> Bool {
-  @designs.change(it => it.save(id, title, course, may_clear_best))
-  not @designs.has_failed
+  var changed = latest_shelf()
+  changed.save(id, title, course, may_clear_best)
+  store(changed)
 }
 
-pub fn delete_design(id: Str) { @designs.change(it => it.delete(id)) }
+pub fn delete_design(id: Str) {
+  var changed = latest_shelf()
+  changed.delete(id)
+  _ = store(changed)
+}
+
+fn latest_shelf() -> Shelf {
+  @designs.read_again()
+  @shelf
+}
+
+// If the browser has no room, the page says so, nothing changes, and this returns false.
+fn store(changed: Shelf) -> Bool {
+  if changed == @shelf { return true }
+  @designs_writer.set(changed)
+  @designs.read_again()
+  not @designs_writer.has_failed
+}

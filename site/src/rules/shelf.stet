@@ -38,7 +38,7 @@ pub type Refusal =
   | would_clear(best: Int)
 
 // What became of a parade's tally.
-pub type Outcome = recorded | course_changed | deleted
+pub type Outcome = recorded | course_changed | deleted | no_room
 
 pub fn Shelf.new() -> Shelf { Shelf {} }
 
@@ -151,7 +151,7 @@ pub fn Shelf.delete(edit self, id: Str) {
 // Takes the tally of a parade, and the design as it was when that season began.
 pub fn Shelf.record(edit self, played: Design, total: Int) -> Outcome {
   spec was = old @entries.get(played.id)
-  claim (result == :deleted) == (was is none)
+  claim (result == :deleted) == (was is none) and result != :no_room
   claim (result == :recorded) == (was is some(entry) and entry.course == played.course)
   claim if result == :recorded and was is some(entry) {
     @entries.get(played.id) == Entry { ..entry, best: max(total, entry.best else total) }

@@ -33,6 +33,9 @@ pub view Verdict(tally: Tally) {
       :deleted => <p class="warning">
         "This tally wasn't recorded, because the show has been deleted."
       </p>
+      :no_room => <p class="warning">
+        "This tally wasn't recorded, because the browser has no room for it."
+      </p>
     }
     <ol class="funnel">
       for i, lamp in game.aquarium.main.lamps key i {
