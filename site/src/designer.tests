@@ -345,6 +345,27 @@ test "a save heeds what another tab has done, even if it hasn't heard of it" {
   ]
 }
 
+test "clearing a best, or deleting, asks again if another tab has changed what would be lost" {
+  set_time_limit(3m)
+  tab = editing_dash(best: 0)
+  tab.click("Add a lamp")
+  tab.click("Save")
+  expect tab.is_visible("Clear this show's best of 0?")
+  shelve(tab, [entry("Dash", dash(), best: 200)])
+  tab.click("Save and clear it")
+  expect tab.is_visible("Clear this show's best of 200?")
+  tab.click("Cancel")
+  expect listed(tab) == ["Dash", "2 hoops, 2 colors, 1 day. Your best is 200."]
+  expect is_designing(tab) and tab.count(css(".switch")) == 3
+  open_list(tab)
+  tab.click("Delete Dash")
+  second = open_page()
+  start_editing(second, "Dash")
+  save_as(second, "Sprint")
+  tab.click("Delete")
+  expect tab.is_visible("Delete Sprint?") and listed(second)[0] == "Sprint"
+}
+
 test "a design that the browser has no room for stays in the designer, for another try" {
   set_time_limit(120s)
   tab = open_page()

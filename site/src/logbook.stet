@@ -54,8 +54,8 @@ live progress = storage.slot(progress_key, Progress {}, on.outside_change: @is_i
 
 live records = storage.slot("sardines.records", Records {})
 
-// A slot whose save fails keeps the change, and stops heeding other tabs. So the page reads one slot,
-// which always has what's stored, and saves through another.
+// A slot whose save fails keeps the change, and stops heeding other tabs. So the page reads one
+// slot, which always has what's stored, and saves through another.
 live designs = storage.slot(designs_key, Shelf(), from_text: shelf.read)
 live designs_writer = storage.slot(designs_key, Shelf(), from_text: shelf.read)
 

@@ -184,6 +184,30 @@ test "playing again after a parade asks first, if another tab has trained since"
   expect offer_to_a_new_tab() == "Continue the Matinee, day 2"
 }
 
+test "Start afresh asks again, if another tab has begun a season that the question didn't name" {
+  set_time_limit(3m)
+  first = start_teaching()
+  teach(first, 1)
+  first.click(show_button("Duet"))
+  second = open_page()
+  second.click(show_button("Gala"))
+  second.click("Start afresh")
+  teach(second, 2)
+  end_day(second)
+  first.click("Start afresh")
+  expect first.is_visible("Your training for the Gala will be lost.")
+  if each(true, false) {
+    first.click("Cancel")
+    expect first.is_focused(show_button("Duet"))
+    first.reload()
+    expect first.is_visible("Continue the Gala, day 2")
+  } else {
+    wait(1s)
+    first.click("Start afresh")
+    expect first.is_visible("Day 1 of 3") and second.is_visible("Start teaching")
+  }
+}
+
 pub fn saved_in(tab: BrowserTab) -> Bookmark? {
   json.decode<Progress>(try tab.stored(:local, "sardines.progress")).bookmark
 }
