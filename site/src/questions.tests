@@ -1,0 +1,139 @@
+// Questions that are left open while another tab saves.
+import json
+import test_tabs { BrowserTab, css, wait }
+import ./helpers { end_day, entry, open_list, open_page, shelve, show_button, start_teaching }
+import ./logbook { Bookmark, saved_in }
+import ./rules/aquarium { new_season }
+import ./rules/course { dash, longest }
+import ./rules/shelf { Entry }
+
+with test_tabs
+
+const yes = ".confirm-buttons .danger"
+
+fn is_asking(tab: BrowserTab) -> Bool { tab.count(css(yes)) == 1 }
+
+// A first yes, even by a double click, must destroy nothing under `key`, and bring up `question`. A
+// no to that keeps the keyboard's place, and a yes to it goes ahead.
+fn expect_second_question(tab: BrowserTab, key: Str, question: Str, is_sure: Bool) {
+  saved = tab.stored(:local, key)
+  tab.double_click(css(yes))
+  expect tab.stored(:local, key) == saved
+  expect tab.is_visible(question) and tab.is_focused("Cancel")
+  wait(1s)
+  tab.press_in(if is_sure { css(yes) } else { "Cancel" }, "enter")
+  expect not is_asking(tab) and tab.count(css("body :focus")) == 1
+  expect (tab.stored(:local, key) != saved) == is_sure
+}
+
+type DesignChange = renamed | new_best | same_best_on_new_course | best_cleared | deleted | another
+
+test "a yes to Delete, or to clearing a best, only destroys the design as it was when asked" {
+  set_time_limit(10m)
+  (is_deleting, change) = (each(true, false), each(DesignChange.all))
+  tab = open_page()
+  for (is_heard, is_sure) in [(true, false), (false, true)] {
+    shelve(tab, [entry("Dash", dash(), best: 10)])
+    tab.reload()
+    open_list(tab)
+    if not is_deleting {
+      tab.click("Edit Dash")
+      tab.click("Add a lamp")
+    }
+
+    tab.press_in(if is_deleting { "Delete Dash" } else { "Save" }, "enter")
+    entries: List<Entry> = match change {
+      :renamed => [entry("Sprint", dash(), best: 10)]
+      :new_best => [entry("Dash", dash(), best: 200)]
+      :same_best_on_new_course => [entry("Dash", longest(), best: 10)]
+      :best_cleared => [entry("Dash", longest())]
+      :deleted => []
+      :another => [entry("Dash", dash(), best: 10), entry("Other", dash(), best: 99)]
+    }
+
+    shelve(tab, entries, is_heard: is_heard)
+    if change is :deleted | :another or (change == :best_cleared and not is_deleting) {
+      tab.click(css(yes))
+      expect not is_asking(tab)
+      expect tab.count(css(".designs h3", text: "Dash")) == if is_deleting { 0 } else { 1 }
+      expect tab.is_visible("Other") == (change == :another)
+      continue
+    }
+
+    now = entries[0]
+    question = if is_deleting {
+      "Delete {now.title}?"
+    } else {
+      "Clear this show's best of {now.best else panic("it has one")}?"
+    }
+
+    expect_second_question(tab, "sardines.designs", question, is_sure)
+    if not is_sure {
+      expect tab.is_focused(if is_deleting { "Delete {now.title}" } else { "Save" })
+    }
+  }
+}
+
+fn store_season(tab: BrowserTab, bookmark: Bookmark?, is_heard: Bool) {
+  text = if bookmark is some(saved) { "\{\"bookmark\":{json.encode(saved)}}" } else { "\{}" }
+  tab.store(:local, "sardines.progress", text, is_heard: is_heard)
+}
+
+type SeasonChange = another_show | another_school | played_on | ended
+
+// How this tab stands when the other one saves.
+type Hearing = heard | frozen | out_of_room
+
+fn in_the_gala(hearing: Hearing) -> BrowserTab {
+  tab = start_teaching()
+  tab.click(show_button("Gala"))
+  end_day(tab)
+  if hearing == :out_of_room {
+    tab.set_storage_full(true)
+    tab.click("Net a shy fish")
+    tab.set_storage_full(false)
+  }
+
+  tab
+}
+
+test "a yes to Start afresh only destroys the season as it was when asked" {
+  set_time_limit(10m)
+  (change, hearing) = (each(SeasonChange.all), each(Hearing.all))
+  tab = in_the_gala(hearing)
+  tab.press_in(show_button("Duet"), "enter")
+  var later = saved_in(tab) else panic("a night is saved")
+  if change == :another_show { later.show = :matinee }
+  if change != :played_on { later.season = new_season(later.show, 7) }
+  later.season.sleep()
+  store_season(tab, if change == :ended { none } else { later }, hearing != :frozen)
+  if change == :ended {
+    tab.click(css(yes))
+  } else {
+    question = "Your training for the {later.show.title()} will be lost."
+    expect_second_question(tab, "sardines.progress", question, true)
+  }
+
+  expect not is_asking(tab) and tab.is_visible("Day 1 of 3")
+}
+
+test "a question names what's stored, even if this tab hasn't heard of it" {
+  set_time_limit(3m)
+  hearing = each(Hearing.frozen, Hearing.out_of_room)
+  tab = start_teaching()
+  shelve(tab, [entry("Dash", dash())])
+  if hearing == :out_of_room {
+    tab.set_storage_full(true)
+    end_day(tab)
+    tab.set_storage_full(false)
+  }
+
+  store_season(tab, Bookmark { show: :gala, season: new_season(:gala, 7) }, hearing != :frozen)
+  tab.click(show_button("Duet"))
+  expect tab.is_visible("Your training for the Gala will be lost.")
+  tab.click("Cancel")
+  open_list(tab)
+  shelve(tab, [entry("Sprint", dash())], is_heard: false)
+  tab.click("Delete Dash")
+  expect tab.is_visible("Delete Sprint?")
+}
