@@ -38,9 +38,13 @@ nor is a parade that has ended.
 - A browser that's killed outright may not have written its last minute of saves to disk, and comes
   back with an earlier one.
 
-The keyboard keeps its place. A button that can't be used any more keeps the focus and does nothing,
-though Tab skips it. One that's replaced hands the focus on, and after one that just goes, it moves
-to the list of pupils or the start of the side panel.
+A yes only destroys what its question named, as that was when you were asked. If another tab has
+changed the season, design or best in any way since, the page says so and asks again about what's
+there now. With nothing left to lose, it goes ahead.
+
+The keyboard keeps its place, through every question too. A button that can't be used any more keeps
+the focus and does nothing, though Tab skips it. One that's replaced hands the focus on, and after
+one that just goes, it moves to the list of pupils or the start of the side panel.
 
 ## Topping up a color
 

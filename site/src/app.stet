@@ -33,11 +33,16 @@ claim before Aquarium.finish(aquarium) {
   not aquarium.has_paraded() or dialog.confirm returned true
 }
 
-// A design, or its best, only goes after a yes.
-claim before logbook.delete_design(_) { dialog.confirm returned true }
+// A design, or its best, only goes after a yes to a question that named it. The shelf refuses if
+// it has changed since.
+claim before logbook.delete_design(_, named) {
+  dialog.confirm("Delete {named.title}?") returned true
+}
 
-claim before logbook.save_design(_, _, _, may_clear_best) {
-  not may_clear_best or dialog.confirm returned true
+claim before logbook.save_design(_, _, _, may_clear) {
+  if may_clear?.best is some(best) {
+    dialog.confirm("Clear this show's best of {best}?") returned true
+  }
 }
 
 with sound.Speaker = sound.WebAudio {}

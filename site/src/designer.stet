@@ -9,7 +9,7 @@ import ./rules/course { Course, grid }
 import ./rules/draft { Draft }
 import ./rules/lesson { Hue }
 import ./rules/link
-import ./rules/shelf { Refusal }
+import ./rules/shelf { Entry, Refusal }
 import ./rules/show { Design, Show }
 import ./rules/vector { Vector }
 
@@ -130,20 +130,24 @@ pub fn nudge_lamp(direction: Vector) {
 pub action save() {
   skip if running
 
-  @refusal = try_to_save(may_clear_best: false)
-  if @refusal is some(:would_clear(best)) {
-    @refusal = none
+  @refusal = none
+  var reason = try_to_save(may_clear: none)
+  while reason is some(:would_clear(named)) and named.best is some(best) {
     is_sure = await dialog.confirm(
       "Clear this show's best of {best}?",
       detail: "The course has changed, and that tally was won on the old one.",
       accept: "Save and clear it",
       is_destructive: true,
     )
-    if is_sure { @refusal = try_to_save(may_clear_best: true) }
+    if not is_sure { return }
+    reason = try_to_save(may_clear: named)
+    if reason is some(:would_clear(_)) { game.explain_second_question() }
   }
+
+  @refusal = reason
 }
 
-fn try_to_save(may_clear_best: Bool = false) -> Refusal? {
+fn try_to_save(may_clear: Entry? = none) -> Refusal? {
   // A design that has been deleted meanwhile is saved as a new one.
   logbook.catch_up()
   id = if @editing is some(known) and logbook.shelf.entries.has(known) {
@@ -152,7 +156,7 @@ fn try_to_save(may_clear_best: Bool = false) -> Refusal? {
     page.uuid()
   }
 
-  is_stored = logbook.save_design(id, @draft.title, @draft.course(), may_clear_best) catch reason {
+  is_stored = logbook.save_design(id, @draft.title, @draft.course(), may_clear) catch reason {
     return reason
   }
 

@@ -6,7 +6,7 @@ import storage
 import ./rules/aquarium { Aquarium }
 import ./rules/course { Course }
 import ./rules/season { Season }
-import ./rules/shelf { Outcome, Shelf }
+import ./rules/shelf { Entry, Outcome, Shelf }
 import ./rules/show { Show }
 import ./rules/snapshot { Snapshot }
 import ./rules/vector { Vector }
@@ -50,16 +50,19 @@ Records is Json
 pub var is_in_charge = false
 var this_tab = page.uuid()
 
-live progress = storage.slot(progress_key, Progress {}, on.outside_change: @is_in_charge = false)
-
-live records = storage.slot("sardines.records", Records {})
-
-// A slot whose save fails keeps the change, and stops heeding other tabs. So the page reads one
-// slot, which always has what's stored, and saves through another.
+// A slot whose save fails keeps the change, and stops heeding other tabs. So the season and the
+// designs are each read from a slot that always has what's stored, and saved through another.
+live progress = storage.slot(progress_key, Progress {}, on.outside_change: lose_charge())
+live progress_writer = storage.slot(progress_key, Progress {})
 live designs = storage.slot(designs_key, Shelf(), from_text: shelf.read)
 live designs_writer = storage.slot(designs_key, Shelf(), from_text: shelf.read)
+live records = storage.slot("sardines.records", Records {})
 
-pub live bookmark = if @progress.value.bookmark is some(saved) and saved.open() is not none {
+// The season in hand, while the browser has no room for it.
+var unsaved: Bookmark? = none
+
+pub live bookmark = if (@unsaved else @progress.value.bookmark) is some(saved)
+    and saved.open() is not none {
   saved
 } else {
   none
@@ -77,6 +80,11 @@ pub fn best(show: Show) -> Int? {
 
 pub fn take_charge() { @is_in_charge = true }
 
+fn lose_charge() {
+  @is_in_charge = false
+  @unsaved = none
+}
+
 // A tab may not have heard what the others have saved, if that was just now or it was frozen.
 pub fn catch_up() {
   @progress.read_again()
@@ -87,12 +95,17 @@ pub fn keep(latest: Bookmark?) {
   catch_up()
   if not @is_in_charge { return }
   parading_tab = if latest?.parade is not none { @this_tab } else { none }
-  @progress.set(Progress { bookmark: latest, parading_tab })
+  @progress_writer.set(Progress { bookmark: latest, parading_tab })
 
   // Once a parade has begun or ended, an older save would give it a second try.
-  if @progress.has_failed and (latest is none or parading_tab is not none) {
+  if @progress_writer.has_failed and (latest is none or parading_tab is not none) {
     _ = Storage.set(:local, progress_key, none)
   }
+
+  // The slot that reads can't tell this tab's save from another's, so the charge is taken back.
+  @progress.read_again()
+  take_charge()
+  @unsaved = if @progress_writer.has_failed { latest } else { none }
 }
 
 // Ends the season with its tally. Returns none if another tab had taken the parade over.
@@ -110,16 +123,18 @@ pub fn record(show: Show, total: Int) -> Outcome? {
 }
 
 // Returns false if the browser had no room for it.
-pub fn save_design(id: Str, title: Str, course: Course, may_clear_best: Bool) -> Bool {
+pub fn save_design(id: Str, title: Str, course: Course, may_clear: Entry?) -> Bool {
   var changed = latest_shelf()
-  changed.save(id, title, course, may_clear_best)
+  changed.save(id, title, course, may_clear)
   store(changed)
 }
 
-pub fn delete_design(id: Str) {
+// Returns false if the design is no longer as it was named.
+pub fn delete_design(id: Str, named: Entry) -> Bool {
   var changed = latest_shelf()
-  changed.delete(id)
+  if not changed.delete(id, named) { return false }
   _ = store(changed)
+  true
 }
 
 fn latest_shelf() -> Shelf {

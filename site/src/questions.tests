@@ -137,3 +137,20 @@ test "a question names what's stored, even if this tab hasn't heard of it" {
   tab.click("Delete Dash")
   expect tab.is_visible("Delete Sprint?")
 }
+
+test "the keyboard keeps a place when the button that asked has gone by the time of the answer" {
+  set_time_limit(5m)
+  (button, is_sure) = (each("Play Dash", "Delete Dash"), each(true, false))
+  tab = in_the_gala(:heard)
+  shelve(tab, [entry("Dash", dash())])
+  open_list(tab)
+  tab.press_in(button, "enter")
+  shelve(tab, [entry("Sprint", dash())])
+  store_season(tab, Bookmark { show: :duet, season: new_season(:duet, 7) }, true)
+  expect tab.is_focused("Cancel") and tab.count(css(".designs")) == 0
+  tab.press_in(css(yes), "enter")
+  expect tab.is_focused("Cancel")
+    and tab.is_visible("Another tab has changed that since you were asked.")
+  tab.press_in(if is_sure { css(yes) } else { "Cancel" }, "enter")
+  expect not is_asking(tab) and tab.is_focused(css("#panel-start"))
+}

@@ -35,7 +35,7 @@ pub type Refusal =
   | long_title
   | title_taken(by: Text)
   | full
-  | would_clear(best: Int)
+  | would_clear(Entry)
 
 // What became of a parade's tally.
 pub type Outcome = recorded | course_changed | deleted | no_room
@@ -96,8 +96,9 @@ pub fn Shelf.current(self, show: Show) -> Show? {
   :designed(Design { id: design.id, title: entry.title, course: entry.course })
 }
 
-// Adds a design, or changes the one that has this id.
-pub fn Shelf.save(edit self, id: Str, title: Str, course: Course, may_clear_best: Bool) {
+// Adds a design, or changes the one that has this id. `may_clear` is that design as it was when the
+// keeper agreed to lose its best.
+pub fn Shelf.save(edit self, id: Str, title: Str, course: Course, may_clear: Entry?) {
   spec was = old @entries.get(id)
   spec is_changed = was is some(entry) and entry.course != course
   claim succeeds
@@ -108,7 +109,7 @@ pub fn Shelf.save(edit self, id: Str, title: Str, course: Course, may_clear_best
         other_id == id or not are_alike(unicode.trim(title), other.title)
       })
       and (was is not none or old @entries.size < 12)
-      and (may_clear_best or not is_changed or was?.best is none))
+      and (may_clear == was or not is_changed or was?.best is none))
   claim if fails {
     identical(self, old self)
   } else {
@@ -129,8 +130,8 @@ pub fn Shelf.save(edit self, id: Str, title: Str, course: Course, may_clear_best
     else fail if trimmed.is_empty() { Refusal.blank_title } else { Refusal.long_title }
   if namesake(@entries, id, trimmed) is some(other) { fail Refusal.title_taken(other) }
   var best = @entries.get(id)?.best
-  if best is some(total) and @entries[id].course != course {
-    if not may_clear_best { fail Refusal.would_clear(total) }
+  if best is not none and @entries[id].course != course {
+    if may_clear != @entries[id] { fail Refusal.would_clear(@entries[id]) }
     best = none
   }
 
@@ -139,13 +140,18 @@ pub fn Shelf.save(edit self, id: Str, title: Str, course: Course, may_clear_best
 
 fn Shelf.has_room_for(self, id: Str) -> Bool { @entries.has(id) or @entries.size < most_designs }
 
-pub fn Shelf.delete(edit self, id: Str) {
-  claim not @entries.has(id)
+// `named` is the design as it was when the keeper agreed to lose it. If it has changed since, it
+// stays, and this returns false.
+pub fn Shelf.delete(edit self, id: Str, named: Entry) -> Bool {
+  claim result == (old @entries.get(id) is none or old @entries.get(id) == named)
+  claim if result { not @entries.has(id) } else { identical(self, old self) }
   claim every other: Text {
     other == id or @entries.get(other) == old @entries.get(other)
   }
 
+  if @entries.get(id) is some(entry) and entry != named { return false }
   @entries.retain((other, _) => other != id)
+  true
 }
 
 // Takes the tally of a parade, and the design as it was when that season began.

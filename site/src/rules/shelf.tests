@@ -1,6 +1,6 @@
 import ./course { dash, longest }
 
-fn Shelf.add(edit self, title: Str) { @save(title, title, dash(), false) }
+fn Shelf.add(edit self, title: Str) { @save(title, title, dash(), none) }
 fn titles(shelf: Shelf) -> List<Text> { shelf.designs().map(design => Text(design.title)) }
 fn slower() -> Course { Course { ..dash(), seconds: 25 } }
 
@@ -20,7 +20,7 @@ test "a title has 1 to 20 characters once trimmed, and is no other show's in any
   expect shelf.add("CAFE\u{301}") fails Refusal.title_taken("Café")
   expect shelf.add(" \t") fails Refusal.blank_title
   expect shelf.add("x".repeat(21)) fails Refusal.long_title
-  shelf.save("Café", "CAFÉ", dash(), false)
+  shelf.save("Café", "CAFÉ", dash(), none)
   expect titles(shelf).size == 4 and titles(shelf)[1] == "CAFÉ"
 }
 
@@ -28,43 +28,60 @@ test "a thirteenth design is refused, until one of the twelve is deleted" {
   var shelf = Shelf()
   for n in 1..=12 { shelf.add("{n}") }
   expect shelf.add("13") fails Refusal.full
-  shelf.save("5", "Five", longest(), false)
-  shelf.delete("2")
+  shelf.save("5", "Five", longest(), none)
+  expect shelf.delete("2", shelf.entries["2"])
   shelf.add("13")
   expect titles(shelf).join(" ") == "1 3 4 Five 6 7 8 9 10 11 12 13"
 }
 
 test "a new title keeps the best, and a new course clears it for good, but only with leave" {
   var shelf = dash_with_150()
-  shelf.save("Dash", "Sprint", dash(), false)
-  expect shelf.save("Dash", "Sprint", slower(), false) fails Refusal.would_clear(150)
+  shelf.save("Dash", "Sprint", dash(), none)
+  expect shelf.save("Dash", "Sprint", slower(), none) fails Refusal.would_clear(Entry {
+    best: some(150),
+    ..,
+  })
+
   expect shelf.entries["Dash"].best == 150
-  shelf.save("Dash", "Sprint", slower(), true)
-  shelf.save("Dash", "Sprint", dash(), false)
+  shelf.save("Dash", "Sprint", slower(), shelf.entries["Dash"])
+  shelf.save("Dash", "Sprint", dash(), none)
   expect shelf.entries["Dash"].best is none
+}
+
+test "leave to delete a design, or to clear its best, lapses when the design changes" {
+  var shelf = dash_with_150()
+  named = shelf.entries["Dash"]
+  expect shelf.record(shelf.designs()[0], 200) == :recorded
+  expect shelf.save("Dash", "Dash", slower(), named) fails Refusal.would_clear(Entry {
+    best: some(200),
+    ..,
+  })
+
+  expect not shelf.delete("Dash", named) and shelf.entries["Dash"].best == 200
+  expect shelf.delete("gone already", named)
 }
 
 test "a tally is recorded only while its show has just the course that was played" {
   var shelf = dash_with_150()
   played = shelf.designs()[0]
   expect shelf.record(played, 120) == :recorded and shelf.entries["Dash"].best == 150
-  shelf.save("Dash", "Dash", slower(), true)
+  shelf.save("Dash", "Dash", slower(), shelf.entries["Dash"])
   expect shelf.record(played, 170) == :course_changed and shelf.entries["Dash"].best is none
-  shelf.save("Dash", "Sprint", dash(), false)
+  shelf.save("Dash", "Sprint", dash(), none)
   expect shelf.record(played, 0) == :recorded and shelf.entries["Dash"].best == 0
-  shelf.delete("Dash")
-  shelf.save("another", "Dash", dash(), false)
+  expect shelf.delete("Dash", shelf.entries["Dash"])
+  shelf.save("another", "Dash", dash(), none)
   expect shelf.record(played, 170) == :deleted and shelf.entries["another"].best is none
   expect shelf.current(:designed(played)) is none and shelf.current(:gala) == Show.gala
 }
 
 test "a saved design that breaks a rule is ignored, and the others still open" {
   var shelf = dash_with_150()
-  shelf.save("2", "Broken", Course { ..longest(), days: 4 }, false)
+  shelf.save("2", "Broken", Course { ..longest(), days: 4 }, none)
   shelf.add("Last")
   saved = json.encode(shelf)
   expect read(saved) == shelf and read("[") is none
-  shelf.delete("2")
+  expect shelf.delete("2", shelf.entries["2"])
   for (good, bad) in [
     (`"days":4`, `"days":6`),
     (`"days":4`, `"days":1.5`),

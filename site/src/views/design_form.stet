@@ -22,7 +22,7 @@ fn explain(refusal: Refusal) -> Text {
     :long_title => "A title has at most {longest_title} characters."
     :title_taken(other) => "There's already a show called {other}."
     :full => "This browser keeps up to {most_designs} designs. Delete one from Your shows first."
-    :would_clear(best) => "That would clear your best of {best}."
+    :would_clear(_) => "That would clear this show's best."
   }
 }
 

@@ -15,16 +15,20 @@ import ./stars { Stars }
 
 var page_address = "{window.origin}{window.location.pathname}"
 
-action delete(design: Design) {
+action delete(id: Text) {
   skip if running
 
-  is_sure = await dialog.confirm(
-    "Delete {design.title}?",
-    detail: "Its course and its best tally will be lost.",
-    accept: "Delete",
-    is_destructive: true,
-  )
-  if is_sure { logbook.delete_design(design.id) }
+  logbook.catch_up()
+  while logbook.shelf.entries.get(id) is some(named) {
+    is_sure = await dialog.confirm(
+      "Delete {named.title}?",
+      detail: "Its course and its best tally will be lost.",
+      accept: "Delete",
+      is_destructive: true,
+    )
+    if not is_sure or logbook.delete_design(id, named) { return }
+    game.explain_second_question()
+  }
 }
 
 action copy_link(address: Text) {
@@ -85,7 +89,7 @@ view Listing(design: Design) {
       >
         <Icon name={icons.pencil}/>"Edit"
       </Button>
-      <button class="small ghost" aria-label="Delete {design.title}" on.click={delete(design)}>
+      <button class="small ghost" aria-label="Delete {design.title}" on.click={delete(design.id)}>
         <Icon name={icons.trash}/>"Delete"
       </button>
     </div>
