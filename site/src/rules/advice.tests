@@ -38,3 +38,30 @@ test "after a rehearsal, the advice warns of lessons that will fade" {
   aquarium.finish()
   expect advice(aquarium).ends_with("Rehearse again, or end the day.")
 }
+
+const keep_2_lit = "Keep lamp 2 lit until the tail of the school is through its hoop."
+
+fn counts(aquarium: Aquarium) -> List<Int> {
+  tally = aquarium.run?.tally else panic("a run has begun")
+  List.filled_by(tally.hoops.size, hoop => tally.through(hoop + 1))
+}
+
+test "when the leaders go through a hoop alone, the advice stops waiting for the school" {
+  set_time_limit(120s)
+  var aquarium = keeper.rehearsing(:matinee, 12, boldness: 60)
+  while aquarium.is_running() {
+    if aquarium.ticks == 9 * 30 { expect counts(aquarium) == [200, 0, 0] }
+    if aquarium.ticks == 12 * 30 { expect counts(aquarium) == [200, 5, 0] }
+    if aquarium.ticks == 15 * 30 { expect advice(aquarium) == keep_2_lit }
+    if aquarium.ticks >= 23 * 30 {
+      expect advice(aquarium).starts_with("No more are coming through hoop 2.")
+      var relit = copy aquarium
+      for lamp in [0, 1] { relit.light_only(lamp) }
+      expect advice(relit) == keep_2_lit
+    }
+
+    keeper.conduct(edit aquarium)
+  }
+
+  expect counts(aquarium) == [200, 5, 0]
+}
