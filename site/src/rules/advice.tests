@@ -1,4 +1,7 @@
+import random
 import ./aquarium { new_season }
+import ./show { Show }
+import ./vector { at }
 
 test "the advice follows a lesson from the net to the school" {
   var aquarium = Aquarium(:duet, new_season(:duet, 1))
@@ -64,4 +67,51 @@ test "when the leaders go through a hoop alone, the advice stops waiting for the
   }
 
   expect counts(aquarium) == [200, 5, 0]
+}
+
+fn lit_lamps(aquarium: Aquarium) -> List<Bool> { aquarium.main.lamps.map(lamp => lamp.is_lit) }
+
+// The keeper acts every few seconds, and may do several things between two ticks.
+test "whatever the keeper does, the advice waits for just ten seconds in which nobody comes" {
+  set_time_limit(5m)
+  (show, seed) = each((Show.matinee, 12), (Show.duet, 2), (Show.gala, 3))
+  var rng = random.new(seed), aquarium = keeper.rehearsing(show, seed, boldness: 60)
+  var last_news = 0, waits = 0, warnings = 0
+  for now in 0..80 * 30 {
+    if not aquarium.is_running() {
+      aquarium.start(:rehearsal)
+      last_news = now
+    }
+
+    while rng.below(if last_news == now { 3 } else { 200 }) == 0 {
+      (before, lamp) = (lit_lamps(aquarium), rng.below(show.lamps().size))
+      match rng.below(6) {
+        0 => aquarium.switch_lamp(lamp)
+        1 => aquarium.hang_lamp(lamp, at(600.0, 340.0))
+        2 => aquarium.drop_treat()
+        3 => aquarium.light_only(before.find(true))
+        else => aquarium.light_only(lamp)
+      }
+
+      if lit_lamps(aquarium) != before { last_news = now }
+    }
+
+    (text, lit) = (advice(aquarium), lit_lamps(aquarium))
+    is_overdue = lit.count(it => it) == 1 and now - last_news >= 10 * 30
+    if text.starts_with("Keep lamp") {
+      expect not is_overdue
+      waits += 1
+    } else if text.starts_with("No more are coming") {
+      expect is_overdue and not keeper.has_cleared_hoop(aquarium)
+      warnings += 1
+    }
+
+    earlier = counts(aquarium)
+    _ = aquarium.tick()
+    if lit.find(true) is some(hoop) and counts(aquarium)[hoop] > earlier[hoop] {
+      last_news = now + 1
+    }
+  }
+
+  expect waits > 0 and warnings > 0
 }
