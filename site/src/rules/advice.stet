@@ -6,6 +6,10 @@ import ./names { name_of }
 import ./report
 import ./run { Run }
 import ./season { pupils_a_day }
+import ./swimmer { ticks_a_second }
+
+// How long it's worth waiting at a hoop that nobody comes through.
+const patience_ticks = 10 * ticks_a_second
 
 pub fn advice(aquarium: Aquarium) -> Text {
   if aquarium.is_running() { return while_running(aquarium) }
@@ -43,6 +47,10 @@ fn while_running(aquarium: Aquarium) -> Text {
   hue = lamps[lit].hue
   if not is_known(aquarium, hue) {
     return "No fish knows {hue.name}, so nobody is heading for lamp {lit + 1}."
+  }
+
+  if aquarium.quiet_ticks >= patience_ticks {
+    return "No more are coming through hoop {lit + 1}. You could try moving its lamp, or lighting another."
   }
 
   "Keep lamp {lit + 1} lit until the tail of the school is through its hoop."

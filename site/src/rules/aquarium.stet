@@ -31,6 +31,10 @@ pub type Aquarium {
   pub readonly side: Tank,
   pub readonly run: Run? = none,
   pub readonly ticks: Int = 0,
+
+  // Ticks since a run began, the lit lamps changed, or a fish was credited with the first one's
+  // hoop.
+  pub readonly quiet_ticks: Int = 0,
 }
   claim @swimmers.size == school_size
   // The side tank's one lamp is always lit, and any food there teaches the color that it shows.
@@ -93,6 +97,16 @@ pub type Aquarium {
     }
   }
   claim every method except [sleep] { is_same_day(old @season, @season) }
+  // Between a run's ticks, its quiet spell starts again just when the lit lamps change.
+  claim every method except [tick] {
+    if old @is_running() {
+      @quiet_ticks == if are_lit_alike(old @main.lamps, @main.lamps) { old @quiet_ticks } else { 0 }
+    }
+  }
+
+spec fn are_lit_alike(before: [Lamp], after: [Lamp]) -> Bool {
+  before.size == after.size and every i, lamp in before { lamp.is_lit == after[i].is_lit }
+}
 
 // Within a day, no treat or used place comes back. Whoever takes up a new color uses a place, and
 // so does whoever gains anything in the side tank.
@@ -134,10 +148,10 @@ pub fn Aquarium.new(show: Show, season: Season) -> Aquarium {
 pub fn Aquarium.snapshot(self) -> Snapshot? {
   claim (result is not none) == (@has_paraded() and @is_running())
 
-  // It's resumed with nothing changed but the side tank, which is empty.
+  // It's resumed with nothing changed but the side tank, which is empty, and the quiet spell.
   claim if result is some(moment) and moment.is_lifelike(@show, @season) {
     Aquarium.resumed(@show, @season, moment) is some(resumed)
-      and identical(resumed, Aquarium { ..self, side: resumed.side })
+      and identical(resumed, Aquarium { ..self, side: resumed.side, quiet_ticks: 0 })
   }
 
   run = try @run
@@ -405,7 +419,9 @@ pub fn Aquarium.drop_treat(edit self) {
 }
 
 pub fn Aquarium.switch_lamp(edit self, index: Int) {
-  if edit @main.lamps.get(index) is some(lamp) { lamp.is_lit = not lamp.is_lit }
+  edit lamp = @main.lamps.get(index) else return
+  lamp.is_lit = not lamp.is_lit
+  @quiet_ticks = 0
 }
 
 // Hangs a lamp as near to a point as its cord and the glass allow.
@@ -418,7 +434,12 @@ pub fn Aquarium.hang_lamp(edit self, index: Int, point: Vector) {
 
 // Lights one lamp and puts out the rest, or with none puts them all out.
 pub fn Aquarium.light_only(edit self, index: Int?) {
-  claim identical(self, Aquarium { ..old self, main: Tank { ..old @main, lamps: @main.lamps } })
+  claim identical(self, Aquarium {
+    ..old self,
+    main: Tank { ..old @main, lamps: @main.lamps },
+    quiet_ticks: @quiet_ticks,
+  })
+
   claim @main.lamps.size == old @main.lamps.size
   claim every i, lamp in @main.lamps {
     identical(lamp, Lamp { ..old @main.lamps[i], is_lit: index == some(i) })
@@ -426,7 +447,10 @@ pub fn Aquarium.light_only(edit self, index: Int?) {
 
   claim if index is none { not @main.lamps.any(lamp => lamp.is_lit) }
 
-  for i, edit lamp in @main.lamps { lamp.is_lit = index == i }
+  for i, edit lamp in @main.lamps {
+    if lamp.is_lit != (index == i) { @quiet_ticks = 0 }
+    lamp.is_lit = index == i
+  }
 }
 
 // The parade can only be held on the last day, and only once.
@@ -436,6 +460,7 @@ pub fn Aquarium.start(edit self, occasion: Occasion) {
   claim if old @can_prepare() and is_due {
     identical(@swimmers, lined_up(@show))
       and identical(@run, some(Run(@show, occasion)))
+      and @quiet_ticks == 0
       and every i, lamp in @main.lamps { lamp.is_lit == (i == 0) }
   } else {
     identical(self, old self)
@@ -446,6 +471,7 @@ pub fn Aquarium.start(edit self, occasion: Occasion) {
   @swimmers = lined_up(@show)
   @light_only(0)
   @run = Run(@show, occasion)
+  @quiet_ticks = 0
 }
 
 pub fn Aquarium.finish(edit self) {
@@ -530,6 +556,20 @@ pub fn Aquarium.tick(edit self) -> List<Id> {
         == if after.tally.total() == school_size { 0 } else { before.ticks_left - 1 }
   }
 
+  // With one lamp lit, the quiet spell grows by a tick, unless a fish is credited with its hoop.
+  claim if old @run is some(before) and @run is some(after) and not after.is_over() {
+    every lit in 0..@main.lamps.size {
+      is_alone = every i, lamp in @main.lamps { lamp.is_lit == (i == lit) }
+      is_credited = any id in 0..school_size {
+        before.tally.passed[id] == lit and after.tally.passed[id] == lit + 1
+      }
+
+      if is_alone {
+        @quiet_ticks == if is_credited { 0 } else { old @quiet_ticks + 1 }
+      }
+    }
+  }
+
   // Once a run is over, its tally is final.
   claim if not old @is_running() { identical(@run, old @run) }
 
@@ -590,8 +630,9 @@ pub fn Aquarium.tick(edit self) -> List<Id> {
   }
 
   moved = @moved()
-  was_running = @is_running()
+  (was_running, through) = (@is_running(), @through_lit_hoop())
   if edit @run is some(run) { run.watch(@swimmers, moved) }
+  @quiet_ticks = if @through_lit_hoop() == through { @quiet_ticks + 1 } else { 0 }
   if was_running and not @is_running() { @light_only(none) }
   @swimmers = moved
   @ticks += 1
@@ -603,6 +644,12 @@ pub fn Aquarium.tick(edit self) -> List<Id> {
   }
 
   @nibble()
+}
+
+// How many fish have been credited with the hoop of the first lamp that's lit.
+fn Aquarium.through_lit_hoop(self) -> Int? {
+  lit = try @main.lamps.find_where(lamp => lamp.is_lit)
+  @run?.tally.through(lit + 1)
 }
 
 fn Aquarium.school_in(self, is_side: Bool = false) -> List<Swimmer> {

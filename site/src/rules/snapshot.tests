@@ -21,6 +21,12 @@ fn reloaded(aquarium: Aquarium) -> Aquarium {
   Aquarium.resumed(aquarium.show, aquarium.season, moment) else panic("a real parade was refused")
 }
 
+// A reload starts the advice's ten seconds again, and so does switching a lamp off and on.
+fn with_no_quiet_spell(take aquarium: Aquarium) -> Aquarium {
+  for _ in 0..2 { aquarium.switch_lamp(0) }
+  aquarium
+}
+
 test "a parade that's reloaded again and again goes just as one that's left alone" {
   set_time_limit(5m)
   (show, boldness) = each((Show.matinee, 100), (Show.gala, 70))
@@ -34,7 +40,7 @@ test "a parade that's reloaded again and again goes just as one that's left alon
 
     keeper.conduct(edit steady)
     keeper.conduct(edit broken)
-    expect broken == steady
+    expect with_no_quiet_spell(broken) == with_no_quiet_spell(steady)
   }
 
   expect (broken.run?.tally.through(1) else 0) > 100 and broken.snapshot() is none
@@ -56,7 +62,7 @@ test "whatever the keeper does in a parade, it can be resumed" (seed: u16, moves
       :wait(ticks) => for _ in 0..ticks { _ = aquarium.tick() }
     }
 
-    expect reloaded(aquarium) == aquarium
+    expect reloaded(aquarium) == with_no_quiet_spell(aquarium)
   }
 }
 

@@ -133,3 +133,23 @@ test "Next lamp's focus ring is well clear of the other buttons, in any layout" 
     expect not tab.overflows_horizontally(css(".switchboard, #next-lamp"))
   }
 }
+
+// No fish can be credited with hoop 3 before it has passed hoop 2, which these don't head for.
+test "the advice gives up on a lamp after ten seconds of swimming, until the lit lamps change" {
+  set_time_limit(3m)
+  tab = start_teaching()
+  helpers.teach(tab, 5)
+  tab.click("Rehearse")
+  for key in ["1", "3"] { tab.press(key) }
+  waiting = "Keep lamp 3 lit until the tail of the school is through its hoop."
+  wait(9500ms)
+  tab.click("How to play")
+  wait(2s)
+  tab.press("escape")
+  expect tab.texts(css("#advice")) == [waiting]
+  wait(1s)
+  expect tab.texts(css("#advice"))
+    == ["No more are coming through hoop 3. You could try moving its lamp, or lighting another."]
+  for _ in 0..2 { tab.press("3") }
+  expect tab.texts(css("#advice")) == [waiting]
+}
