@@ -55,6 +55,16 @@ pub fn click_in_tank(tab: BrowserTab, x: F64, y: F64) {
   tab.pointer_up()
 }
 
+pub fn touch_tank(tab: BrowserTab, x: F64, y: F64, finger: Int = 1) {
+  scale = tab.bounding_box(css("#main-tank")).width / 1200.0
+  tab.finger_down(css("#main-tank"), x * scale, y * scale, finger: finger)
+}
+
+pub fn tap_in_tank(tab: BrowserTab, x: F64, y: F64) {
+  touch_tank(tab, x, y)
+  tab.finger_up()
+}
+
 pub fn color_in_tank(tab: BrowserTab, x: F64, y: F64) -> TestColor {
   scale = tab.bounding_box(css("#main-tank")).width / 1200.0
   tab.color_at(css("#main-tank"), x * scale, y * scale)

@@ -1,7 +1,7 @@
 import test_tabs { BrowserTab, TestColor, css, open_blank_tab, wait }
 import ../helpers {
-  click_in_tank, color_in_tank, digits_by_hoops, end_day, end_parade, lit_lamps, point_in_tank,
-  show_button, start_teaching, teach,
+  click_in_tank, color_in_tank, digits_by_hoops, end_day, end_parade, lit_lamps, open_phone,
+  point_in_tank, tap_in_tank, touch_tank, show_button, start_teaching, teach,
 }
 
 with test_tabs
@@ -51,6 +51,22 @@ test "on a phone, a tap switches a lamp and an interrupted touch doesn't" {
   tab.finger_up()
   expect lit_lamps(tab) == ["2"]
   expect not tab.overflows_horizontally(css("html"))
+}
+
+test "the tank still works after the designer is opened with a finger on it" {
+  set_time_limit(120s)
+  tab = open_phone(1280, 800)
+  tab.tap("Start teaching")
+  touch_tank(tab, 800.0, 100.0)
+  tab.press_in("Design a show", "enter")
+  tab.finger_up()
+  tab.tap("Leave the designer")
+  tap_in_tank(tab, 1060.0, 290.0)
+  expect lit_lamps(tab) == ["2"]
+  click_in_tank(tab, 640.0, 560.0)
+  expect lit_lamps(tab) == ["2", "3"]
+  tap_in_tank(tab, 150.0, 400.0)
+  expect tab.count(css(".pupil")) == 1
 }
 
 // The matinee's second hoop is 140 short of (1060, 290) on the line from (560, 190), and its rims
