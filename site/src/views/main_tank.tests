@@ -69,6 +69,58 @@ test "the tank still works after the designer is opened with a finger on it" {
   expect tab.count(css(".pupil")) == 1
 }
 
+type Grip = lifted_finger | canceled_finger | two_fingers | mouse
+type Interruption = nothing | other_screen | dialog | new_season
+
+// Holds the tank, in open water, and lets go once something else has been done by keyboard.
+fn interrupt_grip(tab: BrowserTab, grip: Grip, interruption: Interruption, is_designing: Bool) {
+  if grip == :mouse {
+    point_in_tank(tab, 800.0, 100.0)
+    tab.pointer_down()
+  } else {
+    touch_tank(tab, 800.0, 100.0)
+  }
+
+  if grip == :two_fingers { touch_tank(tab, 300.0, 100.0, finger: 2) }
+  switch_screens = if is_designing { "Leave the designer" } else { "Design a show" }
+  match interruption {
+    :nothing => {}
+    :other_screen => tab.press_in(switch_screens, "enter")
+    :dialog => tab.press_in("How to play", "enter")
+    :new_season => tab.press_in(show_button("Matinee"), "enter")
+  }
+
+  match grip {
+    :lifted_finger => tab.finger_up()
+    :canceled_finger => tab.cancel_touch()
+    :two_fingers => for finger in [1, 2] { tab.finger_up(finger: finger) }
+    :mouse => tab.pointer_up()
+  }
+
+  if tab.count(css("dialog")) > 0 { tab.press("escape") }
+  if tab.is_visible("Leave the designer") != is_designing {
+    tab.press_in(if is_designing { "Design a show" } else { "Leave the designer" }, "enter")
+  }
+}
+
+test "however a touch or a press ends, the next tap and click work, in the game or the designer" {
+  set_time_limit(10m)
+  (is_designing, interruption) = (each(true, false), each(Interruption.all))
+  tab = open_phone(1280, 800)
+  tab.tap("Start teaching")
+  if is_designing { tab.tap("Design a show") }
+  for grip in Grip.all {
+    interrupt_grip(tab, grip, interruption, is_designing)
+    tap_in_tank(tab, 1060.0, 290.0)
+    expect lit_lamps(tab) == ["2"]
+    click_in_tank(tab, 640.0, 560.0)
+    expect lit_lamps(tab).last() == "3"
+    if not is_designing {
+      for key in ["2", "3"] { tab.press(key) }
+    }
+  }
+}
+
 // The matinee's second hoop is 140 short of (1060, 290) on the line from (560, 190), and its rims
 // are 75 to either side of that line.
 test "a hoop is drawn where the judge has it, and the school where it starts" {
