@@ -10,44 +10,10 @@ import ../rules/vector { Vector, at }
 import ./button { Button }
 import ./main_tank { lamp_reach, place_of, zoom_for }
 
-var pointers = gestures.Pointers()
-var is_pointing = false
-var is_holding = false
-var zoom = 1.0
-
 live at_fault = List.filled_by(
   designer.draft.lamps.size,
   index => designer.faults.any(fault => fault.blames(index)),
 )
-
-fn animate(canvas: HTMLCanvasElement) {
-  pen = canvas.get_context("2d", alpha: false) else return
-  loop {
-    @zoom = zoom_for(canvas)
-    picture.prepare(pen, main_size, F64(canvas.client_width) * window.device_pixel_ratio)
-    picture.paint_plan(pen, designer.draft.course(), designer.selected, @at_fault, @zoom)
-    _ = await Window.next_frame()
-  }
-}
-
-fn lamp_under(event: PointerEvent) -> Int? {
-  designer.draft.lamp_near(place_of(event), lamp_reach * @zoom, designer.selected)
-}
-
-fn press(event: PointerEvent) {
-  if event.button != 0 { return }
-  @pointers.press(event)
-  @is_holding = false
-  if @pointers.count() == 1 and lamp_under(event) is some(index) {
-    designer.select(index)
-    @is_holding = true
-  }
-}
-
-fn move(event: PointerEvent) {
-  if @pointers.move(event) is not none and @is_holding { designer.place_lamp(place_of(event)) }
-  @is_pointing = lamp_under(event) is not none
-}
 
 // An arrow key moves the lamp whose button has the focus, or else the one that's selected.
 pub fn steer(event: KeyEvent, lamp: Int?) {
@@ -66,6 +32,41 @@ pub fn steer(event: KeyEvent, lamp: Int?) {
 }
 
 pub view DrawingBoard() {
+  // These go with the canvas, since one that's removed never hears its fingers lift.
+  var pointers = gestures.Pointers()
+  var is_pointing = false
+  var is_holding = false
+  var zoom = 1.0
+
+  fn animate(canvas: HTMLCanvasElement) {
+    pen = canvas.get_context("2d", alpha: false) else return
+    loop {
+      @zoom = zoom_for(canvas)
+      picture.prepare(pen, main_size, F64(canvas.client_width) * window.device_pixel_ratio)
+      picture.paint_plan(pen, designer.draft.course(), designer.selected, @at_fault, @zoom)
+      _ = await Window.next_frame()
+    }
+  }
+
+  fn lamp_under(event: PointerEvent) -> Int? {
+    designer.draft.lamp_near(place_of(event), lamp_reach * @zoom, designer.selected)
+  }
+
+  fn press(event: PointerEvent) {
+    if event.button != 0 { return }
+    @pointers.press(event)
+    @is_holding = false
+    if @pointers.count() == 1 and lamp_under(event) is some(index) {
+      designer.select(index)
+      @is_holding = true
+    }
+  }
+
+  fn move(event: PointerEvent) {
+    if @pointers.move(event) is not none and @is_holding { designer.place_lamp(place_of(event)) }
+    @is_pointing = lamp_under(event) is not none
+  }
+
   <div id="panel-start" class="prompt" role="group" aria-label="The designer" tabindex="-1">
     <p id="advice" role="status" class.danger={not designer.faults.is_empty()}>
       if designer.faults.first() is some(fault) {

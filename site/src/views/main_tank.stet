@@ -10,20 +10,6 @@ const narrow_tank = 560
 const net_reach = 45.0
 pub const lamp_reach = 28.0
 
-var pointer: Vector? = none
-var pointed_at: Id? = none
-var pointers = gestures.Pointers()
-var held_lamp: Int? = none
-
-// Lamps and labels are drawn larger in a small tank, and are easier to hit.
-var zoom = 1.0
-
-live lamp_at_pointer = if game.is_playing and @pointer is some(point) {
-  game.aquarium.lamp_near(point, lamp_reach * @zoom)
-} else {
-  none
-}
-
 pub fn zoom_for(canvas: HTMLCanvasElement) -> F64 {
   if canvas.client_width < narrow_tank { 2.0 } else { 1.0 }
 }
@@ -33,75 +19,93 @@ pub fn place_of(event: PointerEvent) -> Vector {
   at(event.x, event.y) * (main_size.x / event.width)
 }
 
-fn animate(canvas: HTMLCanvasElement) {
-  pen = canvas.get_context("2d", alpha: false) else return
-  loop {
-    @zoom = zoom_for(canvas)
-    @pointed_at = fish_at_pointer()
-    picture.prepare(pen, main_size, F64(canvas.client_width) * window.device_pixel_ratio)
-    frame = Frame {
-      time: game.time,
-      lag: game.lag,
-      zoom: @zoom,
-      bites: game.bites,
-      pointed_at: @pointed_at,
-      held_lamp: @held_lamp,
-    }
-
-    picture.paint_main(pen, game.on_view, frame)
-    _ = await Window.next_frame()
-  }
-}
-
-// The pointer stays on one fish for as long as that's within reach, so that its name can be read.
-fn fish_at_pointer() -> Id? {
-  point = try @pointer
-  if not game.can_prepare or @lamp_at_pointer is not none or @held_lamp is not none { return none }
-  reach = net_reach * @zoom
-  if @pointed_at is some(id) and not game.season.is_netted(id) {
-    if game.aquarium.swimmers[id].position.distance_to(point) < reach { return id }
-  }
-
-  game.aquarium.fish_near(point, reach)
-}
-
-fn follow(event: PointerEvent) { @pointer = place_of(event) }
-
-// A press on a lamp may turn out to be a tap that switches it, or a drag that moves it.
-fn press(event: PointerEvent) {
-  if event.button != 0 { return }
-  follow(event)
-  @pointers.press(event)
-  @held_lamp = if @pointers.count() == 1 { @lamp_at_pointer } else { none }
-}
-
-fn move(event: PointerEvent) {
-  follow(event)
-  is_drag = @pointers.move(event) is not none
-  if is_drag and @held_lamp is some(index) and @pointer is some(point) {
-    game.hang_lamp(index, point)
-  }
-}
-
-fn lift(event: PointerEvent) {
-  if @pointers.lift(event) {
-    if @held_lamp is some(index) {
-      game.switch_lamp(index)
-    } else if fish_at_pointer() is some(id) {
-      game.net(id)
-    }
-  }
-
-  @held_lamp = none
-}
-
-fn cancel(event: PointerEvent) {
-  @pointers.cancel(event)
-  @held_lamp = none
-  @pointer = none
-}
-
 pub view MainTank() {
+  // These go with the canvas, since one that's removed never hears its fingers lift.
+  var pointer: Vector? = none
+  var pointed_at: Id? = none
+  var pointers = gestures.Pointers()
+  var held_lamp: Int? = none
+
+  // Lamps and labels are drawn larger in a small tank, and are easier to hit.
+  var zoom = 1.0
+
+  live lamp_at_pointer = if game.is_playing and @pointer is some(point) {
+    game.aquarium.lamp_near(point, lamp_reach * @zoom)
+  } else {
+    none
+  }
+
+  fn animate(canvas: HTMLCanvasElement) {
+    pen = canvas.get_context("2d", alpha: false) else return
+    loop {
+      @zoom = zoom_for(canvas)
+      @pointed_at = fish_at_pointer()
+      picture.prepare(pen, main_size, F64(canvas.client_width) * window.device_pixel_ratio)
+      frame = Frame {
+        time: game.time,
+        lag: game.lag,
+        zoom: @zoom,
+        bites: game.bites,
+        pointed_at: @pointed_at,
+        held_lamp: @held_lamp,
+      }
+
+      picture.paint_main(pen, game.on_view, frame)
+      _ = await Window.next_frame()
+    }
+  }
+
+  // The pointer stays on one fish for as long as that's within reach, so that its name can be read.
+  fn fish_at_pointer() -> Id? {
+    point = try @pointer
+    if not game.can_prepare or @lamp_at_pointer is not none or @held_lamp is not none {
+      return none
+    }
+
+    reach = net_reach * @zoom
+    if @pointed_at is some(id) and not game.season.is_netted(id) {
+      if game.aquarium.swimmers[id].position.distance_to(point) < reach { return id }
+    }
+
+    game.aquarium.fish_near(point, reach)
+  }
+
+  fn follow(event: PointerEvent) { @pointer = place_of(event) }
+
+  // A press on a lamp may turn out to be a tap that switches it, or a drag that moves it.
+  fn press(event: PointerEvent) {
+    if event.button != 0 { return }
+    follow(event)
+    @pointers.press(event)
+    @held_lamp = if @pointers.count() == 1 { @lamp_at_pointer } else { none }
+  }
+
+  fn move(event: PointerEvent) {
+    follow(event)
+    is_drag = @pointers.move(event) is not none
+    if is_drag and @held_lamp is some(index) and @pointer is some(point) {
+      game.hang_lamp(index, point)
+    }
+  }
+
+  fn lift(event: PointerEvent) {
+    if @pointers.lift(event) {
+      if @held_lamp is some(index) {
+        game.switch_lamp(index)
+      } else if fish_at_pointer() is some(id) {
+        game.net(id)
+      }
+    }
+
+    @held_lamp = none
+  }
+
+  fn cancel(event: PointerEvent) {
+    @pointers.cancel(event)
+    @held_lamp = none
+    @pointer = none
+  }
+
   <canvas
     id="main-tank"
     role="img"
