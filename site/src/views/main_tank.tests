@@ -216,3 +216,26 @@ test "a run is in view at every width that the page is laid out for, tall or sho
   (width, height) = each((360, 640), (568, 320), (667, 375), (932, 430), (768, 1024), (1280, 420))
   expect_run_in_view(width, height)
 }
+
+test "a tank that's 300 pixels wide has its floor, and its lamps are drawn where they're tapped" {
+  set_time_limit(3m)
+  (width, height) = each((320, 640), (900, 316))
+  tab = open_phone(width, height)
+  tab.tap("Start teaching")
+  wait(500ms)
+  expect tab.bounding_box(css("#main-tank")).width == 300.0
+
+  // The sand has a red of 27, and the rocks and the water above it have about 6.
+  expect color_in_tank(tab, 600.0, 708.0).r > 15 and color_in_tank(tab, 600.0, 670.0).r < 15
+  lamps = [(560.0, 190.0), (1060.0, 290.0), (640.0, 560.0)]
+  for (x, y) in lamps {
+    tap_in_tank(tab, x, y)
+    expect has_lit_lamp_at(tab, x - 10.0, y)
+  }
+
+  tab.tap("Design a show")
+  for i, (x, y) in reverse lamps {
+    tap_in_tank(tab, x, y)
+    expect lit_lamps(tab) == ["{i + 1}"] and has_lit_lamp_at(tab, x - 10.0, y)
+  }
+}
