@@ -239,3 +239,31 @@ test "a tank that's 300 pixels wide has its floor, and its lamps are drawn where
     expect lit_lamps(tab) == ["{i + 1}"] and has_lit_lamp_at(tab, x - 10.0, y)
   }
 }
+
+// Each canvas's pixels have the shape of its box on the page, to within one row. One that has never
+// been given a size is 300 by 150.
+fn expect_tanks_in_proportion(tab: BrowserTab) {
+  wait(250ms)
+  for tank in [css("#main-tank"), css("#side-tank")].filter(tank => tab.count(tank) == 1) {
+    box = tab.bounding_box(tank)
+    across = tab.attribute(tank, "width")?.to_float() else 300.0
+    down = tab.attribute(tank, "height")?.to_float() else 150.0
+    expect (across * box.height / box.width - down).abs() < 1.1
+  }
+}
+
+// Going in and out of the designer makes new canvases.
+test "every tank is in proportion at any size, when it first appears and after a resize" {
+  set_time_limit(10m)
+  (narrowest, widest, pixel_ratio) = each((310, 360, 1.0), (215, 250, 1.5), (1400, 1402, 3.0))
+  tab = open_phone(390, 800)
+  tab.tap("Start teaching")
+  for width in narrowest..=widest {
+    tab.resize(width, 800, pixel_ratio: pixel_ratio)
+    expect_tanks_in_proportion(tab)
+    for button in ["Design a show", "Leave the designer"] {
+      tab.press_in(button, "enter")
+      expect_tanks_in_proportion(tab)
+    }
+  }
+}
