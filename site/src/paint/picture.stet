@@ -40,10 +40,9 @@ pub data Frame {
 pub fn prepare(pen: Pen, size: Vector, pixels: F64) {
   width = pixels.to_int_clamped(1, 2400)
   scale = F64(width) / size.x
-  if pen.canvas.width != width {
-    pen.canvas.width = width
-    pen.canvas.height = (size.y * scale).floor()
-  }
+  height = (size.y * scale).to_int_clamped(1, 2400)
+  if pen.canvas.width != width { pen.canvas.width = width }
+  if pen.canvas.height != height { pen.canvas.height = height }
 
   pen.set_transform(scale, 0, 0, scale, 0, 0)
   pen.line_cap = :round
