@@ -73,6 +73,25 @@ test "a copy of a built-in show is saved under a title of its own, with no best"
   expect listed(tab)[2..] == ["Finale", "6 hoops, 3 colors, 4 days. No best yet."]
 }
 
+test "a title that can't be seen is refused, but one with an accent or a joined emoji is saved" {
+  set_time_limit(120s)
+  tab = open_page()
+  tab.click("Design a show")
+  for title in ["\u{200b}", "\u{200b} \u{2060}"] {
+    tab.type("Title", "")
+    tab.paste("Title", title)
+    tab.click("Save")
+    expect tab.texts(css("form [role=alert]")) == ["Give the show a title."]
+    expect tab.stored(:local, "sardines.designs") is none
+  }
+
+  family = "👨\u{200d}👩\u{200d}👧"
+  save_as(tab, "Café")
+  start_editing(tab, "Café")
+  save_as(tab, family)
+  expect listed(tab)[0] == family
+}
+
 fn press(tab: BrowserTab, key: Str, times: Int = 1) {
   for _ in 0..times {
     tab.press(key)
