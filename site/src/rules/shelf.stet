@@ -123,6 +123,11 @@ pub fn Shelf.save(edit self, id: Str, title: Str, course: Course, may_clear: Ent
     other == id or @entries.get(other) == old @entries.get(other)
   }
 
+  // Whatever is saved has a name that can be seen.
+  claim if succeeds {
+    any c in @entries[id].title.chars { not c.is_space() and not unicode.is_default_ignorable(c) }
+  }
+
   sound_course = SoundCourse.of(course) else fail Refusal.unsound
   if not @has_room_for(id) { fail Refusal.full }
   trimmed = unicode.trim(title)
