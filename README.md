@@ -91,8 +91,10 @@ if it's *sound*, and otherwise the designer marks the lamps at fault and says wh
 - It has 1 to 5 days and 20 to 120 seconds, in whole numbers.
 
 **Your shows** lists up to twelve designs, to play, edit, delete or share. A title has 1 to 20
-characters once trimmed, and differs from every other show's, ignoring case. A saved design that
-isn't sound is ignored.
+characters once trimmed, and differs from every other show's, ignoring case. Save refuses one
+that's only spaces and zero-width characters, which are those that Unicode calls White_Space or
+Default_Ignorable_Code_Point. A design that already has such a title stays, and needs another when
+it's next edited. A saved design that isn't sound is ignored.
 
 - **Records.** Saving a changed course clears that show's best, after asking. A new title keeps it.
 - **Full storage.** Your shows lists only what's really saved. If the browser has no room for a save,

@@ -58,6 +58,11 @@ pub fn read(text: Str) -> Shelf? {
   Shelf { entries }
 }
 
+// This isn't part of Title, since a design that's already saved with such a title has to stay.
+fn is_invisible(title: Str) -> Bool {
+  title.chars.all(c => c.is_space() or unicode.is_default_ignorable(c))
+}
+
 fn are_alike(title: Str, other: Str) -> Bool { unicode.name_key(title) == unicode.name_key(other) }
 
 spec fn is_built_in(title: Str) -> Bool {
@@ -104,6 +109,7 @@ pub fn Shelf.save(edit self, id: Str, title: Str, course: Course, may_clear: Ent
   claim succeeds
     == (course.is_sound()
       and show.is_title(unicode.trim(title))
+      and not is_invisible(unicode.trim(title))
       and not is_built_in(unicode.trim(title))
       and (every other_id, other in old @entries {
         other_id == id or not are_alike(unicode.trim(title), other.title)
@@ -131,8 +137,8 @@ pub fn Shelf.save(edit self, id: Str, title: Str, course: Course, may_clear: Ent
   sound_course = SoundCourse.of(course) else fail Refusal.unsound
   if not @has_room_for(id) { fail Refusal.full }
   trimmed = unicode.trim(title)
-  fair_title = Title.of(trimmed)
-    else fail if trimmed.is_empty() { Refusal.blank_title } else { Refusal.long_title }
+  if is_invisible(trimmed) { fail Refusal.blank_title }
+  fair_title = Title.of(trimmed) else fail Refusal.long_title
   if namesake(@entries, id, trimmed) is some(other) { fail Refusal.title_taken(other) }
   var best = @entries.get(id)?.best
   if best is not none and @entries[id].course != course {

@@ -96,3 +96,22 @@ test "a saved design that breaks a rule is ignored, and the others still open" {
     expect read(saved.replace(good, bad)) == shelf
   }
 }
+
+test "no mix of spaces and zero-width characters is a title, until something visible is added" (
+  picks: List<u8>,
+) {
+  unseen = [
+    " ", "\u{a0}", "\u{3000}", "\u{ad}", "\u{200b}", "\u{200c}", "\u{200d}", "\u{200e}", "\u{2060}",
+    "\u{3164}", "\u{fe0f}", "\u{feff}", "\u{e0020}",
+  ]
+  title = picks.map(pick => unseen[pick % unseen.size]).join("")
+  var shelf = Shelf()
+  expect shelf.add(title) fails Refusal.blank_title
+  shelf.add("{unicode.first_graphemes(title, 19)}x")
+}
+
+test "a design that was saved with an invisible title stays, and can still set a record" {
+  var shelf = read(json.encode(dash_with_150()).replace(`"title":"Dash"`, "\"title\":\"\u{200b}\""))
+    else panic("it's JSON")
+  expect titles(shelf) == ["\u{200b}"] and shelf.record(shelf.designs()[0], 160) == :recorded
+}
