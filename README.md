@@ -50,8 +50,8 @@ one that just goes, it moves to the list of pupils or the start of the side pane
 
 In a run, the advice says to keep a lamp lit until the tail of the school is through its hoop. Once
 one lamp alone has been lit for ten seconds in which no fish was credited with its hoop, it says
-instead that no more are coming through, and suggests moving that lamp or lighting another. Neither
-is sure to work. Any other advice comes first.
+instead that no more are coming through, and suggests trying another lamp, which may not work. Any
+other advice comes first.
 
 The ten seconds are on the run's clock. They start again when a fish is credited there, when any lamp
 is lit or put out, and when a parade is continued, but not when a lamp is only moved.

@@ -50,7 +50,7 @@ fn while_running(aquarium: Aquarium) -> Text {
   }
 
   if aquarium.quiet_ticks >= patience_ticks {
-    return "No more are coming through hoop {lit + 1}. You could try moving its lamp, or lighting another."
+    return "No more are coming through hoop {lit + 1}. You could try another lamp."
   }
 
   "Keep lamp {lit + 1} lit until the tail of the school is through its hoop."

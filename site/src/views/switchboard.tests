@@ -149,7 +149,7 @@ test "the advice gives up on a lamp after ten seconds of swimming, until the lit
   expect tab.texts(css("#advice")) == [waiting]
   wait(1s)
   expect tab.texts(css("#advice"))
-    == ["No more are coming through hoop 3. You could try moving its lamp, or lighting another."]
+    == ["No more are coming through hoop 3. You could try another lamp."]
   for _ in 0..2 { tab.press("3") }
   expect tab.texts(css("#advice")) == [waiting]
 }
