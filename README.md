@@ -127,14 +127,16 @@ A *tick* is one step of the game, in which every fish moves once. A *run* is a r
 | A trained fish weighs its remembered lamp against the school. | It heeds only lit lamps of its color in its own tank, and picks the nearest. With none, it swims as it would in the dark. That lamp's weight is always more than nothing and less than everything, and never falls as boldness or the lesson grows. | That it steers for the lamp that it picked, and takes that weight from the school's. That bold fish lead and stray, and shy ones stay. |
 | Each sardine counts once, and only after every hoop in order. | Every run starts from the line-up, with nobody counted. Nobody is in the side tank during it, and you can't move a fish or touch the tally. A fish is credited with a hoop just when it passes its next one, and only in the direction of the arrow. The total is the number that have passed them all, and going round again adds nothing. | That a crossing counts as a pass just when it's between the rims. That the line-up is in front of the first hoop, on the built-in shows and on random courses. |
 | Runs are timed, and there's one parade, on the last day. | A run's clock starts full and counts down with every tick. It stops early only if every fish is home or you finish, and the tally is then final. The parade starts only on the last day, and only when you start it. No run starts after it. | That 30 ticks take a second, and that a dialog pauses them. That a finished season can't be continued, even in another tab. |
+| Finish asks before it ends the parade. | The page only finishes a parade early after a yes to a question. This relies on Stet's experimental model of a page. | What the question says, and that the fish wait for it. That a rehearsal finishes at once. |
+| The advice stops waiting after ten quiet seconds. | The count starts from nothing with each run, and whenever the lit lamps change. Nothing else that you do in a run alters it. With one lamp lit, a tick starts it again if a fish is credited with that hoop, and otherwise adds one. | That the advice changes when the count reaches ten seconds, and what it says. |
 | An interrupted parade goes on from where it stopped. | A season that was saved with its parade never opens to before it. A parade that's under way can always be copied for saving. If that copy passes a check on where fish, lamps and food can be, it resumes with the same fish, hoops passed, clock, lamps, food, lessons and treats. | That a real parade always passes that check, and comes back the same from storage. That one that breaks the rules is ignored. When it's saved, that one tab has it at a time, and that only that tab's tally is recorded. |
 | Five pupils a day. | A fish only takes up a new color in the side tank, and a bite there uses one of the day's five places. Only the night gives back a used place or a treat. A fish in the school can be netted just when there's a place for it, no run is on and the parade is still to come. It finds no food waiting. | That a fish that's returned unfed gives its place back. That a reload before the parade gives back neither a used place nor a treat. |
 | Lessons fade without rewards. | Only three things change a lesson. A bite adds 20, up to 100, and a new color starts from nothing. A night costs 35, unless the fish was fed that day. Waiting in the glow of its lamp in the big tank costs 1 a second, unless food of its color is in that glow. Each bite uses up a crumb that's in reach, and no fish passes up one that it wants. Only a treat puts food in the big tank, you can't move it or make it last, and no food lasts the night. | How crumbs spread, so that a treat stays in its lamp's glow until it dissolves. That a lesson, and who has been fed, outlast a reload. |
 | Top up nets the fish that need it, and helps none by itself. | It acts just when some fish of its color needs it, no run is on and the parade is still to come. The side tank then has that color's lamp, and only fish that need it. Any of those that was there already hasn't moved, and one is left out only if other fish have all five places. It changes no lesson, counts as no fish's meal, costs no treat and drops no food. | Which fish get the places when there are too few, and the count of those left out. Which colors have a button. |
 | Only a sound course is played. | Every season's course has passed the check for soundness, and so has every saved design's and every link's that opens. A course passes just when it keeps the four rules under Designing a show, allowing a billionth of a unit for rounding between hoops. What's proved above holds on every such course. | That a design is played on its own course, with a hoop for each lamp, and where each hoop sits. Which lamps are marked, and what's said about them. That a link comes back as its title and course. |
 | A design's best was won on the course that it has now. | A design's best is only set by recording a tally, which works just when the design is still there with the course that was played. Saving keeps the best if the course is the same, and clears it if not. Saving, deleting or recording one design leaves the others alone. | That what's recorded is the parade's final tally, against the design that its season began with, and that the page says why if it can't be. That Play again has the show as it is now. The built-in shows' bests. |
-| Twelve designs, each with its own title. | There are never more than twelve, and no two shows' titles are alike. A save is refused just when its course isn't sound, its title is unfit or taken, it would be a thirteenth, or it would clear a best without permission. | How a title's characters are counted, and which titles are alike. That a bad saved design is ignored and the rest open. That two tabs keep the designs that each has added. |
-| A design is only deleted, or its best cleared, after you say yes. | Delete, and the permission to clear a best, each wait for a yes to a question. This relies on Stet's experimental model of a page. | That the question is the right one, and that nothing else deletes a design or clears a best. |
+| Twelve designs, each with its own title. | There are never more than twelve, and no two shows' titles are alike. A save is refused just when its course isn't sound, its title is unfit or taken, it would be a thirteenth, or it would clear a best without permission. A title that's saved has a character that's neither a space nor zero-width. | How a title's characters are counted, which of them are zero-width, and which titles are alike. That a bad saved design is ignored and the rest open. That two tabs keep the designs that each has added. |
+| A yes only destroys what its question named. | Delete waits for a yes to a question with a design's title, and the permission to clear a best waits for one with that best. This relies on Stet's experimental model of a page. The list refuses either if the design's title, course or best isn't the one that was agreed to. | That the design is compared with the latest that any tab has saved, and that the page then asks again. That nothing else deletes a design or clears a best. The whole rule for Start afresh. |
 | Designing never changes the season in hand. | A season has its own copy of the title and course, and nothing that's done in the season changes it. | That designing, deleting and opening a link leave the saved season as it was. That the fish and the game's keys wait behind the designer. That a parade on day 1 is saved. |
 
 Most of the proofs are about the game (`Aquarium`) and the list of designs (`Shelf`), as the page holds
@@ -145,9 +147,10 @@ They stop short of these:
   a lamp glows, and its arithmetic on vectors. Tests pin the values.
 - **The page.** What each control does, and where the focus goes, are only tested. Page tests in
   Chromium play lessons, nights and a whole matinee, and read back the figures. They interrupt
-  parades at random, and press every button of ten screens from the keyboard.
-- **Storage.** What's saved and read back, by one tab or two, is only tested. A design can lose work
-  in these cases:
+  parades at random, press every button of ten screens from the keyboard, and interrupt touches on
+  the big tank.
+- **Storage.** What's saved and read back, by one tab or two, is only tested, and so is what happens
+  when there's no room. A design can lose work in these cases:
   - If two tabs save designs within a few milliseconds, one change may be lost.
   - If two tabs edit the same design, the later save replaces the earlier one.
 - **The sound.** It's proved that no note is sent to the speaker while Sound is off, which relies on
@@ -156,7 +159,8 @@ They stop short of these:
 - **The picture.** It's proved that a tank's list of fish to draw has just its own, and that a count
   painted by a hoop is that hoop's. The second relies on Stet's experimental model of a page. That
   they reach the canvas is only tested, by the pixels of the lamps, a hoop, the school and the counts.
-  That test reads how many digits a count has, and not which.
+  That test reads how many digits a count has, and not which. Another checks each tank's proportions
+  at some ninety widths.
 - **The balance.** Tests play whole runs on a few fixed schools, to show that each built-in show can be
   won, that an untrained school fails, and that rival lamps split it.
 - **Panics.** A claim says nothing of a call that panics. Indexes and ranges that the compiler can't
@@ -171,7 +175,8 @@ They stop short of these:
   aquarium puts together. snapshot has what's kept of a parade. course says what's sound, draft is a
   design in the making, and shelf has the saved ones.
 - site/src/game.stet has the state and the clock, designer.stet has the designer's state, and
-  logbook.stet has what's saved.
+  logbook.stet has what's saved. A question about something that's saved has to look again after its
+  yes, and belongs in questions.tests.
 - site/src/keys.stet has the keys and the focus. A button that replaces another has the same id, and
   one that can be unavailable is a views/button.stet `Button`, and never `disabled`.
 - site/src/paint draws the tanks, and site/src/views has the controls.

@@ -1,5 +1,7 @@
 # Reviews
 
+The four bugs below have since been fixed, and the three questions settled. README.md has the rules.
+
 ## 2027-01-09, at fcd2556
 
 ### What was tried
