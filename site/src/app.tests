@@ -1,12 +1,10 @@
 import test_tabs { TestColor, becomes_true, css, wait }
 import ./helpers {
-  click_in_tank, color_in_tank, end_day, end_parade, follow_advice, open_page, readings,
-  start_teaching, teach, teams, show_button,
+  amber, best_of, click_in_tank, color_in_tank, digits_by_hoops, end_day, end_parade, follow_advice,
+  lit_lamps, open_page, readings, show_button, start_teaching, teach, teams, tooltip_of,
 }
 
 with test_tabs
-
-const amber = TestColor { r: 255, g: 190, b: 69, a: 255 }
 
 test "the page opens on a trained school, with its first lamp lit" {
   set_time_limit(120s)
@@ -75,11 +73,10 @@ test "a keeper who does what the page says wins the matinee, and the figures agr
   through = tab.texts(css(".funnel b")).filter_map(count => count.to_int())
   expect through.size == 3 and 200 >= through[0] >= through[1] >= through[2] >= 160
   expect tab.texts(css("#total")) == ["{through[2]} of 200"]
-  expect helpers.digits_by_hoops(tab) == [3, 3, 3]
+  expect digits_by_hoops(tab) == [3, 3, 3]
   expect tab.texts(css(".verdict p b")) == ["{through[2]} of 200"]
   expect tab.count(css(".verdict .earned")) == if through[2] >= 190 { 3 } else { 2 }
-  expect tab.attribute(show_button("Matinee"), "data-tip")?.ends_with("Your best is {through[2]}.")
-    == true
+  expect best_of(tab, "Matinee") == through[2]
 }
 
 test "sound is off at first, and a lesson goes on as usual with it on" {
@@ -99,8 +96,8 @@ test "a rehearsal ends by itself at the bell, and isn't recorded as a parade" {
   expect tab.is_visible("Finish")
   wait(1500ms)
   expect tab.is_enabled("Rehearse") and tab.is_enabled("End the day")
-  expect helpers.lit_lamps(tab).is_empty() and tab.count(css(".verdict")) == 0
-  expect tab.attribute(show_button("Matinee"), "data-tip") == "3 hoops, 1 color, 2 days."
+  expect lit_lamps(tab).is_empty() and tab.count(css(".verdict")) == 0
+  expect tooltip_of(tab, "Matinee") == "3 hoops, 1 color, 2 days."
 }
 
 test "random clicks and keys never break the page" {

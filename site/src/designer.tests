@@ -1,9 +1,10 @@
 // Designing a show.
 import json
-import test_tabs { BrowserTab, TestColor, becomes_true, css, open_blank_tab, open_tab, role, wait }
+import test_tabs { BrowserTab, TestColor, becomes_true, css, open_tab, role, wait }
 import ./helpers {
-  color_in_tank, end_parade, entry, listed, open_list, open_page, play, point_in_tank, shelve,
-  show_button, start_parade, start_teaching, teach,
+  amber, best_of, color_in_tank, end_day, end_parade, entry, hold_short_parade, listed, lit_lamps,
+  open_list, open_page, open_phone, play, point_in_tank, shelve, show_button, start_parade,
+  start_teaching, teach,
 }
 import ./rules/course { dash, longest }
 import ./rules/show { Title }
@@ -51,7 +52,7 @@ test "a copy of a built-in show is saved under a title of its own, with no best"
   save_as(tab, "Encore")
   tab.reload()
   expect listed(tab) == ["Encore", "3 hoops, 1 color, 2 days. No best yet."]
-  expect tab.attribute(show_button("Matinee"), "data-tip")?.ends_with("Your best is 197.") == true
+  expect best_of(tab, "Matinee") == 197
   tab.click("Design a show")
   for title in ["Duet", "Gala", "Encore"] {
     copy_show(tab, title)
@@ -181,11 +182,7 @@ test "lamps are dragged to the grid, and two whose hoops are too close are both 
 
 test "on a phone, a finger moves, recolors and removes lamps" {
   set_time_limit(120s)
-  tab = open_blank_tab()
-  tab.add_touch_screen()
-  tab.resize(390, 800)
-  tab.visit("/")
-  tab.set_frame_rate(4)
+  tab = open_phone(390, 800)
   tab.tap("Design a show")
   wait(500ms)
   tank = css("#main-tank")
@@ -259,9 +256,7 @@ test "a season keeps the course that it began with, and Play again has the new o
   tab.click("Continue the Dash, day 1")
   expect tab.count(css(".pupil")) == 1 and tab.count(css(".switch")) == 2
   expect tab.texts(css(".segmented button")) == ["Amber", "Rose"]
-  start_parade(tab)
-  wait(1s)
-  end_parade(tab)
+  hold_short_parade(tab)
   expect tab.is_visible("This tally wasn't recorded, because the course has changed.")
   expect listed(tab) == ["Dash", "3 hoops, 3 colors, 1 day. No best yet."]
   tab.click("Play again")
@@ -312,7 +307,7 @@ test "the season waits behind the designer, and doesn't hear its keys" {
   tab.click("Delete")
   expect tab.stored(:local, "sardines.progress") == saved
   tab.click("Close")
-  expect helpers.lit_lamps(tab) == ["1"] and tab.is_visible("Treat (3 left)")
+  expect lit_lamps(tab) == ["1"] and tab.is_visible("Treat (3 left)")
   expect becomes_true(15s, () => tab.stored(:local, "sardines.progress") != saved)
 }
 
@@ -418,9 +413,7 @@ test "an edit that fails to save and is left changes nothing, and its show's sea
   discard(tab)
   expect listed(tab)[2..] == ["Dash", "2 hoops, 2 colors, 1 day. Your best is 150."]
   tab.set_storage_full(false)
-  start_parade(tab)
-  wait(1s)
-  end_parade(tab)
+  hold_short_parade(tab)
   expect tab.is_visible("The final tally") and tab.count(css(".verdict .warning")) == 0
   for button in ["Your shows", "Delete Old", "Delete"] { tab.click(button) }
   tab.reload()
@@ -457,9 +450,7 @@ test "whatever change fails for want of room, Your shows has what's saved, then 
     :delete => for button in ["Your shows", "Delete Dash", "Delete"] { tab.click(button) }
     :record => {
       play(tab, "Dash")
-      start_parade(tab)
-      wait(1s)
-      end_parade(tab)
+      hold_short_parade(tab)
       expect tab.is_visible("This tally wasn't recorded, because the browser has no room for it.")
     }
   }
@@ -501,7 +492,7 @@ test "a link puts its design in another browser's designer, unsaved, and leaves 
   address = link_to(title)
   tab = start_teaching()
   tab.click(show_button("Gala"))
-  helpers.end_day(tab)
+  end_day(tab)
   saved = tab.stored(:local, "sardines.progress")
   tab.visit(address)
   expect tab.value("Title") == title and tab.value("Days") == "1" and tab.value("Seconds") == "20"
@@ -609,7 +600,7 @@ test "twelve designs, the widest title and eight lamps fit a phone and a short w
   }
 
   tab.press("8")
-  expect helpers.lit_lamps(tab) == ["1", "8"]
+  expect lit_lamps(tab) == ["1", "8"]
   tab.click("Finish")
   start_parade(tab)
   tab.reload()

@@ -1,13 +1,10 @@
 // A parade that's interrupted.
-import json
 import random
 import test_tabs { BrowserTab, TestColor, becomes_true, css, wait }
 import ./helpers {
-  digits_by_hoops, end_day, end_parade, lit_lamps, open_page, show_button, start_parade,
-  start_teaching, teach,
+  amber, best_of, color_in_tank, digits_by_hoops, edit_parade, end_day, end_parade, lit_lamps,
+  open_page, open_phone, saved_in, show_button, start_parade, start_teaching, teach,
 }
-import ./logbook { saved_in }
-import ./rules/snapshot { Snapshot }
 import ./rules/swimmer { Swimmer }
 
 with test_tabs
@@ -64,20 +61,8 @@ test "a second tab takes a parade over, and once it has ended neither can contin
   for tab in [first, second] {
     tab.reload()
     expect offer(tab) == ["Start teaching"]
-    expect tab.attribute(show_button("Duet"), "data-tip")?.ends_with("Your best is 0.") == true
+    expect best_of(tab, "Duet") == 0
   }
-}
-
-fn best(tab: BrowserTab) -> Text? {
-  tip = try tab.attribute(show_button("Matinee"), "data-tip")
-  try tip.cut_text("Your best is ").1
-}
-
-// Changes the saved parade, as another tab or a hand might.
-pub fn edit_parade(tab: BrowserTab, change: fn(edit Snapshot), is_heard: Bool = true) {
-  var saved = saved_in(tab) else panic("a parade is saved")
-  if edit saved.parade is some(moment) { change(edit moment) }
-  tab.store(:local, "sardines.progress", "\{\"bookmark\":{json.encode(saved)}}", is_heard: is_heard)
 }
 
 test "the counts at the hoops are kept, and the fish that then pass the last make up the tally" {
@@ -107,7 +92,7 @@ test "the counts at the hoops are kept, and the fish that then pass the last mak
   }
 
   end_parade(tab)
-  expect tab.texts(css(".funnel b")) == ["200", "200", "150"] and best(tab) == "150."
+  expect tab.texts(css(".funnel b")) == ["200", "200", "150"] and best_of(tab, "Matinee") == 150
 }
 
 test "a parade that ends at the bell is recorded, and can't be continued" {
@@ -123,7 +108,7 @@ test "a parade that ends at the bell is recorded, and can't be continued" {
   wait(1s)
   expect tab.is_focused("The final tally")
   tab.reload()
-  expect offer(tab) == ["Start teaching"] and best(tab) == "120."
+  expect offer(tab) == ["Start teaching"] and best_of(tab, "Matinee") == 120
 }
 
 test "a tab that hasn't heard that its parade was taken over can't end it, or set a record" {
@@ -133,7 +118,7 @@ test "a tab that hasn't heard that its parade was taken over can't end it, or se
   wait(1s)
   edit_parade(tab, (edit moment) => moment.ticks_left = 900, is_heard: false)
   end_parade(tab)
-  expect offer(tab) == ["Continue the Matinee parade"] and best(tab) is none
+  expect offer(tab) == ["Continue the Matinee parade"] and best_of(tab, "Matinee") is none
 }
 
 test "a tab that hasn't heard the latest save goes on from that one" {
@@ -200,8 +185,8 @@ test "the opening screen shows the parade that's waiting, with its lamps, clock 
   if each(false, true) { tab.reload() }
   expect digits_by_hoops(tab) == [3, 2, 1]
   expect tab.texts(css(".scoreboard > div")) == ["Time 30 s", "Parade 7 of 200"]
-  expect helpers.color_in_tank(tab, 1050.0, 290.0) == TestColor { r: 255, g: 190, b: 69, a: 255 }
-  expect helpers.color_in_tank(tab, 550.0, 190.0).r < 40
+  expect color_in_tank(tab, 1050.0, 290.0) == amber
+  expect color_in_tank(tab, 550.0, 190.0).r < 40
   expect not tab.has_text(css(".welcome"), "ten colored fish")
   tab.store(:local, "sardines.progress", none)
   expect tab.has_text(css(".welcome"), "ten colored fish") and clock(tab) == 50
@@ -209,7 +194,7 @@ test "the opening screen shows the parade that's waiting, with its lamps, clock 
 
 // Some points across the line-up.
 fn water(tab: BrowserTab) -> List<TestColor> {
-  List.filled_by(10, i => helpers.color_in_tank(tab, 100.0 + 10.0 * F64(i), 400.0))
+  List.filled_by(10, i => color_in_tank(tab, 100.0 + 10.0 * F64(i), 400.0))
 }
 
 test "a season that was saved before parades were still opens, and a rehearsal isn't continued" {
@@ -311,7 +296,7 @@ test "however it's interrupted, a parade has one try, in one tab, and loses a se
 
 test "Finish asks before it ends the parade, and the fish wait for the answer" {
   set_time_limit(3m)
-  tab = helpers.open_phone(390, 844)
+  tab = open_phone(390, 844)
   tab.tap("Start teaching")
   teach(tab, 5)
   end_day(tab)
@@ -330,7 +315,7 @@ test "Finish asks before it ends the parade, and the fish wait for the answer" {
   wait(1s)
   tab.tap("Finish")
   tab.tap("End the parade")
-  expect tab.texts(css(".verdict p b")) == ["0 of 200"] and best(tab) == "0."
+  expect tab.texts(css(".verdict p b")) == ["0 of 200"] and best_of(tab, "Matinee") == 0
 }
 
 test "Finish counts only the fish that are home, and stops asking if another tab takes over" {
@@ -345,5 +330,5 @@ test "Finish counts only the fish that are home, and stops asking if another tab
   second = open_page()
   second.click("Continue the Matinee parade")
   expect tab.count(css("dialog")) == 0 and tab.is_focused("Continue the Matinee parade")
-  expect second.is_visible("Finish") and best(second) is none
+  expect second.is_visible("Finish") and best_of(second, "Matinee") is none
 }

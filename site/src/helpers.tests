@@ -1,9 +1,14 @@
 // Steps that several of the page's tests take.
-import json
+import json { Json }
 import test_tabs { BrowserTab, TestColor, css, open_blank_tab, open_tab, wait }
+import ./logbook { Bookmark }
 import ./rules/course { SoundCourse }
 import ./rules/shelf { Entry }
 import ./rules/show { Title }
+import ./rules/snapshot { Snapshot }
+
+// The color of an amber lamp that's lit.
+pub const amber = TestColor { r: 255, g: 190, b: 69, a: 255 }
 
 // The game runs at the same speed at any frame rate, so a low one only saves drawing.
 pub fn open_page() -> BrowserTab {
@@ -89,6 +94,13 @@ pub fn end_parade(tab: BrowserTab) {
   tab.click("End the parade")
 }
 
+// Starts the parade, and ends it after a second, which is too soon for any fish to be home.
+pub fn hold_short_parade(tab: BrowserTab) {
+  start_parade(tab)
+  wait(1s)
+  end_parade(tab)
+}
+
 pub fn teams(tab: BrowserTab) -> List<Text> { tab.texts(css(".teams li > :not(.bulb, button)")) }
 
 // Changes lamps whenever the page says to, until the run is over or the last hoop has been cleared.
@@ -101,6 +113,17 @@ pub fn follow_advice(tab: BrowserTab) {
 
 pub fn show_button(title: Str) -> Text { css(".playbill button", text: title) }
 
+pub fn tooltip_of(tab: BrowserTab, title: Str) -> Text {
+  tab.attribute(show_button(title), "data-tip") else panic("a show's button has a tooltip")
+}
+
+// A built-in show's best, which ends its tooltip.
+pub fn best_of(tab: BrowserTab, title: Str) -> Int? {
+  tooltip = tooltip_of(tab, title)
+  ending = try tooltip.cut_text(" Your best is ").1
+  ending.strip_suffix(".")?.to_int() else panic("the best is a number")
+}
+
 // A count is on a dark pill, 97 from a matinee hoop's middle. The digits' shapes depend on the
 // machine's fonts, but the pill's width doesn't: it reaches 15, 20 or 25 to each side, for one to
 // three.
@@ -110,6 +133,25 @@ pub fn digits_by_hoops(tab: BrowserTab) -> List<Int> {
     last = [12.5, 17.5, 22.5].find_last_where(reach => color_in_tank(tab, x + reach, y).b < 68)
     last.map(index => index + 1) else 0
   })
+}
+
+data Save { bookmark: Bookmark? = none }
+Save is Json
+
+pub fn saved_in(tab: BrowserTab) -> Bookmark? {
+  json.decode<Save>(try tab.stored(:local, "sardines.progress")).bookmark
+}
+
+// Saves this season, or none, as another tab would.
+pub fn store_season(tab: BrowserTab, bookmark: Bookmark?, is_heard: Bool = true) {
+  tab.store(:local, "sardines.progress", json.encode(Save { bookmark }), is_heard: is_heard)
+}
+
+// Changes the saved parade, as another tab or a hand might.
+pub fn edit_parade(tab: BrowserTab, change: fn(edit Snapshot), is_heard: Bool = true) {
+  var saved = saved_in(tab) else panic("a parade is saved")
+  if edit saved.parade is some(moment) { change(edit moment) }
+  store_season(tab, saved, is_heard: is_heard)
 }
 
 pub fn entry(title: Title, course: SoundCourse, best: Int? = none) -> Entry {

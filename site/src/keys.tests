@@ -1,7 +1,8 @@
 // Where the keyboard's focus goes.
 import test_tabs { BrowserTab, css, wait }
 import ./helpers {
-  click_in_tank, end_day, lit_lamps, open_page, show_button, start_parade, start_teaching, teach,
+  click_in_tank, end_day, entry, lit_lamps, open_page, shelve, show_button, start_parade,
+  start_teaching, teach,
 }
 import ./rules/course
 
@@ -154,7 +155,7 @@ type Screen =
 // Opens a screen with the focus on the last button before it, or else on its dialog's first.
 fn go_to(tab: BrowserTab, screen: Screen) {
   tab.store(:local, "sardines.progress", none)
-  helpers.shelve(tab, [helpers.entry("Dash", course.dash())])
+  shelve(tab, [entry("Dash", course.dash())])
   tab.reload()
   if screen != :opening { tab.click("Start teaching") }
   if screen is :waiting_season | :question { end_day(tab) }

@@ -1,6 +1,9 @@
 import random
 import test_tabs { BrowserTab, becomes_true, css, wait }
-import ./helpers { end_day, end_parade, open_page, show_button, start_teaching, teach, teams }
+import ./helpers {
+  best_of, end_day, end_parade, hold_short_parade, open_page, saved_in, show_button, start_parade,
+  start_teaching, teach, teams, tooltip_of,
+}
 
 with test_tabs
 
@@ -36,15 +39,10 @@ test "a worse parade leaves the record standing, and a finished season can't be 
   tab = open_page()
   tab.store(:local, "sardines.records", `{"best":[["matinee",165]]}`)
   tab.click("Start teaching")
-  end_day(tab)
-  tab.click("Start the parade")
-  tab.click("Start anyway")
-  wait(1s)
-  end_parade(tab)
+  hold_short_parade(tab)
   tab.reload()
-  expect tab.attribute(show_button("Matinee"), "data-tip")
-    == "3 hoops, 1 color, 2 days. Your best is 165."
-  expect tab.attribute(show_button("Gala"), "data-tip") == "6 hoops, 3 colors, 4 days."
+  expect tooltip_of(tab, "Matinee") == "3 hoops, 1 color, 2 days. Your best is 165."
+  expect tooltip_of(tab, "Gala") == "6 hoops, 3 colors, 4 days."
   expect tab.count(css(".playbill .earned")) == 2 and tab.is_visible("Start teaching")
 }
 
@@ -83,7 +81,7 @@ test "a page that's closed during the parade keeps what its lessons have lost, a
   expect becomes_true(20s, () => teams(tab) != ["2 amber, strength 100"])
   faded = teams(tab)
   tab.reload()
-  expect tab.attribute(show_button("Matinee"), "data-tip") == "3 hoops, 1 color, 2 days."
+  expect tooltip_of(tab, "Matinee") == "3 hoops, 1 color, 2 days."
   tab.click("Continue the Matinee parade")
   expect teams(tab) == faded and tab.is_disabled("Start the parade")
 }
@@ -135,14 +133,12 @@ fn offer_to_a_new_tab() -> Text {
 test "a first parade sets a record, and keeps one that another tab set meanwhile" {
   set_time_limit(3m)
   tab = start_teaching()
-  end_day(tab)
-  tab.click("Start the parade")
-  tab.click("Start anyway")
+  start_parade(tab)
   wait(1s)
   tab.store(:local, "sardines.records", `{"best":[["gala",120]]}`)
   end_parade(tab)
-  expect tab.attribute(show_button("Matinee"), "data-tip")?.ends_with("Your best is 0.") == true
-  expect tab.attribute(show_button("Gala"), "data-tip")?.ends_with("Your best is 120.") == true
+  expect best_of(tab, "Matinee") == 0
+  expect best_of(tab, "Gala") == 120
 }
 
 test "a tab with no training doesn't erase what another has saved" {
@@ -169,11 +165,7 @@ test "a tab that was left behind doesn't put the season back a day" {
 test "playing again after a parade asks first, if another tab has trained since" {
   set_time_limit(3m)
   finished = start_teaching()
-  end_day(finished)
-  finished.click("Start the parade")
-  finished.click("Start anyway")
-  wait(1s)
-  end_parade(finished)
+  hold_short_parade(finished)
   end_day(start_teaching())
   for button in ["Play again", "On to the Duet"] {
     finished.click(button)
@@ -206,10 +198,6 @@ test "Start afresh asks again, if another tab has begun a season that the questi
     first.click("Start afresh")
     expect first.is_visible("Day 1 of 3") and second.is_visible("Start teaching")
   }
-}
-
-pub fn saved_in(tab: BrowserTab) -> Bookmark? {
-  json.decode<Progress>(try tab.stored(:local, "sardines.progress")).bookmark
 }
 
 // The buttons that can bear on what's saved, of those that can be pressed now. Those that move a

@@ -1,8 +1,9 @@
 // Questions that are left open while another tab saves.
-import json
 import test_tabs { BrowserTab, css, wait }
-import ./helpers { end_day, entry, open_list, open_page, shelve, show_button, start_teaching }
-import ./logbook { Bookmark, saved_in }
+import ./helpers {
+  end_day, entry, open_list, open_page, saved_in, shelve, show_button, start_teaching, store_season,
+}
+import ./logbook { Bookmark }
 import ./rules/aquarium { new_season }
 import ./rules/course { dash, longest }
 import ./rules/shelf { Entry }
@@ -74,11 +75,6 @@ test "a yes to Delete, or to clearing a best, only destroys the design as it was
   }
 }
 
-fn store_season(tab: BrowserTab, bookmark: Bookmark?, is_heard: Bool) {
-  text = if bookmark is some(saved) { "\{\"bookmark\":{json.encode(saved)}}" } else { "\{}" }
-  tab.store(:local, "sardines.progress", text, is_heard: is_heard)
-}
-
 type SeasonChange = another_show | another_school | played_on | ended
 
 // How this tab stands when the other one saves.
@@ -106,7 +102,7 @@ test "a yes to Start afresh only destroys the season as it was when asked" {
   if change == :another_show { later.show = :matinee }
   if change != :played_on { later.season = new_season(later.show, 7) }
   later.season.sleep()
-  store_season(tab, if change == :ended { none } else { later }, hearing != :frozen)
+  store_season(tab, if change == :ended { none } else { later }, is_heard: hearing != :frozen)
   if change == :ended {
     tab.click(css(yes))
   } else {
@@ -128,7 +124,11 @@ test "a question names what's stored, even if this tab hasn't heard of it" {
     tab.set_storage_full(false)
   }
 
-  store_season(tab, Bookmark { show: :gala, season: new_season(:gala, 7) }, hearing != :frozen)
+  store_season(
+    tab,
+    Bookmark { show: :gala, season: new_season(:gala, 7) },
+    is_heard: hearing != :frozen,
+  )
   tab.click(show_button("Duet"))
   expect tab.is_visible("Your training for the Gala will be lost.")
   tab.click("Cancel")
@@ -146,7 +146,7 @@ test "the keyboard keeps a place when the button that asked has gone by the time
   open_list(tab)
   tab.press_in(button, "enter")
   shelve(tab, [entry("Sprint", dash())])
-  store_season(tab, Bookmark { show: :duet, season: new_season(:duet, 7) }, true)
+  store_season(tab, Bookmark { show: :duet, season: new_season(:duet, 7) })
   expect tab.is_focused("Cancel") and tab.count(css(".designs")) == 0
   tab.press_in(css(yes), "enter")
   expect tab.is_focused("Cancel")

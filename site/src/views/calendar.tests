@@ -1,5 +1,8 @@
-import test_tabs { BrowserTab, becomes_true, css, open_blank_tab, role, wait }
-import ../helpers { end_day, end_parade, readings, show_button, start_teaching, teach, teams }
+import test_tabs { BrowserTab, becomes_true, css, role, wait }
+import ../helpers {
+  end_day, end_parade, entry, open_phone, play, readings, shelve, show_button, start_teaching,
+  teach, teams,
+}
 import ../rules/course
 
 with test_tabs
@@ -184,13 +187,9 @@ test "Top up is unavailable during a run, and then works from the keyboard and k
 
 test "Top up works by touch, in a designed show of one day" {
   set_time_limit(3m)
-  tab = open_blank_tab()
-  tab.add_touch_screen()
-  tab.resize(390, 800)
-  tab.visit("/")
-  tab.set_frame_rate(4)
-  helpers.shelve(tab, [helpers.entry("Dash", course.dash())])
-  helpers.play(tab, "Dash")
+  tab = open_phone(390, 800)
+  shelve(tab, [entry("Dash", course.dash())])
+  play(tab, "Dash")
   at_first = tab.bounding_box(css(".calendar")).height
   half_teach(tab)
   expect tab.bounding_box(css(".calendar")).height == at_first

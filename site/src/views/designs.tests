@@ -1,8 +1,8 @@
 // Listing, playing and deleting designs.
 import test_tabs { BrowserTab, TestColor, css, wait }
 import ../helpers {
-  color_in_tank, end_day, end_parade, entry, listed, open_list, open_page, play, readings, shelve,
-  start_parade, start_teaching, teach,
+  amber, click_in_tank, color_in_tank, edit_parade, end_day, end_parade, entry, hold_short_parade,
+  listed, open_list, open_page, play, readings, shelve, start_parade, start_teaching, teach,
 }
 import ../rules/course { Course, course_through, dash, longest }
 
@@ -13,12 +13,6 @@ fn playing_dash() -> BrowserTab {
   shelve(tab, [entry("Dash", dash())])
   play(tab, "Dash")
   tab
-}
-
-fn finish_parade(tab: BrowserTab) {
-  start_parade(tab)
-  wait(1s)
-  end_parade(tab)
 }
 
 test "each design is listed with its stars, and one that isn't sound is ignored" {
@@ -49,7 +43,7 @@ test "Dash has one day, two colors and five pupils" {
   tab = playing_dash()
   expect tab.is_visible("Day 1 of 1") and tab.texts(css(".billing")) == ["Dash"]
   expect tab.texts(css(".segmented button")) == ["Amber", "Rose"]
-  for _ in 0..6 { helpers.click_in_tank(tab, 150.0, 400.0) }
+  for _ in 0..6 { click_in_tank(tab, 150.0, 400.0) }
   expect readings(tab).size == 5 and tab.is_visible("You only have time for five pupils a day.")
 }
 
@@ -68,7 +62,7 @@ test "a parade on day 1 is kept with no training at all, and waits without movin
   wait(250ms)
   before = picture(tab)
   expect before[0].r > 120 and before[1].r > 100 and before[3].r < 60
-  expect before[2] == TestColor { r: 255, g: 190, b: 69, a: 255 }
+  expect before[2] == amber
   tab.set_frame_rate(1)
   wait(1m)
   expect picture(tab) == before and tab.texts(css(".scoreboard dd")) == ["20 s", "0 of 200"]
@@ -82,7 +76,7 @@ test "a design's tally is recorded, even after a new title or a move of a lamp o
   tab.press_in("Lamp 2, rose", "down")
   shelve(tab, [entry("Sprint", dash())])
   expect tab.texts(css(".billing")) == ["Dash"]
-  finish_parade(tab)
+  hold_short_parade(tab)
   expect tab.count(css(".verdict .warning")) == 0
     and tab.texts(css(".verdict button")) == ["Play again"]
   expect listed(tab) == ["Sprint", "2 hoops, 2 colors, 1 day. Your best is 0."]
@@ -116,7 +110,7 @@ test "a season whose show is deleted in a second tab is played to its end, and n
   expect tab.is_visible("Day 1 of 1")
   tab.reload()
   tab.click("Continue the Dash, day 1")
-  finish_parade(tab)
+  hold_short_parade(tab)
   expect tab.is_visible("This tally wasn't recorded, because the show has been deleted.")
   expect tab.count(css(".verdict button")) == 0 and listed(tab).is_empty()
 }
@@ -144,7 +138,7 @@ test "the count of a hoop by the glass is painted on its inner side" {
   start_parade(tab)
   wait(250ms)
   expect color_in_tank(tab, 1003.0 - 22.5, 440.0).b >= 50
-  game.edit_parade(tab, (edit moment) => moment.passed = List.filled(200, 4))
+  edit_parade(tab, (edit moment) => moment.passed = List.filled(200, 4))
   wait(250ms)
   expect color_in_tank(tab, 1003.0 - 22.5, 440.0).b < 50
 }

@@ -1,12 +1,10 @@
-import test_tabs { BrowserTab, TestColor, css, open_blank_tab, wait }
+import test_tabs { BrowserTab, TestColor, css, wait }
 import ../helpers {
-  click_in_tank, color_in_tank, digits_by_hoops, end_day, end_parade, lit_lamps, open_phone,
-  point_in_tank, tap_in_tank, touch_tank, show_button, start_teaching, teach,
+  amber, click_in_tank, color_in_tank, digits_by_hoops, end_day, end_parade, lit_lamps, open_phone,
+  point_in_tank, show_button, start_teaching, tap_in_tank, teach, touch_tank,
 }
 
 with test_tabs
-
-const amber = TestColor { r: 255, g: 190, b: 69, a: 255 }
 
 // Looks just to the left of the middle, where a lamp's number isn't in the way.
 fn has_lit_lamp_at(tab: BrowserTab, x: F64, y: F64) -> Bool {
@@ -35,11 +33,7 @@ test "a lamp can be dragged to the end of its cord without being switched, and i
 
 test "on a phone, a tap switches a lamp and an interrupted touch doesn't" {
   set_time_limit(120s)
-  tab = open_blank_tab()
-  tab.add_touch_screen()
-  tab.resize(390, 800)
-  tab.visit("/")
-  tab.set_frame_rate(4)
+  tab = open_phone(390, 800)
   tab.tap("Start teaching")
   wait(500ms)
   tank = css("#main-tank")

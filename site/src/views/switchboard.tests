@@ -1,13 +1,13 @@
 import random
 import test_tabs { BoundingBox, TestColor, css, wait }
-import ../helpers { click_in_tank, color_in_tank, end_day, lit_lamps, show_button, start_teaching }
-import ../logbook { saved_in }
+import ../helpers {
+  amber, click_in_tank, color_in_tank, end_day, lit_lamps, saved_in, show_button, start_teaching,
+  teach,
+}
 import ../rules/show { Show }
 import ../rules/vector { at }
 
 with test_tabs
-
-const amber = TestColor { r: 255, g: 190, b: 69, a: 255 }
 
 test "a lamp is switched by its button, its key or a click on it, and the tank shows it" {
   set_time_limit(120s)
@@ -138,7 +138,7 @@ test "Next lamp's focus ring is well clear of the other buttons, in any layout" 
 test "the advice gives up on a lamp after ten seconds of swimming, until the lit lamps change" {
   set_time_limit(3m)
   tab = start_teaching()
-  helpers.teach(tab, 5)
+  teach(tab, 5)
   tab.click("Rehearse")
   for key in ["1", "3"] { tab.press(key) }
   waiting = "Keep lamp 3 lit until the tail of the school is through its hoop."
