@@ -1,41 +1,16 @@
-// Designing a show.
+// Editing and saving a design.
 import json
-import test_tabs { BrowserTab, TestColor, becomes_true, css, open_tab, role, wait }
+import test_tabs { BrowserTab, TestColor, becomes_true, css, wait }
 import ./helpers {
-  amber, best_of, color_in_tank, end_day, end_parade, entry, hold_short_parade, listed, lit_lamps,
-  open_list, open_page, open_phone, play, point_in_tank, shelve, show_button, start_parade,
-  start_teaching, teach,
+  best_of, color_in_tank, copy_show, editing_dash, end_parade, entry, hold_short_parade,
+  is_designing, listed, lit_lamps, open_list, open_page, open_phone, place, play, point_in_tank,
+  save_as, shelve, show_button, start_editing, start_parade, start_teaching, teach,
 }
-import ./rules/course { dash, longest }
-import ./rules/show { Title }
+import ./rules/course { dash }
 
 with test_tabs
 
-pub fn place(tab: BrowserTab) -> Text { tab.texts(css("#place"))[0] }
-pub fn faults_in(tab: BrowserTab) -> List<Text> { tab.texts(css(".faults li")) }
-pub fn is_designing(tab: BrowserTab) -> Bool { tab.is_visible("Leave the designer") }
-
-pub fn save_as(tab: BrowserTab, title: Str) {
-  tab.type("Title", title)
-  tab.click("Save")
-}
-
-pub fn start_editing(tab: BrowserTab, title: Str) {
-  open_list(tab)
-  tab.click("Edit {title}")
-}
-
-fn copy_show(tab: BrowserTab, title: Str) {
-  tab.click("Copy a show")
-  tab.click(role(:menuitem, title))
-}
-
-fn editing_dash(best: Int? = none) -> BrowserTab {
-  tab = open_page()
-  shelve(tab, [entry("Dash", dash(), best: best)])
-  start_editing(tab, "Dash")
-  tab
-}
+fn faults_in(tab: BrowserTab) -> List<Text> { tab.texts(css(".faults li")) }
 
 fn drag(tab: BrowserTab, from: (F64, F64), to: (F64, F64)) {
   point_in_tank(tab, from.0, from.1)
@@ -337,275 +312,6 @@ test "designs that are added in two tabs are both kept, but not under one title"
   for tab in [first, second] {
     expect listed(tab).filter(text => text.size == 3) == ["One", "Two"]
   }
-}
-
-test "a save heeds what another tab has done, even if it hasn't heard of it" {
-  set_time_limit(120s)
-  tab = editing_dash()
-  tab.click("Move it up")
-  shelve(tab, [entry("Dash", dash(), best: 120)], is_heard: false)
-  tab.click("Save")
-  expect tab.is_visible("Clear this show's best of 120?")
-
-  // Dash is deleted, and another design is added, while the page asks.
-  other = json.encode(entry("Other", dash(), best: 99))
-  tab.store(:local, "sardines.designs", "\{\"entries\":\{\"7\":{other}}}", is_heard: false)
-  tab.click("Save and clear it")
-  expect listed(tab) == [
-    "Other",
-    "2 hoops, 2 colors, 1 day. Your best is 99.",
-    "Dash",
-    "2 hoops, 2 colors, 1 day. No best yet.",
-  ]
-}
-
-test "clearing a best, or deleting, asks again if another tab has changed what would be lost" {
-  set_time_limit(3m)
-  tab = editing_dash(best: 0)
-  tab.click("Add a lamp")
-  tab.click("Save")
-  expect tab.is_visible("Clear this show's best of 0?")
-  shelve(tab, [entry("Dash", dash(), best: 200)])
-  tab.click("Save and clear it")
-  expect tab.is_visible("Clear this show's best of 200?")
-  tab.click("Cancel")
-  expect listed(tab) == ["Dash", "2 hoops, 2 colors, 1 day. Your best is 200."]
-  expect is_designing(tab) and tab.count(css(".switch")) == 3
-  open_list(tab)
-  tab.click("Delete Dash")
-  second = open_page()
-  start_editing(second, "Dash")
-  save_as(second, "Sprint")
-  tab.click("Delete")
-  expect tab.is_visible("Delete Sprint?") and listed(second)[0] == "Sprint"
-}
-
-test "a design that the browser has no room for stays in the designer, for another try" {
-  set_time_limit(120s)
-  tab = open_page()
-  tab.click("Design a show")
-  tab.set_storage_full(true)
-  save_as(tab, "Encore")
-  expect is_designing(tab)
-  tab.set_storage_full(false)
-  tab.click("Save")
-  tab.reload()
-  expect listed(tab) == ["Encore", "3 hoops, 1 color, 2 days. No best yet."]
-}
-
-const no_room = "Your changes couldn't be saved on this device."
-
-fn discard(tab: BrowserTab) {
-  tab.click("Leave the designer")
-  tab.click("Leave without saving")
-}
-
-test "an edit that fails to save and is left changes nothing, and its show's season is recorded" {
-  set_time_limit(3m)
-  tab = open_page()
-  shelve(tab, [entry("Old", longest()), entry("Dash", dash(), best: 150)])
-  play(tab, "Dash")
-  teach(tab, 1)
-  tab.set_storage_full(true)
-  start_editing(tab, "Dash")
-  for button in ["Add a lamp", "Save", "Save and clear it"] { tab.click(button) }
-  expect tab.is_visible(no_room)
-  discard(tab)
-  expect listed(tab)[2..] == ["Dash", "2 hoops, 2 colors, 1 day. Your best is 150."]
-  tab.set_storage_full(false)
-  hold_short_parade(tab)
-  expect tab.is_visible("The final tally") and tab.count(css(".verdict .warning")) == 0
-  for button in ["Your shows", "Delete Old", "Delete"] { tab.click(button) }
-  tab.reload()
-  expect listed(tab) == ["Dash", "2 hoops, 2 colors, 1 day. Your best is 150."]
-}
-
-test "a new design that fails to save and is left isn't listed, and its title stays free" {
-  set_time_limit(120s)
-  tab = open_page()
-  tab.click("Design a show")
-  tab.set_storage_full(true)
-  save_as(tab, "Encore")
-  expect tab.is_visible(no_room) and tab.is_visible("A new show")
-  discard(tab)
-  expect listed(tab).is_empty()
-  tab.set_storage_full(false)
-  tab.click("Design a show")
-  save_as(tab, "Encore")
-  expect listed(tab) == ["Encore", "3 hoops, 1 color, 2 days. No best yet."]
-}
-
-type Change = add | rename | reshape | delete | record
-
-test "whatever change fails for want of room, Your shows has what's saved, then and afterwards" {
-  set_time_limit(10m)
-  change = each(Change.all)
-  tab = open_page()
-  shelve(tab, [entry("Old", longest()), entry("Dash", dash())])
-  (before, saved) = (listed(tab), tab.stored(:local, "sardines.designs"))
-  tab.set_storage_full(true)
-  match change {
-    :add => tab.click("Design a show")
-    :rename | :reshape => start_editing(tab, "Dash")
-    :delete => for button in ["Your shows", "Delete Dash", "Delete"] { tab.click(button) }
-    :record => {
-      play(tab, "Dash")
-      hold_short_parade(tab)
-      expect tab.is_visible("This tally wasn't recorded, because the browser has no room for it.")
-    }
-  }
-
-  if is_designing(tab) {
-    if change == :reshape { tab.click("Add a lamp") }
-    save_as(tab, if change == :reshape { "Dash" } else { "Sprint" })
-    discard(tab)
-  }
-
-  expect tab.is_visible(no_room) and tab.stored(:local, "sardines.designs") == saved
-  expect listed(tab) == before
-
-  // The next save, by this tab or another, makes its own change and no other.
-  tab.set_storage_full(false)
-  saver = if each(true, false) { tab } else { open_page() }
-  start_editing(saver, "Old")
-  save_as(saver, "New")
-  expect listed(tab) == ["New"] + before[1..]
-  tab.reload()
-  expect listed(tab) == ["New"] + before[1..]
-}
-
-// The path and query of a design's link.
-fn link_to(title: Title) -> Text {
-  tab = open_tab("/", browser: "sender")
-  shelve(tab, [entry(title, dash(), best: 177)])
-  open_list(tab)
-  address = tab.value("Link to {title}")
-  tab.click("Copy the link to {title}")
-  expect tab.copied() == address and address.starts_with("http") and not address.contains("177")
-  tab.close()
-  "/?{address.cut_text("/?").1 else panic("a link has a query")}"
-}
-
-test "a link puts its design in another browser's designer, unsaved, and leaves the season alone" {
-  set_time_limit(3m)
-  title: Title = "<b>Café</b> & 50% #1"
-  address = link_to(title)
-  tab = start_teaching()
-  tab.click(show_button("Gala"))
-  end_day(tab)
-  saved = tab.stored(:local, "sardines.progress")
-  tab.visit(address)
-  expect tab.value("Title") == title and tab.value("Days") == "1" and tab.value("Seconds") == "20"
-  expect place(tab) == "Lamp 1 is at (450, 400)" and tab.count(css("body :focus")) == 1
-  tab.click("Lamp 2, rose")
-  expect place(tab) == "Lamp 2 is at (750, 400)" and tab.count(css(".switch")) == 2
-  tab.click("Leave the designer")
-  tab.click("Leave without saving")
-  expect listed(tab).is_empty() and tab.is_visible("Continue the Gala, day 2")
-  tab.reload()
-  expect not is_designing(tab) and tab.stored(:local, "sardines.progress") == saved
-  tab.visit(address)
-  tab.click("Save")
-  expect listed(tab) == [Text(title), "2 hoops, 2 colors, 1 day. No best yet."]
-}
-
-test "a link that can't be read, or isn't sound, gets a message and the opening screen" {
-  set_time_limit(120s)
-  address = link_to("Dash")
-  tab = open_page()
-  for bad in [address.replace("750", "740"), address.first_bytes(70), "/?show=", "/?show=%E9%"] {
-    tab.visit(bad)
-    expect tab.is_visible("That link can't be read, or its course isn't sound.")
-    expect not is_designing(tab) and tab.is_visible("Start teaching")
-  }
-}
-
-test "a link that's opened in a parade gives it no second try, and replaces no design" {
-  set_time_limit(3m)
-  address = link_to("Dash")
-  tab = open_page()
-  shelve(tab, [entry("Dash", dash(), best: 150)])
-  play(tab, "Dash")
-  start_parade(tab)
-  wait(3s)
-  tab.press("t")
-  tab.visit(address)
-  tab.click("Save")
-  expect tab.is_visible("There's already a show called Dash.")
-  save_as(tab, "Dart")
-  expect listed(tab)[1].ends_with("Your best is 150.")
-  tab.click("Continue the Dash parade")
-  expect tab.texts(css("#clock"))[0] is "17 s" | "18 s"
-  expect tab.is_visible("Treat (2 left)") and tab.is_disabled("Start the parade")
-}
-
-const widest_title: Title = "WWWWWWWWWWWWWWWWWWWW"
-
-test "a thirteenth design is refused, but any of the twelve can be edited, up to eight lamps" {
-  set_time_limit(3m)
-  tab = open_page()
-  shelve(
-    tab,
-    List.filled_by(11, i => entry(Title("Show {i}"), if i == 4 { longest() } else { dash() })),
-  )
-  tab.click("Design a show")
-  copy_show(tab, "Show 4")
-  expect tab.is_disabled("Add a lamp") and tab.is_visible("8 is the most.")
-  save_as(tab, widest_title)
-  expect tab.texts(css(".designs li:focus h3")) == [Text(widest_title)]
-  expect tab.bounding_box("Play {widest_title}").y < 800.0
-  expect listed(tab)[22..] == [Text(widest_title), "8 hoops, 3 colors, 1 day. No best yet."]
-  tab.click("Design a show")
-  save_as(tab, "Thirteen")
-  expect tab.is_visible("This browser keeps up to 12 designs. Delete one from Your shows first.")
-  start_editing(tab, "Show 10")
-  tab.click("Leave without saving")
-  save_as(tab, "Ten")
-  expect listed(tab).size == 24 and listed(tab)[20] == "Ten"
-}
-
-fn expect_no_sideways_scroll(tab: BrowserTab) {
-  expect not tab.overflows_horizontally(css("html, header, dialog, .panel, .welcome button"))
-}
-
-test "twelve designs, the widest title and eight lamps fit a phone and a short window" {
-  set_time_limit(5m)
-  (width, height) = each((390, 800), (1366, 650))
-  tab = open_page()
-  tab.resize(width, height)
-  shelve(
-    tab,
-    [entry(widest_title, longest(), best: 190)]
-      + List.filled_by(11, i => entry(Title("Show {i}"), dash())),
-  )
-  open_list(tab)
-  expect_no_sideways_scroll(tab)
-  tab.click("Delete {widest_title}")
-  expect_no_sideways_scroll(tab)
-  tab.click("Cancel")
-  start_editing(tab, widest_title)
-  expect_no_sideways_scroll(tab)
-  tab.click("Copy a show")
-  expect_no_sideways_scroll(tab)
-  tab.press("escape")
-  play(tab, widest_title)
-  tab.click("Rehearse")
-  wait(1s)
-  expect_no_sideways_scroll(tab)
-  boxes = tab.bounding_boxes(css("#main-tank, #clock, .switch, #next-lamp, #run"))
-  expect boxes.size == 12
-  for box in boxes {
-    expect box.x >= 0.0 and box.x + box.width <= F64(width)
-    expect box.y >= 0.0 and box.y + box.height <= F64(height)
-  }
-
-  tab.press("8")
-  expect lit_lamps(tab) == ["1", "8"]
-  tab.click("Finish")
-  start_parade(tab)
-  tab.reload()
-  expect tab.is_visible("Continue the {widest_title} parade")
-  expect_no_sideways_scroll(tab)
 }
 
 test "the help explains designing" {

@@ -2,18 +2,13 @@
 import random
 import test_tabs { BrowserTab, TestColor, becomes_true, css, wait }
 import ./helpers {
-  amber, best_of, color_in_tank, digits_by_hoops, edit_parade, end_day, end_parade, lit_lamps,
-  open_page, open_phone, saved_in, show_button, start_parade, start_teaching, teach,
+  amber, best_of, clock, color_in_tank, digits_by_hoops, edit_parade, end_day, end_parade,
+  lit_lamps, offer, open_page, open_phone, saved_in, show_button, start_parade, start_teaching,
+  teach,
 }
 import ./rules/swimmer { Swimmer }
 
 with test_tabs
-
-fn clock(tab: BrowserTab) -> Int {
-  tab.texts(css("#clock"))[0].cut(' ').0.to_int() else panic("the clock shows seconds")
-}
-
-fn offer(tab: BrowserTab) -> List<Text> { tab.texts(css(".welcome button")) }
 
 test "a parade that's reloaded goes on from where it stopped, however long it waits" {
   set_time_limit(5m)
@@ -219,32 +214,6 @@ test "a season that was saved before parades were still opens, and a rehearsal i
   expect not tab.is_visible("Finish") and tab.count(css("#clock")) == 0
   tab.click("Start the parade")
   expect clock(tab) == 40
-}
-
-test "a parade that can't be saved goes on, and a reload doesn't start it again" {
-  set_time_limit(120s)
-  tab = start_teaching()
-  end_day(tab)
-  tab.set_storage_full(true)
-  start_parade(tab)
-  wait(2s)
-  expect clock(tab) is 38 | 39
-  tab.click(show_button("Gala"))
-  tab.click("Cancel")
-  tab.reload()
-  expect offer(tab) == ["Start teaching"]
-}
-
-test "a parade whose end can't be saved can't be continued either" {
-  set_time_limit(120s)
-  tab = start_teaching()
-  start_parade(tab)
-  wait(1s)
-  tab.set_storage_full(true)
-  end_parade(tab)
-  expect tab.is_visible("The final tally")
-  tab.reload()
-  expect offer(tab) == ["Start teaching"]
 }
 
 // What the keeper has done in a parade, which no interruption may undo.

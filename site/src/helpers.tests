@@ -1,8 +1,8 @@
 // Steps that several of the page's tests take.
 import json { Json }
-import test_tabs { BrowserTab, TestColor, css, open_blank_tab, open_tab, wait }
+import test_tabs { BrowserTab, TestColor, css, open_blank_tab, open_tab, role, wait }
 import ./logbook { Bookmark }
-import ./rules/course { SoundCourse }
+import ./rules/course { SoundCourse, dash }
 import ./rules/shelf { Entry }
 import ./rules/show { Title }
 import ./rules/snapshot { Snapshot }
@@ -32,6 +32,13 @@ pub fn start_teaching() -> BrowserTab {
   tab = open_page()
   tab.click("Start teaching")
   tab
+}
+
+// What the opening screen offers to begin or continue.
+pub fn offer(tab: BrowserTab) -> List<Text> { tab.texts(css(".welcome button")) }
+
+pub fn clock(tab: BrowserTab) -> Int {
+  tab.texts(css("#clock"))[0].cut(' ').0.to_int() else panic("the clock shows seconds")
 }
 
 pub fn readings(tab: BrowserTab) -> List<Text> { tab.texts(css(".pupil .reading")) }
@@ -180,4 +187,36 @@ pub fn listed(tab: BrowserTab) -> List<Text> {
 pub fn play(tab: BrowserTab, title: Str) {
   open_list(tab)
   tab.click("Play {title}")
+}
+
+// The designer's line on where the selected lamp is.
+pub fn place(tab: BrowserTab) -> Text { tab.texts(css("#place"))[0] }
+
+pub fn is_designing(tab: BrowserTab) -> Bool { tab.is_visible("Leave the designer") }
+
+pub fn start_editing(tab: BrowserTab, title: Str) {
+  open_list(tab)
+  tab.click("Edit {title}")
+}
+
+pub fn editing_dash(best: Int? = none) -> BrowserTab {
+  tab = open_page()
+  shelve(tab, [entry("Dash", dash(), best: best)])
+  start_editing(tab, "Dash")
+  tab
+}
+
+pub fn save_as(tab: BrowserTab, title: Str) {
+  tab.type("Title", title)
+  tab.click("Save")
+}
+
+pub fn discard(tab: BrowserTab) {
+  tab.click("Leave the designer")
+  tab.click("Leave without saving")
+}
+
+pub fn copy_show(tab: BrowserTab, title: Str) {
+  tab.click("Copy a show")
+  tab.click(role(:menuitem, title))
 }

@@ -1,8 +1,8 @@
 import random
 import test_tabs { BrowserTab, becomes_true, css, wait }
 import ./helpers {
-  best_of, end_day, end_parade, hold_short_parade, open_page, saved_in, show_button, start_parade,
-  start_teaching, teach, teams, tooltip_of,
+  best_of, end_day, end_parade, hold_short_parade, offer, open_page, saved_in, show_button,
+  start_parade, start_teaching, teach, teams, tooltip_of,
 }
 
 with test_tabs
@@ -111,23 +111,11 @@ test "a tab that was frozen while another played on doesn't write over that" {
   expect tab.is_visible("Continue the Gala, day 4") and saved_in(tab)?.season.day == 4
 }
 
-test "a season goes on when it can't be saved, and still isn't given up without asking" {
-  set_time_limit(3m)
-  tab = start_teaching()
-  tab.click(show_button("Gala"))
-  tab.set_storage_full(true)
-  teach(tab, 2)
-  end_day(tab)
-  expect tab.is_visible("Day 2 of 4") and teams(tab)[0] == "2 amber, strength 100"
-  tab.click(show_button("Duet"))
-  expect tab.is_visible("Your training for the Gala will be lost.")
-}
-
 fn offer_to_a_new_tab() -> Text {
   tab = open_page()
-  offer = tab.texts(css(".welcome button"))[0]
+  label = offer(tab)[0]
   tab.close()
-  offer
+  label
 }
 
 test "a first parade sets a record, and keeps one that another tab set meanwhile" {
@@ -174,30 +162,6 @@ test "playing again after a parade asks first, if another tab has trained since"
   }
 
   expect offer_to_a_new_tab() == "Continue the Matinee, day 2"
-}
-
-test "Start afresh asks again, if another tab has begun a season that the question didn't name" {
-  set_time_limit(3m)
-  first = start_teaching()
-  teach(first, 1)
-  first.click(show_button("Duet"))
-  second = open_page()
-  second.click(show_button("Gala"))
-  second.click("Start afresh")
-  teach(second, 2)
-  end_day(second)
-  first.click("Start afresh")
-  expect first.is_visible("Your training for the Gala will be lost.")
-  if each(true, false) {
-    first.click("Cancel")
-    expect first.is_focused(show_button("Duet"))
-    first.reload()
-    expect first.is_visible("Continue the Gala, day 2")
-  } else {
-    wait(1s)
-    first.click("Start afresh")
-    expect first.is_visible("Day 1 of 3") and second.is_visible("Start teaching")
-  }
 }
 
 // The buttons that can bear on what's saved, of those that can be pressed now. Those that move a

@@ -1,7 +1,9 @@
 // Questions that are left open while another tab saves.
+import json
 import test_tabs { BrowserTab, css, wait }
 import ./helpers {
-  end_day, entry, open_list, open_page, saved_in, shelve, show_button, start_teaching, store_season,
+  editing_dash, end_day, entry, is_designing, listed, open_list, open_page, save_as, saved_in,
+  shelve, show_button, start_editing, start_teaching, store_season, teach,
 }
 import ./logbook { Bookmark }
 import ./rules/aquarium { new_season }
@@ -25,6 +27,47 @@ fn expect_second_question(tab: BrowserTab, key: Str, question: Str, is_sure: Boo
   tab.press_in(if is_sure { css(yes) } else { "Cancel" }, "enter")
   expect not is_asking(tab) and tab.count(css("body :focus")) == 1
   expect (tab.stored(:local, key) != saved) == is_sure
+}
+
+test "a save heeds what another tab has done, even if it hasn't heard of it" {
+  set_time_limit(120s)
+  tab = editing_dash()
+  tab.click("Move it up")
+  shelve(tab, [entry("Dash", dash(), best: 120)], is_heard: false)
+  tab.click("Save")
+  expect tab.is_visible("Clear this show's best of 120?")
+
+  // Dash is deleted, and another design is added, while the page asks.
+  other = json.encode(entry("Other", dash(), best: 99))
+  tab.store(:local, "sardines.designs", "\{\"entries\":\{\"7\":{other}}}", is_heard: false)
+  tab.click("Save and clear it")
+  expect listed(tab) == [
+    "Other",
+    "2 hoops, 2 colors, 1 day. Your best is 99.",
+    "Dash",
+    "2 hoops, 2 colors, 1 day. No best yet.",
+  ]
+}
+
+test "clearing a best, or deleting, asks again if another tab has changed what would be lost" {
+  set_time_limit(3m)
+  tab = editing_dash(best: 0)
+  tab.click("Add a lamp")
+  tab.click("Save")
+  expect tab.is_visible("Clear this show's best of 0?")
+  shelve(tab, [entry("Dash", dash(), best: 200)])
+  tab.click("Save and clear it")
+  expect tab.is_visible("Clear this show's best of 200?")
+  tab.click("Cancel")
+  expect listed(tab) == ["Dash", "2 hoops, 2 colors, 1 day. Your best is 200."]
+  expect is_designing(tab) and tab.count(css(".switch")) == 3
+  open_list(tab)
+  tab.click("Delete Dash")
+  second = open_page()
+  start_editing(second, "Dash")
+  save_as(second, "Sprint")
+  tab.click("Delete")
+  expect tab.is_visible("Delete Sprint?") and listed(second)[0] == "Sprint"
 }
 
 type DesignChange = renamed | new_best | same_best_on_new_course | best_cleared | deleted | another
@@ -72,6 +115,30 @@ test "a yes to Delete, or to clearing a best, only destroys the design as it was
     if not is_sure {
       expect tab.is_focused(if is_deleting { "Delete {now.title}" } else { "Save" })
     }
+  }
+}
+
+test "Start afresh asks again, if another tab has begun a season that the question didn't name" {
+  set_time_limit(3m)
+  first = start_teaching()
+  teach(first, 1)
+  first.click(show_button("Duet"))
+  second = open_page()
+  second.click(show_button("Gala"))
+  second.click("Start afresh")
+  teach(second, 2)
+  end_day(second)
+  first.click("Start afresh")
+  expect first.is_visible("Your training for the Gala will be lost.")
+  if each(true, false) {
+    first.click("Cancel")
+    expect first.is_focused(show_button("Duet"))
+    first.reload()
+    expect first.is_visible("Continue the Gala, day 2")
+  } else {
+    wait(1s)
+    first.click("Start afresh")
+    expect first.is_visible("Day 1 of 3") and second.is_visible("Start teaching")
   }
 }
 
