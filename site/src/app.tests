@@ -1,7 +1,8 @@
 import test_tabs { TestColor, becomes_true, css, wait }
 import ./helpers {
-  amber, best_of, click_in_tank, color_in_tank, digits_by_hoops, end_day, end_parade, follow_advice,
-  lit_lamps, open_page, readings, show_button, start_teaching, teach, teams, tooltip_of,
+  amber, best_of, click_in_tank, clock, color_in_tank, digits_by_hoops, end_day, end_parade,
+  follow_advice, lit_lamps, open_page, readings, show_button, start_teaching, teach, teams,
+  tooltip_of,
 }
 
 with test_tabs
@@ -14,6 +15,28 @@ test "the page opens on a trained school, with its first lamp lit" {
   click_in_tank(tab, 200.0, 350.0)
   tab.click("Start teaching")
   expect tab.count(css(".pupil")) == 0 and tab.is_disabled("Feed")
+}
+
+test "the opening display brings some fish home, starts over, and saves nothing" {
+  set_time_limit(5m)
+  tab = open_page()
+  expect tab.is_visible("A practiced keeper is rehearsing.")
+  wait(30s)
+  expect clock(tab) == 20 and tab.texts(css("#total")) != ["0 of 200"]
+  wait(5s)
+  expect clock(tab) > 45 and tab.texts(css("#total")) == ["0 of 200"]
+  expect tab.stored_keys(:local).is_empty()
+}
+
+test "the side panel, the roster and the advice agree on the day's last place" {
+  set_time_limit(120s)
+  tab = start_teaching()
+  teach(tab, 4)
+  expect tab.count(css(".vacant")) == 1
+  expect tab.texts(css("#advice"))
+    == ["There's time for 1 more pupil today. More leaders hold the school better."]
+  tab.click("Roster")
+  expect tab.is_visible("1 place left today")
 }
 
 test "a click on the school nets a fish, but one in open water doesn't, and nor does a sixth" {

@@ -4,7 +4,8 @@ import test_tabs { BrowserTab, TestColor, becomes_true, css, wait }
 import ./helpers {
   best_of, color_in_tank, copy_show, editing_dash, end_parade, entry, hold_short_parade,
   is_designing, listed, lit_lamps, open_list, open_page, open_phone, place, play, point_in_tank,
-  save_as, shelve, show_button, start_editing, start_parade, start_teaching, teach,
+  save_as, shelve, show_button, slide_in_tank, start_editing, start_parade, start_teaching, teach,
+  teams, touch_tank,
 }
 import ./rules/course { dash }
 
@@ -160,10 +161,8 @@ test "on a phone, a finger moves, recolors and removes lamps" {
   tab = open_phone(390, 800)
   tab.tap("Design a show")
   wait(500ms)
-  tank = css("#main-tank")
-  scale = tab.bounding_box(tank).width / 1200.0
-  tab.finger_down(tank, 1060.0 * scale, 290.0 * scale)
-  tab.finger_move(tank, 900.0 * scale, 150.0 * scale)
+  touch_tank(tab, 1060.0, 290.0)
+  slide_in_tank(tab, 900.0, 150.0)
   tab.finger_up()
   expect place(tab) == "Lamp 2 is at (900, 150)"
   for way in ["left", "left", "up", "up", "down", "right"] { tab.tap("Move it {way}") }
@@ -266,6 +265,23 @@ test "every way out of the designer asks first, but only if there are unsaved ch
   tab.type("Title", "Dart")
   tab.reload()
   expect tab.browser_messages() == ["Leave site?"]
+}
+
+test "a draft that was given up for a new season stays, if that season is then canceled" {
+  set_time_limit(3m)
+  tab = start_teaching()
+  teach(tab, 1)
+  for button in ["Design a show", "Move it up", show_button("Gala")] { tab.click(button) }
+  expect tab.is_visible("Leave this design without saving?")
+  tab.click("Leave without saving")
+  expect tab.is_visible("Start the Gala with a new school?")
+  wait(1s)
+  tab.click("Cancel")
+  expect is_designing(tab) and place(tab) == "Lamp 1 is at (560, 180)"
+  tab.click("Leave the designer")
+  expect tab.is_visible("Leave this design without saving?")
+  tab.click("Leave without saving")
+  expect teams(tab) == ["1 amber, strength 100"]
 }
 
 test "the season waits behind the designer, and doesn't hear its keys" {

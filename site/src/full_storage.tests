@@ -1,9 +1,9 @@
 // What happens when the browser has no room for a save.
 import test_tabs { css, wait }
 import ./helpers {
-  amber, clock, discard, end_day, end_parade, entry, hold_short_parade, is_designing, listed, offer,
-  open_page, play, save_as, shelve, show_button, start_editing, start_parade, start_teaching, teach,
-  teams,
+  amber, best_of, clock, discard, end_day, end_parade, entry, hold_short_parade, is_designing,
+  listed, offer, open_page, play, save_as, shelve, show_button, start_editing, start_parade,
+  start_teaching, teach, teams, tooltip_of,
 }
 import ./rules/course { dash, longest }
 
@@ -21,6 +21,37 @@ test "a season goes on when it can't be saved, and still isn't given up without 
   expect tab.is_visible("Day 2 of 4") and teams(tab)[0] == "2 amber, strength 100"
   tab.click(show_button("Duet"))
   expect tab.is_visible("Your training for the Gala will be lost.")
+}
+
+test "training that couldn't be saved goes in the next save, and is lost by a reload before that" {
+  set_time_limit(3m)
+  tab = start_teaching()
+  end_day(tab)
+  tab.set_storage_full(true)
+  teach(tab, 2)
+  tab.set_storage_full(false)
+  tab.click("Net a shy fish")
+  tab.reload()
+  tab.click("Continue the Matinee, day 2")
+  expect teams(tab) == ["2 amber, strength 100"] and tab.count(css(".vacant")) == 3
+  tab.set_storage_full(true)
+  teach(tab, 1)
+  expect teams(tab) == ["3 amber, strength 100"]
+  tab.reload()
+  tab.click("Continue the Matinee, day 2")
+  expect teams(tab) == ["2 amber, strength 100"]
+}
+
+test "a built-in show's best that can't be saved lasts until a reload" {
+  set_time_limit(120s)
+  tab = open_page()
+  tab.set_storage_full(true)
+  tab.click("Start teaching")
+  hold_short_parade(tab)
+  expect tab.is_visible(no_room) and tab.is_visible("The final tally")
+  expect tab.count(css(".verdict .warning")) == 0 and best_of(tab, "Matinee") == 0
+  tab.reload()
+  expect tooltip_of(tab, "Matinee") == "3 hoops, 1 color, 2 days."
 }
 
 test "a parade that can't be saved goes on, and a reload doesn't start it again" {

@@ -55,9 +55,11 @@ pub fn teach(tab: BrowserTab, count: Int) {
   tab.click("Return them to the school")
 }
 
+fn tank_scale(tab: BrowserTab) -> F64 { tab.bounding_box(css("#main-tank")).width / 1200.0 }
+
 // These take a point in the big tank's own units, which are 1,200 across.
 pub fn point_in_tank(tab: BrowserTab, x: F64, y: F64) {
-  scale = tab.bounding_box(css("#main-tank")).width / 1200.0
+  scale = tank_scale(tab)
   tab.point_at(css("#main-tank"), x * scale, y * scale)
 }
 
@@ -68,8 +70,13 @@ pub fn click_in_tank(tab: BrowserTab, x: F64, y: F64) {
 }
 
 pub fn touch_tank(tab: BrowserTab, x: F64, y: F64, finger: Int = 1) {
-  scale = tab.bounding_box(css("#main-tank")).width / 1200.0
+  scale = tank_scale(tab)
   tab.finger_down(css("#main-tank"), x * scale, y * scale, finger: finger)
+}
+
+pub fn slide_in_tank(tab: BrowserTab, x: F64, y: F64) {
+  scale = tank_scale(tab)
+  tab.finger_move(css("#main-tank"), x * scale, y * scale)
 }
 
 pub fn tap_in_tank(tab: BrowserTab, x: F64, y: F64) {
@@ -78,7 +85,7 @@ pub fn tap_in_tank(tab: BrowserTab, x: F64, y: F64) {
 }
 
 pub fn color_in_tank(tab: BrowserTab, x: F64, y: F64) -> TestColor {
-  scale = tab.bounding_box(css("#main-tank")).width / 1200.0
+  scale = tank_scale(tab)
   tab.color_at(css("#main-tank"), x * scale, y * scale)
 }
 

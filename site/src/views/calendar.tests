@@ -78,6 +78,20 @@ test "the page warns of lessons that will fade, and a treat at their lamp saves 
   expect (bar.width / track.width).is_near(0.65, 0.01)
 }
 
+test "the tank is dark for a moment each night, and names the day that's coming" {
+  set_time_limit(120s)
+  tab = start_teaching()
+  tab.click(show_button("Duet"))
+  for day in ["Day 2", "Parade day"] {
+    tab.click("End the day")
+    wait(500ms)
+    expect tab.texts(css(".night")) == [day]
+    expect tab.bounding_box(css(".night")) == tab.bounding_box(css("#main-tank"))
+    wait(1500ms)
+    expect tab.count(css(".night")) == 0
+  }
+}
+
 test "a double click ends only one day" {
   set_time_limit(120s)
   tab = start_teaching()

@@ -1,7 +1,7 @@
 import test_tabs { BrowserTab, TestColor, css, wait }
 import ../helpers {
   amber, click_in_tank, color_in_tank, digits_by_hoops, end_day, end_parade, lit_lamps, open_phone,
-  point_in_tank, show_button, start_teaching, tap_in_tank, teach, touch_tank,
+  place, point_in_tank, show_button, slide_in_tank, start_teaching, tap_in_tank, teach, touch_tank,
 }
 
 with test_tabs
@@ -61,6 +61,26 @@ test "the tank still works after the designer is opened with a finger on it" {
   expect lit_lamps(tab) == ["2", "3"]
   tap_in_tank(tab, 150.0, 400.0)
   expect tab.count(css(".pupil")) == 1
+}
+
+test "a second finger stops a touch from switching or moving a lamp, in the game or the designer" {
+  set_time_limit(120s)
+  is_designing = each(false, true)
+  tab = open_phone(1280, 800)
+  tab.tap("Start teaching")
+  if is_designing { tab.tap("Design a show") }
+  wait(500ms)
+  touch_tank(tab, 1060.0, 290.0)
+  touch_tank(tab, 300.0, 100.0, finger: 2)
+  slide_in_tank(tab, 1060.0, 390.0)
+  for finger in [1, 2] { tab.finger_up(finger: finger) }
+  if is_designing {
+    expect place(tab) == "Lamp 2 is at (1060, 290)"
+  } else {
+    expect lit_lamps(tab).is_empty() and tab.count(css(".pupil")) == 0
+    tab.press("2")
+    expect has_lit_lamp_at(tab, 1060.0, 290.0)
+  }
 }
 
 type Grip = lifted_finger | canceled_finger | two_fingers | mouse
