@@ -12,6 +12,7 @@ import ./rules/link
 import ./rules/shelf { Entry, Refusal }
 import ./rules/show { Design, Show }
 import ./rules/vector { Vector }
+import ./stored { NoRoom }
 
 pub var is_open = false
 pub var draft = Draft("", Show.matinee.course())
@@ -156,16 +157,17 @@ fn try_to_save(may_clear: Entry? = none) -> Refusal? {
     page.uuid()
   }
 
-  is_stored = logbook.save_design(id, @draft.title, @draft.course(), may_clear) catch reason {
-    return reason
+  logbook.save_design(id, @draft.title, @draft.course(), may_clear) catch failure {
+    return match failure {
+      Refusal(reason) => reason
+
+      // The page has said so, and the draft stays for another try.
+      NoRoom(_) => none
+    }
   }
 
-  // If the browser has no room, the page says so, and the draft stays for another try.
-  if is_stored {
-    close()
-    game.show_overlay(:designs)
-    Window.focus("design-{id}")
-  }
-
+  close()
+  game.show_overlay(:designs)
+  Window.focus("design-{id}")
   none
 }

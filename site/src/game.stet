@@ -2,17 +2,18 @@
 import widgets/dialog
 import widgets/toasts
 import ./designer
-import ./logbook { Bookmark }
+import ./logbook { Bookmark, TakenOver }
 import ./rules/aquarium { Aquarium, new_season }
 import ./rules/keeper
 import ./rules/lesson { Hue, gain_per_bite }
 import ./rules/run { Occasion }
 import ./rules/sardine { Id, Temper, school_size }
-import ./rules/shelf { Outcome }
+import ./rules/shelf { Mismatch }
 import ./rules/show { Show }
 import ./rules/swimmer { tick_seconds, ticks_a_second }
 import ./rules/vector { Vector }
 import ./sound
+import ./stored { NoRoom }
 
 // A parade is saved this often, and whenever its lamps, lessons or treats change.
 const ticks_between_saves = ticks_a_second / 2
@@ -35,8 +36,10 @@ pub var bites = Map<Id, F64>()
 
 pub var overlay: Overlay? = none
 
-// What became of the final tally, at the moment that its parade ended.
-pub var outcome = Outcome.recorded
+pub type Unrecorded = mismatch(Mismatch) | no_room
+
+// Why the final tally wasn't recorded at the moment that its parade ended, if it wasn't.
+pub var unrecorded: Unrecorded? = none
 
 pub live season = @aquarium.season
 pub live can_prepare = @is_playing and @aquarium.can_prepare()
@@ -193,14 +196,22 @@ task save_progress {
   }
 
   // A show of one day can reach its parade with no training at all.
-  logbook.keep(if @season.has_begun() or @aquarium.has_paraded() { bookmark } else { none })
+  is_worth_keeping = @season.has_begun() or @aquarium.has_paraded()
+  logbook.keep(if is_worth_keeping { bookmark } else { none }) catch _ { step_aside() }
 }
 
 task save_result {
   run while @final_tally is not none
 
   tally = @final_tally else return
-  @outcome = logbook.record(@aquarium.show, tally.total()) else return step_aside()
+  @unrecorded = none
+  logbook.record(@aquarium.show, tally.total()) catch failure {
+    match failure {
+      TakenOver(_) => step_aside()
+      Mismatch(how) => @unrecorded = :mismatch(how)
+      NoRoom(_) => @unrecorded = :no_room
+    }
+  }
 }
 
 pub fn net(id: Id) {

@@ -1,15 +1,17 @@
 // What the browser keeps between visits: the season in hand, the designs, and each show's best
-// tally.
+// tally. A change that can't be made fails with the reason, which is NoRoom, TakenOver, or one of
+// the shelf's.
 import json { Json }
 import page
 import storage
 import ./rules/aquarium { Aquarium }
 import ./rules/course { Course }
 import ./rules/season { Season }
-import ./rules/shelf { Entry, Outcome, Shelf }
+import ./rules/shelf { Entry, Shelf }
 import ./rules/show { Show }
 import ./rules/snapshot { Snapshot }
 import ./rules/vector { Vector }
+import ./stored { stored }
 
 const progress_key = "sardines.progress"
 const designs_key = "sardines.designs"
@@ -45,17 +47,29 @@ Progress is Json
 data Records { best: Map<Show, Int> = Map() }
 Records is Json
 
+// Another tab has saved a season since this one began or continued its own.
+pub data TakenOver {}
+
 // Only the tab where the player last began or continued a season may save, so that one with an
 // older season, or with none, can't write over the latest.
 pub var is_in_charge = false
 var this_tab = page.uuid()
 
-// A slot whose save fails keeps the change, and stops heeding other tabs. So the season and the
-// designs are each read from a slot that always has what's stored, and saved through another.
-live progress = storage.slot(progress_key, Progress {}, on.outside_change: lose_charge())
-live progress_writer = storage.slot(progress_key, Progress {})
-live designs = storage.slot(designs_key, Shelf(), from_text: shelf.read)
-live designs_writer = storage.slot(designs_key, Shelf(), from_text: shelf.read)
+live progress_slot = storage.slot(progress_key, Progress {})
+
+live progress = stored(
+  @progress_slot,
+  progress_key,
+  Progress {},
+  json.try_decode<Progress>,
+  on.other_tab_saved: lose_charge(),
+)
+
+live designs_slot = storage.slot(designs_key, Shelf(), from_text: shelf.read)
+live designs = stored(@designs_slot, designs_key, Shelf(), shelf.read)
+
+// A plain slot suits these. A built-in show's best can't be cleared, or won on another course, so
+// one that there's no room for is kept on the page, and goes in the next save.
 live records = storage.slot("sardines.records", Records {})
 
 // The season in hand, while the browser has no room for it.
@@ -91,61 +105,42 @@ pub fn catch_up() {
   @designs.read_again()
 }
 
+// Saves the season in hand. If there's no room, it's kept on the page, so that the game can go on.
 pub fn keep(latest: Bookmark?) {
   catch_up()
-  if not @is_in_charge { return }
+  if not @is_in_charge { fail TakenOver {} }
   parading_tab = if latest?.parade is not none { @this_tab } else { none }
-  @progress_writer.set(Progress { bookmark: latest, parading_tab })
+  @unsaved = none
+  @progress.save(Progress { bookmark: latest, parading_tab }) catch _ {
+    @unsaved = latest
 
-  // Once a parade has begun or ended, an older save would give it a second try.
-  if @progress_writer.has_failed and (latest is none or parading_tab is not none) {
-    _ = Storage.set(:local, progress_key, none)
+    // Once a parade has begun or ended, an older save would give it a second try.
+    if latest is none or parading_tab is not none { @progress.erase() }
   }
-
-  // The slot that reads can't tell this tab's save from another's, so the charge is taken back.
-  @progress.read_again()
-  take_charge()
-  @unsaved = if @progress_writer.has_failed { latest } else { none }
 }
 
-// Ends the season with its tally. Returns none if another tab had taken the parade over.
-pub fn record(show: Show, total: Int) -> Outcome? {
+// Ends the season, and then records its tally.
+pub fn record(show: Show, total: Int) {
   keep(none)
-  if not @is_in_charge { return none }
   if show is :designed(design) {
-    var changed = latest_shelf()
-    outcome = changed.record(design, total)
-    return if store(changed) { outcome } else { :no_room }
+    change_shelf((edit latest) => latest.record(design, total))
+  } else {
+    @records.change(it => it.best[show] = max(total, it.best.get(show) else 0))
   }
-
-  @records.change(it => it.best[show] = max(total, it.best.get(show) else 0))
-  :recorded
 }
 
-// Returns false if the browser had no room for it.
-pub fn save_design(id: Str, title: Str, course: Course, may_clear: Entry?) -> Bool {
-  var changed = latest_shelf()
-  changed.save(id, title, course, may_clear)
-  store(changed)
+pub fn save_design(id: Str, title: Str, course: Course, may_clear: Entry?) {
+  change_shelf((edit latest) => latest.save(id, title, course, may_clear))
 }
 
-// Returns false if the design is no longer as it was named.
-pub fn delete_design(id: Str, named: Entry) -> Bool {
-  var changed = latest_shelf()
-  if not changed.delete(id, named) { return false }
-  _ = store(changed)
-  true
+pub fn delete_design(id: Str, named: Entry) {
+  change_shelf((edit latest) => latest.delete(id, named))
 }
 
-fn latest_shelf() -> Shelf {
+// Makes a change to the latest that any tab has saved. If it fails, the designs stay as they were.
+fn change_shelf<E>(change: fn(edit Shelf) fails E) {
   @designs.read_again()
-  @shelf
-}
-
-// If the browser has no room, the page says so, nothing changes, and this returns false.
-fn store(changed: Shelf) -> Bool {
-  if changed == @shelf { return true }
-  @designs_writer.set(changed)
-  @designs.read_again()
-  not @designs_writer.has_failed
+  var changed = copy @shelf
+  change(edit changed)
+  if changed != @shelf { @designs.save(changed) }
 }

@@ -37,8 +37,8 @@ pub type Refusal =
   | full
   | would_clear(Entry)
 
-// What became of a parade's tally.
-pub type Outcome = recorded | course_changed | deleted | no_room
+// How a design differs from the one that the caller had in mind.
+pub type Mismatch = changed | deleted
 
 pub fn Shelf.new() -> Shelf { Shelf {} }
 
@@ -152,25 +152,24 @@ pub fn Shelf.save(edit self, id: Str, title: Str, course: Course, may_clear: Ent
 fn Shelf.has_room_for(self, id: Str) -> Bool { @entries.has(id) or @entries.size < most_designs }
 
 // `named` is the design as it was when the keeper agreed to lose it. If it has changed since, it
-// stays, and this returns false.
-pub fn Shelf.delete(edit self, id: Str, named: Entry) -> Bool {
-  claim result == (old @entries.get(id) is none or old @entries.get(id) == named)
-  claim if result { not @entries.has(id) } else { identical(self, old self) }
+// stays.
+pub fn Shelf.delete(edit self, id: Str, named: Entry) {
+  claim succeeds == (old @entries.get(id) is none or old @entries.get(id) == named)
+  claim if succeeds { not @entries.has(id) } else { identical(self, old self) }
   claim every other: Text {
     other == id or @entries.get(other) == old @entries.get(other)
   }
 
-  if @entries.get(id) is some(entry) and entry != named { return false }
+  if @entries.get(id) is some(entry) and entry != named { fail Mismatch.changed }
   @entries.retain((other, _) => other != id)
-  true
 }
 
 // Takes the tally of a parade, and the design as it was when that season began.
-pub fn Shelf.record(edit self, played: Design, total: Int) -> Outcome {
+pub fn Shelf.record(edit self, played: Design, total: Int) {
   spec was = old @entries.get(played.id)
-  claim (result == :deleted) == (was is none) and result != :no_room
-  claim (result == :recorded) == (was is some(entry) and entry.course == played.course)
-  claim if result == :recorded and was is some(entry) {
+  claim (fails Mismatch.deleted) == (was is none)
+  claim succeeds == (was is some(entry) and entry.course == played.course)
+  claim if succeeds and was is some(entry) {
     @entries.get(played.id) == Entry { ..entry, best: max(total, entry.best else total) }
   } else {
     identical(self, old self)
@@ -180,8 +179,7 @@ pub fn Shelf.record(edit self, played: Design, total: Int) -> Outcome {
     other == played.id or @entries.get(other) == old @entries.get(other)
   }
 
-  edit entry = @entries.get(played.id) else return :deleted
-  if entry.course != played.course { return :course_changed }
+  edit entry = @entries.get(played.id) else fail Mismatch.deleted
+  if entry.course != played.course { fail Mismatch.changed }
   entry.best = max(total, entry.best else total)
-  :recorded
 }

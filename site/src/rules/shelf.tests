@@ -7,7 +7,7 @@ fn slower() -> Course { Course { ..dash(), seconds: 25 } }
 fn dash_with_150() -> Shelf {
   var shelf = Shelf()
   shelf.add("Dash")
-  expect shelf.record(shelf.designs()[0], 150) == :recorded
+  shelf.record(shelf.designs()[0], 150)
   shelf
 }
 
@@ -29,7 +29,7 @@ test "a thirteenth design is refused, until one of the twelve is deleted" {
   for n in 1..=12 { shelf.add("{n}") }
   expect shelf.add("13") fails Refusal.full
   shelf.save("5", "Five", longest(), none)
-  expect shelf.delete("2", shelf.entries["2"])
+  shelf.delete("2", shelf.entries["2"])
   shelf.add("13")
   expect titles(shelf).join(" ") == "1 3 4 Five 6 7 8 9 10 11 12 13"
 }
@@ -51,27 +51,32 @@ test "a new title keeps the best, and a new course clears it for good, but only 
 test "leave to delete a design, or to clear its best, lapses when the design changes" {
   var shelf = dash_with_150()
   named = shelf.entries["Dash"]
-  expect shelf.record(shelf.designs()[0], 200) == :recorded
+  shelf.record(shelf.designs()[0], 200)
   expect shelf.save("Dash", "Dash", slower(), named) fails Refusal.would_clear(Entry {
     best: some(200),
     ..,
   })
 
-  expect not shelf.delete("Dash", named) and shelf.entries["Dash"].best == 200
-  expect shelf.delete("gone already", named)
+  expect shelf.delete("Dash", named) fails Mismatch.changed
+  expect shelf.entries["Dash"].best == 200
+  expect shelf.delete("gone already", named) succeeds
 }
 
 test "a tally is recorded only while its show has just the course that was played" {
   var shelf = dash_with_150()
   played = shelf.designs()[0]
-  expect shelf.record(played, 120) == :recorded and shelf.entries["Dash"].best == 150
+  shelf.record(played, 120)
+  expect shelf.entries["Dash"].best == 150
   shelf.save("Dash", "Dash", slower(), shelf.entries["Dash"])
-  expect shelf.record(played, 170) == :course_changed and shelf.entries["Dash"].best is none
+  expect shelf.record(played, 170) fails Mismatch.changed
+  expect shelf.entries["Dash"].best is none
   shelf.save("Dash", "Sprint", dash(), none)
-  expect shelf.record(played, 0) == :recorded and shelf.entries["Dash"].best == 0
-  expect shelf.delete("Dash", shelf.entries["Dash"])
+  shelf.record(played, 0)
+  expect shelf.entries["Dash"].best == 0
+  shelf.delete("Dash", shelf.entries["Dash"])
   shelf.save("another", "Dash", dash(), none)
-  expect shelf.record(played, 170) == :deleted and shelf.entries["another"].best is none
+  expect shelf.record(played, 170) fails Mismatch.deleted
+  expect shelf.entries["another"].best is none
   expect shelf.current(:designed(played)) is none and shelf.current(:gala) == Show.gala
 }
 
@@ -81,7 +86,7 @@ test "a saved design that breaks a rule is ignored, and the others still open" {
   shelf.add("Last")
   saved = json.encode(shelf)
   expect read(saved) == shelf and read("[") is none
-  expect shelf.delete("2", shelf.entries["2"])
+  shelf.delete("2", shelf.entries["2"])
   for (good, bad) in [
     (`"days":4`, `"days":6`),
     (`"days":4`, `"days":1.5`),
@@ -113,5 +118,6 @@ test "no mix of spaces and zero-width characters is a title, until something vis
 test "a design that was saved with an invisible title stays, and can still set a record" {
   var shelf = read(json.encode(dash_with_150()).replace(`"title":"Dash"`, "\"title\":\"\u{200b}\""))
     else panic("it's JSON")
-  expect titles(shelf) == ["\u{200b}"] and shelf.record(shelf.designs()[0], 160) == :recorded
+  expect titles(shelf) == ["\u{200b}"]
+  expect shelf.record(shelf.designs()[0], 160) succeeds
 }

@@ -9,6 +9,7 @@ import ../logbook
 import ../rules/link
 import ../rules/shelf { most_designs }
 import ../rules/show { Design }
+import ../stored { NoRoom }
 import ./button { Button }
 import ./playbill { summary }
 import ./stars { Stars }
@@ -26,8 +27,11 @@ action delete(id: Text) {
       accept: "Delete",
       is_destructive: true,
     )
-    if not is_sure or logbook.delete_design(id, named) { return }
-    game.explain_second_question()
+    if not is_sure { return }
+    logbook.delete_design(id, named) catch failure {
+      if failure is NoRoom(_) { return }
+      game.explain_second_question()
+    }
   }
 }
 

@@ -1,5 +1,5 @@
 // The final tally, once the parade has ended.
-import ../game
+import ../game { Unrecorded }
 import ../logbook
 import ../rules/report
 import ../rules/sardine { school_size }
@@ -10,6 +10,14 @@ import ./stars { Stars }
 table headline(total: Int) -> Str {
   200  => "Every last sardine"
   else => ["The school had other plans", "A ragged procession", "A fine parade", "One silver ribbon"][report.stars(total)]
+}
+
+fn explain(reason: Unrecorded) -> Str {
+  match reason {
+    :mismatch(:changed) => "the course has changed"
+    :mismatch(:deleted) => "the show has been deleted"
+    :no_room => "the browser has no room for it"
+  }
 }
 
 pub view Verdict(tally: Tally) {
@@ -25,17 +33,8 @@ pub view Verdict(tally: Tally) {
     <Stars total={@total}/>
     <h2>{headline(@total)}</h2>
     <p><b>"{@total} of {school_size}"</b>" passed every hoop in order."</p>
-    match game.outcome {
-      :recorded => {}
-      :course_changed => <p class="warning">
-        "This tally wasn't recorded, because the course has changed."
-      </p>
-      :deleted => <p class="warning">
-        "This tally wasn't recorded, because the show has been deleted."
-      </p>
-      :no_room => <p class="warning">
-        "This tally wasn't recorded, because the browser has no room for it."
-      </p>
+    if game.unrecorded is some(reason) {
+      <p class="warning">"This tally wasn't recorded, because {explain(reason)}."</p>
     }
     <ol class="funnel">
       for i, lamp in game.aquarium.main.lamps key i {
