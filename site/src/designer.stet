@@ -5,6 +5,7 @@ import widgets/dialog
 import widgets/toasts
 import ./game
 import ./logbook
+import ./questions
 import ./rules/course { Course, grid }
 import ./rules/draft { Draft }
 import ./rules/lesson { Hue }
@@ -132,42 +133,39 @@ pub action save() {
   skip if running
 
   @refusal = none
-  var reason = try_to_save(may_clear: none)
-  while reason is some(:would_clear(named)) and named.best is some(best) {
-    is_sure = await dialog.confirm(
-      "Clear this show's best of {best}?",
-      detail: "The course has changed, and that tally was won on the old one.",
-      accept: "Save and clear it",
-      is_destructive: true,
-    )
-    if not is_sure { return }
-    reason = try_to_save(may_clear: named)
-    if reason is some(:would_clear(_)) { game.explain_second_question() }
+  may_clear: Entry? = match await questions.ask_to_clear_best(
+    @editing,
+    @draft.title,
+    @draft.course(),
+  ) {
+    :no => return
+    :nothing_to_lose => none
+    :yes(named) => named
   }
 
-  @refusal = reason
-}
-
-fn try_to_save(may_clear: Entry? = none) -> Refusal? {
   // A design that has been deleted meanwhile is saved as a new one.
-  logbook.catch_up()
   id = if @editing is some(known) and logbook.shelf.entries.has(known) {
     known
   } else {
     page.uuid()
   }
 
+  // If it's refused, or there's no room, the draft stays for another try.
   logbook.save_design(id, @draft.title, @draft.course(), may_clear) catch failure {
-    return match failure {
-      Refusal(reason) => reason
-
-      // The page has said so, and the draft stays for another try.
-      NoRoom(_) => none
-    }
+    if failure is Refusal(reason) { @refusal = reason }
+    return
   }
 
   close()
   game.show_overlay(:designs)
   Window.focus("design-{id}")
-  none
+}
+
+pub action delete(id: Text) {
+  skip if running
+
+  if await questions.ask_to_delete(id) is :yes(named) {
+    // The page says so if there's no room, and the design stays in the list.
+    logbook.delete_design(id, named) catch NoRoom(_) {}
+  }
 }

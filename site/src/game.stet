@@ -3,6 +3,7 @@ import widgets/dialog
 import widgets/toasts
 import ./designer
 import ./logbook { Bookmark, TakenOver }
+import ./questions
 import ./rules/aquarium { Aquarium, new_season }
 import ./rules/keeper
 import ./rules/lesson { Hue, gain_per_bite }
@@ -135,37 +136,13 @@ pub fn resume() {
 pub action choose_show(chosen: Show) {
   skip if running
 
-  if not await designer.may_leave() or not await may_lose_season(chosen) { return }
+  if not await designer.may_leave() or await questions.ask_to_start_afresh(chosen) == :no { return }
   show = logbook.shelf.current(chosen) else return toasts.show("{chosen.title()} has been deleted.")
   @aquarium = Aquarium(show, new_season(show, Random.below(1_000_000)))
   designer.close()
   @overlay = none
   @is_playing = true
   logbook.take_charge()
-}
-
-// Asks until a yes is about the season that's saved now, or there's none to lose.
-fn may_lose_season(chosen: Show) -> Bool {
-  logbook.catch_up()
-  while logbook.bookmark is some(named) {
-    is_sure = await dialog.confirm(
-      "Start the {chosen.title()} with a new school?",
-      detail: "Your training for the {named.show.title()} will be lost.",
-      accept: "Start afresh",
-      is_destructive: true,
-    )
-    if not is_sure { return false }
-    logbook.catch_up()
-    if logbook.bookmark is none or logbook.bookmark == named { break }
-    explain_second_question()
-  }
-
-  true
-}
-
-// A second question can read just like the first.
-pub fn explain_second_question() {
-  toasts.show("Another tab has changed that since you were asked.")
 }
 
 // Once another tab has saved, this one's season is out of date. A final tally can stay on show.

@@ -8,7 +8,6 @@ import ./helpers {
 import ./logbook { Bookmark }
 import ./rules/aquarium { new_season }
 import ./rules/course { dash, longest }
-import ./rules/shelf { Entry }
 
 with test_tabs
 

@@ -149,6 +149,16 @@ pub fn Shelf.save(edit self, id: Str, title: Str, course: Course, may_clear: Ent
   @entries[id] = Entry { title: fair_title, course: sound_course, best }
 }
 
+// The design whose best this save would clear, if nothing else stands in the save's way.
+pub fn Shelf.would_clear(self, id: Str, title: Str, course: Course) -> Entry? {
+  var trial = copy self
+  trial.save(id, title, course, none) catch refusal {
+    if refusal is :would_clear(entry) { return entry }
+  }
+
+  none
+}
+
 fn Shelf.has_room_for(self, id: Str) -> Bool { @entries.has(id) or @entries.size < most_designs }
 
 // `named` is the design as it was when the keeper agreed to lose it. If it has changed since, it

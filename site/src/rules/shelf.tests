@@ -48,6 +48,14 @@ test "a new title keeps the best, and a new course clears it for good, but only 
   expect shelf.entries["Dash"].best is none
 }
 
+test "a best is only at stake in a save that changes its course, and would otherwise go ahead" {
+  shelf = dash_with_150()
+  expect shelf.would_clear("Dash", "Sprint", slower()) == shelf.entries["Dash"]
+  expect shelf.would_clear("Dash", "Sprint", dash()) is none
+  expect shelf.would_clear("Dash", "Gala", slower()) is none
+  expect shelf.would_clear("another", "Sprint", slower()) is none
+}
+
 test "leave to delete a design, or to clear its best, lapses when the design changes" {
   var shelf = dash_with_150()
   named = shelf.entries["Dash"]

@@ -9,31 +9,11 @@ import ../logbook
 import ../rules/link
 import ../rules/shelf { most_designs }
 import ../rules/show { Design }
-import ../stored { NoRoom }
 import ./button { Button }
 import ./playbill { summary }
 import ./stars { Stars }
 
 var page_address = "{window.origin}{window.location.pathname}"
-
-action delete(id: Text) {
-  skip if running
-
-  logbook.catch_up()
-  while logbook.shelf.entries.get(id) is some(named) {
-    is_sure = await dialog.confirm(
-      "Delete {named.title}?",
-      detail: "Its course and its best tally will be lost.",
-      accept: "Delete",
-      is_destructive: true,
-    )
-    if not is_sure { return }
-    logbook.delete_design(id, named) catch failure {
-      if failure is NoRoom(_) { return }
-      game.explain_second_question()
-    }
-  }
-}
 
 action copy_link(address: Text) {
   skip if running
@@ -93,7 +73,11 @@ view Listing(design: Design) {
       >
         <Icon name={icons.pencil}/>"Edit"
       </Button>
-      <button class="small ghost" aria-label="Delete {design.title}" on.click={delete(design.id)}>
+      <button
+        class="small ghost"
+        aria-label="Delete {design.title}"
+        on.click={designer.delete(design.id)}
+      >
         <Icon name={icons.trash}/>"Delete"
       </button>
     </div>
