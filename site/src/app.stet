@@ -7,6 +7,7 @@ import ./designer
 import ./game
 import ./keys
 import ./logbook
+import ./overlay
 import ./rules/advice { advice }
 import ./rules/aquarium { Aquarium }
 import ./sound
@@ -53,7 +54,7 @@ view Page() {
       <h1>"Teach Five Sardines"</h1>
       <Playbill/>
       <div class="controls workshop">
-        <button class="ghost" on.click={game.show_overlay(:designs)}>
+        <button class="ghost" on.click={overlay.open(:designs)}>
           <Icon name={icons.library}/>"Your shows"
         </button>
         <Button
@@ -81,7 +82,7 @@ view Page() {
           class="ghost icon"
           aria-label="How to play"
           data-tip="How to play"
-          on.click={game.show_overlay(:help)}
+          on.click={overlay.open(:help)}
         >
           <Icon name={icons.circle_question_mark}/>
         </button>
@@ -95,9 +96,9 @@ view Page() {
         <Game/>
       }
     </main>
-    if game.overlay == :roster { <Roster/> }
-    if game.overlay == :help { <Help/> }
-    if game.overlay == :designs { <Designs/> }
+    if overlay.current == :roster { <Roster/> }
+    if overlay.current == :help { <Help/> }
+    if overlay.current == :designs { <Designs/> }
     <dialog.ConfirmDialog/>
     <toasts.ToastList/>
     <tooltips.Tooltips/>

@@ -1,10 +1,12 @@
-// The designer's state. It reads the game and never changes it, so the season in hand just waits.
+// The designer's state, and the saving and deleting of designs. It only asks the game whether a run
+// is on, so the season in hand just waits.
 import page
 import router
 import widgets/dialog
 import widgets/toasts
 import ./game
 import ./logbook
+import ./overlay
 import ./questions
 import ./rules/course { Course, grid }
 import ./rules/draft { Draft }
@@ -66,7 +68,7 @@ fn open(start: Draft, id: Text?) {
   @selected = if start.lamps.is_empty() { none } else { 0 }
   @refusal = none
   @is_open = true
-  game.show_overlay(none)
+  overlay.close()
   Window.focus("panel-start")
 }
 
@@ -157,7 +159,7 @@ pub action save() {
   }
 
   close()
-  game.show_overlay(:designs)
+  overlay.open(:designs)
   Window.focus("design-{id}")
 }
 

@@ -1,27 +1,17 @@
 // The page's state: the aquarium, the clock that drives it, and what the keeper can do to it.
-import widgets/dialog
 import widgets/toasts
 import ./designer
-import ./logbook { Bookmark, TakenOver }
-import ./questions
-import ./rules/aquarium { Aquarium, new_season }
+import ./logbook
+import ./rules/aquarium { Aquarium }
 import ./rules/keeper
 import ./rules/lesson { Hue, gain_per_bite }
 import ./rules/run { Occasion }
-import ./rules/sardine { Id, Temper, school_size }
-import ./rules/shelf { Mismatch }
-import ./rules/show { Show }
-import ./rules/swimmer { tick_seconds, ticks_a_second }
+import ./rules/sardine { Id, Temper }
+import ./rules/swimmer { tick_seconds }
 import ./rules/vector { Vector }
 import ./sound
-import ./stored { NoRoom }
-
-// A parade is saved this often, and whenever its lamps, lessons or treats change.
-const ticks_between_saves = ticks_a_second / 2
 
 const day_is_full = "You only have time for five pupils a day."
-
-pub type Overlay = roster | help | designs
 
 // Until the player begins, a practiced keeper is putting on a display.
 pub var is_playing = false
@@ -34,13 +24,6 @@ pub var lag = 0.0
 
 // When each fish last took a bite.
 pub var bites = Map<Id, F64>()
-
-pub var overlay: Overlay? = none
-
-pub type Unrecorded = mismatch(Mismatch) | no_room
-
-// Why the final tally wasn't recorded at the moment that its parade ended, if it wasn't.
-pub var unrecorded: Unrecorded? = none
 
 pub live season = @aquarium.season
 pub live can_prepare = @is_playing and @aquarium.can_prepare()
@@ -60,14 +43,6 @@ pub live on_view = if @offers_parade and logbook.bookmark?.open() is some(waitin
   waiting
 } else {
   @aquarium
-}
-
-live lamp_places = @aquarium.main.lamps.map(lamp => lamp.position)
-
-live parade_stage = if @aquarium.has_paraded() {
-  some((@aquarium.ticks / ticks_between_saves, @aquarium.main.lamps))
-} else {
-  none
 }
 
 fn opening_display() -> Aquarium { keeper.rehearsing(:duet, 1) }
@@ -122,73 +97,14 @@ fn tick() {
   }
 }
 
-pub fn show_overlay(chosen: Overlay?) { @overlay = chosen }
-
-pub fn resume() {
-  logbook.catch_up()
-  @aquarium = logbook.bookmark?.open() else return
+pub fn begin(take opened: Aquarium) {
+  @aquarium = opened
   @is_playing = true
-  logbook.take_charge()
-  if @is_running { turn_to_tank() }
 }
 
-// Begins a show as it is now, but asks first if that would throw away a draft or some training.
-pub action choose_show(chosen: Show) {
-  skip if running
-
-  if not await designer.may_leave() or await questions.ask_to_start_afresh(chosen) == :no { return }
-  show = logbook.shelf.current(chosen) else return toasts.show("{chosen.title()} has been deleted.")
-  @aquarium = Aquarium(show, new_season(show, Random.below(1_000_000)))
-  designer.close()
-  @overlay = none
-  @is_playing = true
-  logbook.take_charge()
-}
-
-// Once another tab has saved, this one's season is out of date. A final tally can stay on show.
-task follow_other_tabs {
-  run while @is_playing and not logbook.is_in_charge and @final_tally is none
-
-  step_aside()
-}
-
-fn step_aside() {
-  // The parade that Finish may be asking about isn't this tab's to end any more.
-  finish.stop()
-  toasts.show("The game has moved on in another tab.")
+pub fn put_away() {
   @aquarium = opening_display()
-  @overlay = none
   @is_playing = false
-}
-
-task save_progress {
-  run while @is_playing and @final_tally is none
-  restart on @season, @lamp_places, @parade_stage
-
-  bookmark = Bookmark {
-    show: @aquarium.show,
-    season: @season,
-    lamp_places: @lamp_places,
-    parade: @aquarium.snapshot(),
-  }
-
-  // A show of one day can reach its parade with no training at all.
-  is_worth_keeping = @season.has_begun() or @aquarium.has_paraded()
-  logbook.keep(if is_worth_keeping { bookmark } else { none }) catch _ { step_aside() }
-}
-
-task save_result {
-  run while @final_tally is not none
-
-  tally = @final_tally else return
-  @unrecorded = none
-  logbook.record(@aquarium.show, tally.total()) catch failure {
-    match failure {
-      TakenOver(_) => step_aside()
-      Mismatch(how) => @unrecorded = :mismatch(how)
-      NoRoom(_) => @unrecorded = :no_room
-    }
-  }
 }
 
 pub fn net(id: Id) {
@@ -219,7 +135,7 @@ pub fn hang_lamp(index: Int, point: Vector) { @aquarium.hang_lamp(index, point) 
 pub fn drop_treat() { @aquarium.drop_treat() }
 
 pub fn nudge_lamp(index: Int, step: Vector) {
-  @aquarium.hang_lamp(index, @lamp_places[index] + step)
+  @aquarium.hang_lamp(index, @aquarium.main.lamps[index].position + step)
 }
 
 pub fn light_next() {
@@ -231,28 +147,12 @@ pub fn start(occasion: Occasion) {
   turn_to_tank()
 }
 
+pub fn finish() { @aquarium.finish() }
+
 // The keys and the eyes both need to be on the big tank, which may have been scrolled away.
-fn turn_to_tank() {
+pub fn turn_to_tank() {
   Window.focus("next-lamp")
   Window.scroll_into_view("advice")
-}
-
-// A rehearsal can be run again, so only the parade asks first.
-pub action finish() {
-  skip if running
-
-  if @aquarium.has_paraded() and @aquarium.run is some(run) {
-    is_sure = await dialog.confirm(
-      "Finish the parade with {run.tally.total()} of {school_size} home?",
-      detail: "There's only one parade, and that will be its final tally.",
-      accept: "End the parade",
-      decline: "Keep going",
-      is_destructive: true,
-    )
-    if not is_sure { return }
-  }
-
-  @aquarium.finish()
 }
 
 // The night takes a moment, so that a double click can't sleep through two days.

@@ -2,6 +2,7 @@
 import browser
 import icons { Icon }
 import ../game
+import ../overlay
 import ../paint/picture { Frame, side_size }
 import ../rules/lesson { Hue }
 import ../rules/names { name_of }
@@ -72,11 +73,7 @@ pub view Classroom() {
           {temper.label}
         </Button>
       }
-      <button
-        class="small"
-        data-tip="Choose from all two hundred"
-        on.click={game.show_overlay(:roster)}
-      >
+      <button class="small" data-tip="Choose from all two hundred" on.click={overlay.open(:roster)}>
         <Icon name={icons.list}/>
         "Roster"
       </button>

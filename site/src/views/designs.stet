@@ -6,9 +6,11 @@ import widgets/toasts
 import ../designer
 import ../game
 import ../logbook
+import ../overlay
 import ../rules/link
 import ../rules/shelf { most_designs }
 import ../rules/show { Design }
+import ../session
 import ./button { Button }
 import ./playbill { summary }
 import ./stars { Stars }
@@ -27,11 +29,11 @@ action copy_link(address: Text) {
 pub view Designs() {
   live designs = logbook.shelf.designs()
 
-  <dialog.Dialog class="designs" aria-label="Your shows" on.close={game.show_overlay(none)}>
+  <dialog.Dialog class="designs" aria-label="Your shows" on.close={overlay.close()}>
     <div class="controls">
       <h2>"Your shows"</h2>
       <p class="muted grow" role="status">"{@designs.size} of {most_designs}"</p>
-      <button class="ghost icon" aria-label="Close" on.click={game.show_overlay(none)}>
+      <button class="ghost icon" aria-label="Close" on.click={overlay.close()}>
         <Icon name={icons.x}/>
       </button>
     </div>
@@ -61,7 +63,7 @@ view Listing(design: Design) {
       <button
         class="small"
         aria-label="Play {design.title}"
-        on.click={game.choose_show(:designed(design))}
+        on.click={session.choose_show(:designed(design))}
       >
         <Icon name={icons.play}/>"Play"
       </button>

@@ -1,8 +1,8 @@
 import icons { Icon }
 import widgets/dialog
 import widgets/shortcuts
-import ../game
 import ../keys
+import ../overlay
 import ../rules/course { fewest_lamps, glass_gap, hoop_gap, lamp_gap, most_lamps }
 import ../rules/lesson { gain_per_bite }
 import ../rules/report { star_totals }
@@ -10,10 +10,10 @@ import ../rules/season { nightly_loss }
 import ../rules/shelf { most_designs }
 
 pub view Help() {
-  <dialog.Dialog class="help" aria-label="How to play" on.close={game.show_overlay(none)}>
+  <dialog.Dialog class="help" aria-label="How to play" on.close={overlay.close()}>
     <div class="controls">
       <h2 class="grow">"How to play"</h2>
-      <button class="ghost icon" aria-label="Close" on.click={game.show_overlay(none)}>
+      <button class="ghost icon" aria-label="Close" on.click={overlay.close()}>
         <Icon name={icons.x}/>
       </button>
     </div>

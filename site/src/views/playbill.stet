@@ -2,6 +2,7 @@
 import ../game
 import ../logbook
 import ../rules/show { Show, built_in_shows }
+import ../session
 import ./stars { Stars }
 
 pub fn summary(show: Show) -> Text {
@@ -17,7 +18,7 @@ pub view Playbill() {
         class="ghost"
         aria-current={if game.is_playing and game.aquarium.show == show { "true" } else { "false" }}
         data-tip={summary(show)}
-        on.click={game.choose_show(show)}
+        on.click={session.choose_show(show)}
       >
         {show.title()}
         <Stars total={logbook.best(show) else 0}/>

@@ -4,6 +4,7 @@ import icons { Icon }
 import extra/data_table { Query }
 import widgets/dialog
 import ../game
+import ../overlay
 import ../rules/names { name_of }
 import ../rules/sardine { Id, temper_of }
 import ../rules/season { pupils_a_day }
@@ -44,12 +45,12 @@ pub view Roster() {
   )
   live places = pupils_a_day - game.season.pupils.size
 
-  <dialog.Dialog class="roster" aria-label="Roster" on.close={game.show_overlay(none)}>
+  <dialog.Dialog class="roster" aria-label="Roster" on.close={overlay.close()}>
     <div class="roster-body">
       <div class="controls">
         <h2>"Roster"</h2>
         <p class="muted grow" role="status">"{@places.with_noun("place", "places")} left today"</p>
-        <button class="ghost icon" aria-label="Close" on.click={game.show_overlay(none)}>
+        <button class="ghost icon" aria-label="Close" on.click={overlay.close()}>
           <Icon name={icons.x}/>
         </button>
       </div>

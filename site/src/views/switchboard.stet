@@ -3,6 +3,7 @@ import icons { Icon }
 import ../game
 import ../rules/keeper
 import ../rules/vector { at }
+import ../session
 import ./button { Button }
 
 // How far one press of an arrow key moves a lamp.
@@ -52,7 +53,7 @@ pub view Switchboard() {
       "Treat ({game.season.treats} left)"
     </Button>
     if game.is_running {
-      <button id="run" class="run" on.click={game.finish()}>
+      <button id="run" class="run" on.click={session.finish()}>
         <Icon name={icons.flag}/>"Finish"
       </button>
     } else {

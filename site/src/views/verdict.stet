@@ -1,10 +1,11 @@
 // The final tally, once the parade has ended.
-import ../game { Unrecorded }
+import ../game
 import ../logbook
 import ../rules/report
 import ../rules/sardine { school_size }
 import ../rules/show { built_in_shows }
 import ../rules/tally { Tally }
+import ../session { Unrecorded }
 import ./stars { Stars }
 
 table headline(total: Int) -> Str {
@@ -33,7 +34,7 @@ pub view Verdict(tally: Tally) {
     <Stars total={@total}/>
     <h2>{headline(@total)}</h2>
     <p><b>"{@total} of {school_size}"</b>" passed every hoop in order."</p>
-    if game.unrecorded is some(reason) {
+    if session.unrecorded is some(reason) {
       <p class="warning">"This tally wasn't recorded, because {explain(reason)}."</p>
     }
     <ol class="funnel">
@@ -56,11 +57,11 @@ pub view Verdict(tally: Tally) {
     }
     <div class="controls">
       if logbook.shelf.current(game.aquarium.show) is some(show) {
-        <button class="grow" on.click={game.choose_show(show)}>"Play again"</button>
+        <button class="grow" on.click={session.choose_show(show)}>"Play again"</button>
       }
       if built_in_shows.find(game.aquarium.show) is some(index)
           and built_in_shows.get(index + 1) is some(next) {
-        <button class="primary grow" on.click={game.choose_show(next)}>
+        <button class="primary grow" on.click={session.choose_show(next)}>
           "On to the {next.title()}"
         </button>
       }

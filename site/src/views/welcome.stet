@@ -1,5 +1,6 @@
 import ../game
 import ../logbook
+import ../session
 
 pub view Welcome() {
   <section class="panel welcome">
@@ -16,7 +17,7 @@ pub view Welcome() {
       <p class="muted">"In this school, only the ten colored fish have had a lesson."</p>
     }
     if logbook.bookmark is some(saved) {
-      <button id="panel-start" class="primary" on.click={game.resume()}>
+      <button id="panel-start" class="primary" on.click={session.resume()}>
         if saved.parade is none {
           "Continue the {saved.show.title()}, day {saved.season.day}"
         } else {
@@ -24,7 +25,7 @@ pub view Welcome() {
         }
       </button>
     } else {
-      <button id="panel-start" class="primary" on.click={game.choose_show(:matinee)}>
+      <button id="panel-start" class="primary" on.click={session.choose_show(:matinee)}>
         "Start teaching"
       </button>
     }
