@@ -11,6 +11,7 @@ import ./overlay
 import ./rules/advice { advice }
 import ./rules/aquarium { Aquarium }
 import ./sound
+import ./stage
 import ./views/button { Button }
 import ./views/calendar { Calendar, Night }
 import ./views/classroom { Classroom }
@@ -61,9 +62,7 @@ view Page() {
           id="design"
           class="ghost"
           is_available={not game.is_running and not designer.is_open}
-          on.press={designer.start_from(
-            if game.is_playing { game.aquarium.show } else { :matinee }
-          )}
+          on.press={designer.start_from(game.show else :matinee)}
         >
           <Icon name={icons.pencil_ruler}/>"Design a show"
         </Button>
@@ -96,7 +95,7 @@ view Page() {
         <Game/>
       }
     </main>
-    if overlay.current == :roster { <Roster/> }
+    if overlay.current == :roster and game.season is some(season) { <Roster season={season}/> }
     if overlay.current == :help { <Help/> }
     if overlay.current == :designs { <Designs/> }
     <dialog.ConfirmDialog/>
@@ -109,27 +108,28 @@ view Game() {
   <div class="stage">
     <div class="prompt">
       <p id="advice" role="status">
-        if game.is_playing {
-          {advice(game.aquarium)}
-        } else if game.offers_parade {
+        if game.aquarium is some(aquarium) {
+          {advice(aquarium)}
+        } else if stage.offers_parade {
           "The parade has begun, and will go on from where it stopped."
         } else {
           "A practiced keeper is rehearsing."
         }
       </p>
-      if game.on_view.run is some(run) { <Scoreboard run={run}/> }
+      if stage.on_view.run is some(run) { <Scoreboard run={run}/> }
     </div>
     <div class="glass"><MainTank/><Night/></div>
-    if game.is_playing { <Switchboard/> }
+    if game.aquarium is some(aquarium) { <Switchboard aquarium={aquarium}/> }
   </div>
   <aside>
-    if not game.is_playing {
-      <Welcome/>
-    } else if game.final_tally is some(tally) {
-      <Verdict tally={tally}/>
-    } else {
-      <Calendar/>
-      <Classroom/>
+    match game.aquarium {
+      none => <Welcome/>
+      some(aquarium) => if game.final_tally is some(tally) {
+        <Verdict show={aquarium.show} tally={tally}/>
+      } else {
+        <Calendar aquarium={aquarium}/>
+        <Classroom aquarium={aquarium}/>
+      }
     }
   </aside>
 }

@@ -3,12 +3,13 @@ import browser
 import widgets/shortcuts { Command }
 import ./designer
 import ./game
+import ./stage
 
 pub type Key = next_lamp | treat | lamp(index: Int)
 
 var listener = shortcuts.Listener()
 
-live lamp_count = game.aquarium.main.lamps.size
+live lamp_count = stage.current.main.lamps.size
 
 pub live commands = [
   Command { id: Key.next_lamp, label: "Next lamp, in a run", keys: "space" },

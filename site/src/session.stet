@@ -3,6 +3,7 @@
 import widgets/dialog
 import widgets/toasts
 import ./designer
+import ./display
 import ./game
 import ./logbook { Bookmark, TakenOver }
 import ./overlay
@@ -22,10 +23,10 @@ pub type Unrecorded = mismatch(Mismatch) | no_room
 // Why the final tally wasn't recorded at the moment that its parade ended, if it wasn't.
 pub var unrecorded: Unrecorded? = none
 
-live lamp_places = game.aquarium.main.lamps.map(lamp => lamp.position)
+live lamp_places = game.aquarium?.main.lamps.map(lamp => lamp.position) else []
 
-live parade_stage = if game.aquarium.has_paraded() {
-  some((game.aquarium.ticks / ticks_between_saves, game.aquarium.main.lamps))
+live parade_stage = if game.aquarium is some(aquarium) and aquarium.has_paraded() {
+  some((aquarium.ticks / ticks_between_saves, aquarium.main.lamps))
 } else {
   none
 }
@@ -53,7 +54,7 @@ pub action choose_show(chosen: Show) {
 pub action finish() {
   skip if running
 
-  if game.aquarium.has_paraded() and game.aquarium.run is some(run) {
+  if game.has_paraded and game.aquarium?.run is some(run) {
     is_sure = await dialog.confirm(
       "Finish the parade with {run.tally.total()} of {school_size} home?",
       detail: "There's only one parade, and that will be its final tally.",
@@ -79,6 +80,7 @@ fn step_aside() {
   finish.stop()
   toasts.show("The game has moved on in another tab.")
   game.put_away()
+  display.start_over()
   overlay.close()
 }
 
@@ -86,24 +88,25 @@ task save_progress {
   run while game.is_playing and game.final_tally is none
   restart on game.season, @lamp_places, @parade_stage
 
+  aquarium = game.aquarium else return
   bookmark = Bookmark {
-    show: game.aquarium.show,
-    season: game.season,
+    show: aquarium.show,
+    season: aquarium.season,
     lamp_places: @lamp_places,
-    parade: game.aquarium.snapshot(),
+    parade: aquarium.snapshot(),
   }
 
   // A show of one day can reach its parade with no training at all.
-  is_worth_keeping = game.season.has_begun() or game.aquarium.has_paraded()
+  is_worth_keeping = aquarium.season.has_begun() or aquarium.has_paraded()
   logbook.keep(if is_worth_keeping { bookmark } else { none }) catch _ { step_aside() }
 }
 
 task save_result {
   run while game.final_tally is not none
 
-  tally = game.final_tally else return
+  (some(show), some(tally)) = (game.show, game.final_tally) else return
   @unrecorded = none
-  logbook.record(game.aquarium.show, tally.total()) catch failure {
+  logbook.record(show, tally.total()) catch failure {
     match failure {
       TakenOver(_) => step_aside()
       Mismatch(how) => @unrecorded = :mismatch(how)

@@ -85,7 +85,7 @@ fn review(run: Run) -> Text {
 fn after_rehearsal(aquarium: Aquarium) -> Text {
   season = aquarium.season
   if season.pupils.size < pupils_a_day { return "There's still time to teach more fish today." }
-  if season.day == season.last_day { return "Rehearse again, or start the parade." }
+  if season.is_last_day() { return "Rehearse again, or start the parade." }
   is_fading = aquarium.show.hues().any(hue => report.leaders(season, hue).unrewarded > 0)
   if is_fading and season.treats > 0 {
     "Some lessons will fade tonight, unless you light their lamp and drop a treat."

@@ -39,6 +39,8 @@ pub fn Season.new(boldness: [Boldness], last_day: Int) -> Season {
 // Whether there's any work here to lose.
 pub fn Season.has_begun(self) -> Bool { @day > 1 or @pupils.any(pupil => pupil.has_eaten) }
 
+pub fn Season.is_last_day(self) -> Bool { @day == @last_day }
+
 pub fn Season.is_netted(self, id: Id) -> Bool {
   @pupils.any(pupil => pupil.id == id and pupil.is_in_side_tank)
 }

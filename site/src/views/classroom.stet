@@ -4,27 +4,26 @@ import icons { Icon }
 import ../game
 import ../overlay
 import ../paint/picture { Frame, side_size }
+import ../rules/aquarium { Aquarium }
 import ../rules/lesson { Hue }
 import ../rules/names { name_of }
-import ../rules/sardine { Temper, temper_of }
+import ../rules/sardine { Sardine, Temper, temper_of }
 import ../rules/season { Pupil, pupils_a_day }
 import ../rules/vector { at }
+import ../stage
 import ./button { Button }
 import ./meter { Meter }
-
-live is_in_use = not game.aquarium.netted().is_empty()
-live places_left = pupils_a_day - game.season.pupils.size
-live chosen_hue = game.aquarium.lesson_lamp().hue
 
 fn animate(canvas: HTMLCanvasElement) {
   pen = canvas.get_context("2d", alpha: false) else return
   loop {
+    aquarium = game.aquarium else return
     picture.prepare(pen, side_size, F64(canvas.client_width) * window.device_pixel_ratio)
-    picture.paint_side(pen, game.aquarium, Frame {
-      time: game.time,
-      lag: game.lag,
+    picture.paint_side(pen, aquarium, Frame {
+      time: stage.time,
+      lag: stage.lag,
       zoom: 1.0,
-      bites: game.bites,
+      bites: stage.bites,
       pointed_at: none,
       held_lamp: none,
     })
@@ -33,7 +32,10 @@ fn animate(canvas: HTMLCanvasElement) {
   }
 }
 
-pub view Classroom() {
+pub view Classroom(aquarium: Aquarium) {
+  live is_in_use = not aquarium.netted().is_empty()
+  live places_left = pupils_a_day - aquarium.season.pupils.size
+
   <section class="panel classroom" aria-label="Side tank">
     <div class="glass">
       // allow(a11y): the Feed button drops food from the keyboard.
@@ -49,14 +51,18 @@ pub view Classroom() {
     </div>
     <div class="controls">
       <div class="segmented" role="group" aria-label="Lamp to teach">
-        for hue in game.aquarium.show.hues() { <HueButton hue={hue}/> }
+        for hue in aquarium.show.hues() {
+          <HueButton hue={hue} is_chosen={aquarium.lesson_lamp().hue == hue}/>
+        }
       </div>
       <Button class="small grow" is_available={@is_in_use} on.press={game.feed_by_hand()}>
         "Feed"
       </Button>
     </div>
     <ol class="pupils" aria-label="Today's pupils" tabindex="-1">
-      for pupil in game.season.pupils key pupil.id { <PupilRow pupil={pupil}/> }
+      for pupil in aquarium.season.pupils key pupil.id {
+        <PupilRow pupil={pupil} fish={aquarium.season.sardines[pupil.id]}/>
+      }
       for _ in 0..@places_left { <li class="vacant">"Free place"</li> }
     </ol>
     <div class="controls" role="group" aria-label="Net a fish">
@@ -66,7 +72,7 @@ pub view Classroom() {
           class="small grow"
           aria-label="Net a {temper.name} fish"
           is_available={
-            game.can_prepare and @places_left > 0 and game.season.newcomer(temper) is not none
+            game.can_prepare and @places_left > 0 and aquarium.season.newcomer(temper) is not none
           }
           on.press={game.net_newcomer(temper)}
         >
@@ -84,20 +90,19 @@ pub view Classroom() {
   </section>
 }
 
-view HueButton(hue: Hue) {
-  <button class="small" aria-pressed={@chosen_hue == hue} on.click={game.choose_lesson(hue)}>
+view HueButton(hue: Hue, is_chosen: Bool) {
+  <button class="small" aria-pressed={is_chosen} on.click={game.choose_lesson(hue)}>
     <span class="bulb" style.color={hue.color}></span>
     {hue.label}
   </button>
 }
 
-view PupilRow(pupil: Pupil) {
-  live fish = game.season.sardines[pupil.id]
+view PupilRow(pupil: Pupil, fish: Sardine) {
   live name = name_of(pupil.id)
 
   <li class="pupil" class.away={not pupil.is_in_side_tank}>
-    <span><b>{@name}</b><small>"{temper_of(@fish.boldness).label} {@fish.boldness}"</small></span>
-    <Meter lesson={@fish.lesson}/>
+    <span><b>{@name}</b><small>"{temper_of(fish.boldness).label} {fish.boldness}"</small></span>
+    <Meter lesson={fish.lesson}/>
     if pupil.is_in_side_tank {
       <button
         id="pupil-{pupil.id}"

@@ -5,6 +5,7 @@ import ../game
 import ../paint/picture { Frame, main_size }
 import ../rules/sardine { Id }
 import ../rules/vector { Vector, at }
+import ../stage
 
 const narrow_tank = 560
 const net_reach = 45.0
@@ -29,11 +30,7 @@ pub view MainTank() {
   // Lamps and labels are drawn larger in a small tank, and are easier to hit.
   var zoom = 1.0
 
-  live lamp_at_pointer = if game.is_playing and @pointer is some(point) {
-    game.aquarium.lamp_near(point, lamp_reach * @zoom)
-  } else {
-    none
-  }
+  live lamp_at_pointer = game.aquarium?.lamp_near(try @pointer, lamp_reach * @zoom)
 
   fn animate(canvas: HTMLCanvasElement) {
     pen = canvas.get_context("2d", alpha: false) else return
@@ -42,32 +39,32 @@ pub view MainTank() {
       @pointed_at = fish_at_pointer()
       picture.prepare(pen, main_size, F64(canvas.client_width) * window.device_pixel_ratio)
       frame = Frame {
-        time: game.time,
-        lag: game.lag,
+        time: stage.time,
+        lag: stage.lag,
         zoom: @zoom,
-        bites: game.bites,
+        bites: stage.bites,
         pointed_at: @pointed_at,
         held_lamp: @held_lamp,
       }
 
-      picture.paint_main(pen, game.on_view, frame)
+      picture.paint_main(pen, stage.on_view, frame)
       _ = await Window.next_frame()
     }
   }
 
   // The pointer stays on one fish for as long as that's within reach, so that its name can be read.
   fn fish_at_pointer() -> Id? {
-    point = try @pointer
+    (point, aquarium) = (try @pointer, try game.aquarium)
     if not game.can_prepare or @lamp_at_pointer is not none or @held_lamp is not none {
       return none
     }
 
     reach = net_reach * @zoom
-    if @pointed_at is some(id) and not game.season.is_netted(id) {
-      if game.aquarium.swimmers[id].position.distance_to(point) < reach { return id }
+    if @pointed_at is some(id) and not aquarium.season.is_netted(id) {
+      if aquarium.swimmers[id].position.distance_to(point) < reach { return id }
     }
 
-    game.aquarium.fish_near(point, reach)
+    aquarium.fish_near(point, reach)
   }
 
   fn follow(event: PointerEvent) { @pointer = place_of(event) }

@@ -16,7 +16,7 @@ pub view Playbill() {
     for show in built_in_shows key show.title() {
       <button
         class="ghost"
-        aria-current={if game.is_playing and game.aquarium.show == show { "true" } else { "false" }}
+        aria-current={if game.show == show { "true" } else { "false" }}
         data-tip={summary(show)}
         on.click={session.choose_show(show)}
       >

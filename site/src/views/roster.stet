@@ -7,15 +7,15 @@ import ../game
 import ../overlay
 import ../rules/names { name_of }
 import ../rules/sardine { Id, temper_of }
-import ../rules/season { pupils_a_day }
+import ../rules/season { Season, pupils_a_day }
 import ./button { Button }
 import ./meter { Meter }
 
 data Entry { id: Int, name: Text, boldness: Int, lamp: Text, strength: Int }
 Entry is fields.Fields
 
-fn entry_for(id: Id) -> Entry {
-  fish = game.season.sardines[id]
+fn entry_for(season: Season, id: Id) -> Entry {
+  fish = season.sardines[id]
   Entry {
     id,
     name: name_of(id),
@@ -25,10 +25,10 @@ fn entry_for(id: Id) -> Entry {
   }
 }
 
-pub view Roster() {
+pub view Roster(season: Season) {
   var query = Query { page_size: 10 }
 
-  live entries = sardine.all_ids().map(id => entry_for(id))
+  live entries = sardine.all_ids().map(id => entry_for(season, id))
   live columns = [
     data_table.column("name", "Name"),
     data_table.column("boldness", "Boldness"),
@@ -43,7 +43,7 @@ pub view Roster() {
     default_sort: "-boldness",
     on.query: @query = value,
   )
-  live places = pupils_a_day - game.season.pupils.size
+  live places = pupils_a_day - season.pupils.size
 
   <dialog.Dialog class="roster" aria-label="Roster" on.close={overlay.close()}>
     <div class="roster-body">
@@ -56,16 +56,18 @@ pub view Roster() {
       </div>
       <data_table.Search table={@table} label="Search by name or lamp"/>
       <data_table.Table table={@table} label="Sardines" cards={false}>
-        view cell(entry, field) { <Cell id={Id(entry.id)} field={field}/> }
+        view cell(entry, field) {
+          <Cell season={season} id={Id(entry.id)} field={field}/>
+        }
       </data_table.Table>
       <data_table.Footer table={@table}/>
     </div>
   </dialog.Dialog>
 }
 
-view Cell(id: Id, field: Str) {
-  live fish = game.season.sardines[id]
-  live is_netted = game.season.is_netted(id)
+view Cell(season: Season, id: Id, field: Str) {
+  live fish = season.sardines[id]
+  live is_netted = season.is_netted(id)
 
   match field {
     "name" => <b>{name_of(id)}</b>
@@ -75,7 +77,7 @@ view Cell(id: Id, field: Str) {
       class="small"
       class.primary={@is_netted}
       aria-label="{if @is_netted { "Put back" } else { "Net" }} {name_of(id)}"
-      is_available={game.can_prepare and game.season.has_place_for(id)}
+      is_available={game.can_prepare and season.has_place_for(id)}
       on.press={if @is_netted { game.release(id) } else { game.net(id) }}
     >
       if @is_netted { "Put back" } else { "Net" }

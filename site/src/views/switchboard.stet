@@ -1,6 +1,7 @@
 // The controls under the big tank.
 import icons { Icon }
 import ../game
+import ../rules/aquarium { Aquarium }
 import ../rules/keeper
 import ../rules/vector { at }
 import ../session
@@ -9,13 +10,13 @@ import ./button { Button }
 // How far one press of an arrow key moves a lamp.
 const nudge = 10.0
 
-live is_time_to_change =
-  game.is_running and game.next_lamp is not none and keeper.has_cleared_hoop(game.aquarium)
+pub view Switchboard(aquarium: Aquarium) {
+  live is_time_to_change =
+    game.is_running and game.next_lamp is not none and keeper.has_cleared_hoop(aquarium)
 
-pub view Switchboard() {
   <section class="panel switchboard" aria-label="Lamps">
     <div class="controls">
-      for i, lamp in game.aquarium.main.lamps key i {
+      for i, lamp in aquarium.main.lamps key i {
         <button
           class="plain switch"
           aria-label="Lamp {i + 1}, {lamp.hue.name}"
@@ -46,11 +47,11 @@ pub view Switchboard() {
     <Button
       data-tip="Rewards the trained fish at each lit lamp"
       data-tip-keys="T"
-      is_available={game.aquarium.can_treat()}
+      is_available={aquarium.can_treat()}
       on.press={game.drop_treat()}
     >
       <Icon name={icons.shrimp}/>
-      "Treat ({game.season.treats} left)"
+      "Treat ({aquarium.season.treats} left)"
     </Button>
     if game.is_running {
       <button id="run" class="run" on.click={session.finish()}>

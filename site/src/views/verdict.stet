@@ -1,9 +1,8 @@
 // The final tally, once the parade has ended.
-import ../game
 import ../logbook
 import ../rules/report
 import ../rules/sardine { school_size }
-import ../rules/show { built_in_shows }
+import ../rules/show { Show, built_in_shows }
 import ../rules/tally { Tally }
 import ../session { Unrecorded }
 import ./stars { Stars }
@@ -21,7 +20,7 @@ fn explain(reason: Unrecorded) -> Str {
   }
 }
 
-pub view Verdict(tally: Tally) {
+pub view Verdict(show: Show, tally: Tally) {
   live total = tally.total()
 
   <section
@@ -38,7 +37,7 @@ pub view Verdict(tally: Tally) {
       <p class="warning">"This tally wasn't recorded, because {explain(reason)}."</p>
     }
     <ol class="funnel">
-      for i, lamp in game.aquarium.main.lamps key i {
+      for i, lamp in show.lamps() key i {
         through = tally.through(i + 1)
         <li>
           <span>"Hoop {i + 1}"</span>
@@ -56,11 +55,10 @@ pub view Verdict(tally: Tally) {
       <p class="muted">"The next star takes {needed}."</p>
     }
     <div class="controls">
-      if logbook.shelf.current(game.aquarium.show) is some(show) {
-        <button class="grow" on.click={session.choose_show(show)}>"Play again"</button>
+      if logbook.shelf.current(show) is some(latest) {
+        <button class="grow" on.click={session.choose_show(latest)}>"Play again"</button>
       }
-      if built_in_shows.find(game.aquarium.show) is some(index)
-          and built_in_shows.get(index + 1) is some(next) {
+      if built_in_shows.find(show) is some(index) and built_in_shows.get(index + 1) is some(next) {
         <button class="primary grow" on.click={session.choose_show(next)}>
           "On to the {next.title()}"
         </button>

@@ -1,6 +1,6 @@
-import ../game
 import ../logbook
 import ../session
+import ../stage
 
 pub view Welcome() {
   <section class="panel welcome">
@@ -13,7 +13,7 @@ pub view Welcome() {
       <li><b>"Teach"</b>" them that light means food."</li>
       <li><b>"Light"</b>" the route, one lamp at a time."</li>
     </ol>
-    if not game.offers_parade {
+    if not stage.offers_parade {
       <p class="muted">"In this school, only the ten colored fish have had a lesson."</p>
     }
     if logbook.bookmark is some(saved) {
