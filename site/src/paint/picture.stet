@@ -24,16 +24,16 @@ pub data Frame {
   lag: F64,
 
   // How much to enlarge lamps and labels, on a small screen.
-  zoom: F64,
+  zoom: F64 = 1.0,
 
   // When each fish last took a bite, on the same clock.
   bites: Map<Id, F64>,
 
   // The fish that the pointer is on.
-  pointed_at: Id?,
+  pointed_at: Id? = none,
 
   // The lamp that's being dragged.
-  held_lamp: Int?,
+  held_lamp: Int? = none,
 }
 
 // Fits a canvas to a number of pixels across, and sets its pen to draw in the tank's units.

@@ -3,33 +3,21 @@ import browser
 import icons { Icon }
 import ../game
 import ../overlay
+import ../paint/brush { Pen }
 import ../paint/picture { Frame, side_size }
 import ../rules/aquarium { Aquarium }
 import ../rules/lesson { Hue }
 import ../rules/names { name_of }
 import ../rules/sardine { Sardine, Temper, temper_of }
 import ../rules/season { Pupil, pupils_a_day }
-import ../rules/vector { at }
 import ../stage
 import ./button { Button }
+import ./canvas { animate, place_of }
 import ./meter { Meter }
 
-fn animate(canvas: HTMLCanvasElement) {
-  pen = canvas.get_context("2d", alpha: false) else return
-  loop {
-    aquarium = game.aquarium else return
-    picture.prepare(pen, side_size, F64(canvas.client_width) * window.device_pixel_ratio)
-    picture.paint_side(pen, aquarium, Frame {
-      time: stage.time,
-      lag: stage.lag,
-      zoom: 1.0,
-      bites: stage.bites,
-      pointed_at: none,
-      held_lamp: none,
-    })
-
-    _ = await Window.next_frame()
-  }
+fn paint(pen: Pen) {
+  aquarium = game.aquarium else return
+  picture.paint_side(pen, aquarium, Frame { time: stage.time, lag: stage.lag, bites: stage.bites })
 }
 
 pub view Classroom(aquarium: Aquarium) {
@@ -44,8 +32,8 @@ pub view Classroom(aquarium: Aquarium) {
         role="img"
         aria-label="The side tank"
         class.pointing={@is_in_use}
-        on.mount={await animate(element)}
-        on.click={game.drop_pinch(at(event.x, event.y) * (side_size.x / event.width))}
+        on.mount={await animate(element, side_size, paint)}
+        on.click={game.drop_pinch(place_of(event, side_size))}
       ></canvas>
       if not @is_in_use { <p class="vacancy">"The side tank is empty"</p> }
     </div>

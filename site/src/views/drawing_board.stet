@@ -3,12 +3,13 @@ import browser
 import icons { Icon }
 import extra/gestures
 import ../designer
+import ../paint/brush { Pen }
 import ../paint/picture { main_size }
 import ../rules/course { most_lamps }
 import ../rules/draft { describe }
-import ../rules/vector { Vector, at }
+import ../rules/vector { at }
 import ./button { Button }
-import ./main_tank { lamp_reach, place_of, zoom_for }
+import ./canvas { animate, lamp_reach, place_of, zoom_for }
 
 live at_fault = List.filled_by(
   designer.draft.lamps.size,
@@ -38,18 +39,13 @@ pub view DrawingBoard() {
   var is_holding = false
   var zoom = 1.0
 
-  fn animate(canvas: HTMLCanvasElement) {
-    pen = canvas.get_context("2d", alpha: false) else return
-    loop {
-      @zoom = zoom_for(canvas)
-      picture.prepare(pen, main_size, F64(canvas.client_width) * window.device_pixel_ratio)
-      picture.paint_plan(pen, designer.draft.course(), designer.selected, @at_fault, @zoom)
-      _ = await Window.next_frame()
-    }
+  fn paint(pen: Pen) {
+    @zoom = zoom_for(pen.canvas)
+    picture.paint_plan(pen, designer.draft.course(), designer.selected, @at_fault, @zoom)
   }
 
   fn lamp_under(event: PointerEvent) -> Int? {
-    designer.draft.lamp_near(place_of(event), lamp_reach * @zoom, designer.selected)
+    designer.draft.lamp_near(place_of(event, main_size), lamp_reach * @zoom, designer.selected)
   }
 
   fn press(event: PointerEvent) {
@@ -63,7 +59,10 @@ pub view DrawingBoard() {
   }
 
   fn move(event: PointerEvent) {
-    if @pointers.move(event) is not none and @is_holding { designer.place_lamp(place_of(event)) }
+    if @pointers.move(event) is not none and @is_holding {
+      designer.place_lamp(place_of(event, main_size))
+    }
+
     @is_pointing = lamp_under(event) is not none
   }
 
@@ -83,7 +82,7 @@ pub view DrawingBoard() {
       aria-label="The big tank, with the lamps and hoops of your design"
       tabindex="-1"
       class.pointing={@is_pointing}
-      on.mount={await animate(element)}
+      on.mount={await animate(element, main_size, paint)}
       on.keydown={steer(event, none)}
       on.pointerdown={press(event)}
       on.pointermove={move(event)}

@@ -2,23 +2,14 @@
 import browser
 import extra/gestures
 import ../game
+import ../paint/brush { Pen }
 import ../paint/picture { Frame, main_size }
 import ../rules/sardine { Id }
-import ../rules/vector { Vector, at }
+import ../rules/vector { Vector }
 import ../stage
+import ./canvas { animate, lamp_reach, place_of, zoom_for }
 
-const narrow_tank = 560
 const net_reach = 45.0
-pub const lamp_reach = 28.0
-
-pub fn zoom_for(canvas: HTMLCanvasElement) -> F64 {
-  if canvas.client_width < narrow_tank { 2.0 } else { 1.0 }
-}
-
-// Where the pointer is, in the tank's units.
-pub fn place_of(event: PointerEvent) -> Vector {
-  at(event.x, event.y) * (main_size.x / event.width)
-}
 
 pub view MainTank() {
   // These go with the canvas, since one that's removed never hears its fingers lift.
@@ -26,30 +17,21 @@ pub view MainTank() {
   var pointed_at: Id? = none
   var pointers = gestures.Pointers()
   var held_lamp: Int? = none
-
-  // Lamps and labels are drawn larger in a small tank, and are easier to hit.
   var zoom = 1.0
 
   live lamp_at_pointer = game.aquarium?.lamp_near(try @pointer, lamp_reach * @zoom)
 
-  fn animate(canvas: HTMLCanvasElement) {
-    pen = canvas.get_context("2d", alpha: false) else return
-    loop {
-      @zoom = zoom_for(canvas)
-      @pointed_at = fish_at_pointer()
-      picture.prepare(pen, main_size, F64(canvas.client_width) * window.device_pixel_ratio)
-      frame = Frame {
-        time: stage.time,
-        lag: stage.lag,
-        zoom: @zoom,
-        bites: stage.bites,
-        pointed_at: @pointed_at,
-        held_lamp: @held_lamp,
-      }
-
-      picture.paint_main(pen, stage.on_view, frame)
-      _ = await Window.next_frame()
-    }
+  fn paint(pen: Pen) {
+    @zoom = zoom_for(pen.canvas)
+    @pointed_at = fish_at_pointer()
+    picture.paint_main(pen, stage.on_view, Frame {
+      time: stage.time,
+      lag: stage.lag,
+      zoom: @zoom,
+      bites: stage.bites,
+      pointed_at: @pointed_at,
+      held_lamp: @held_lamp,
+    })
   }
 
   // The pointer stays on one fish for as long as that's within reach, so that its name can be read.
@@ -67,7 +49,7 @@ pub view MainTank() {
     aquarium.fish_near(point, reach)
   }
 
-  fn follow(event: PointerEvent) { @pointer = place_of(event) }
+  fn follow(event: PointerEvent) { @pointer = place_of(event, main_size) }
 
   // A press on a lamp may turn out to be a tap that switches it, or a drag that moves it.
   fn press(event: PointerEvent) {
@@ -108,7 +90,7 @@ pub view MainTank() {
     role="img"
     aria-label="The big tank, with a school of sardines and a route of hoops"
     class.pointing={@pointed_at is not none or @lamp_at_pointer is not none}
-    on.mount={await animate(element)}
+    on.mount={await animate(element, main_size, paint)}
     on.pointerdown={press(event)}
     on.pointermove={move(event)}
     on.pointerup={lift(event)}
