@@ -180,6 +180,7 @@ dialog h2 { font: 500 1.5rem var(--font-heading); }
 .topics dt { font: italic 1.1rem/1.2 var(--font-heading); color: #ffd484; }
 .topics dd { margin: 0; }
 dialog.roster { width: min(40rem, 100vw - 1rem); max-width: none; }
+dialog.roster > .controls { margin-bottom: 0.75rem; }
 .roster-body { display: grid; grid-template-columns: minmax(0, 1fr); gap: 0.75rem; }
 .roster .meter { min-width: 7rem; }
 .roster h2 { margin-right: 0.5rem; }

@@ -5,7 +5,6 @@ import ./lesson { Hue }
 import ./names { name_of }
 import ./report
 import ./run { Run }
-import ./season { pupils_a_day }
 import ./swimmer { ticks_a_second }
 
 // How long it's worth waiting at a hoop that nobody comes through.
@@ -72,7 +71,7 @@ fn while_teaching(aquarium: Aquarium) -> Text {
     return "They're starting to chase the lamp. Keep feeding until every bar is full."
   }
 
-  places = pupils_a_day - season.pupils.size
+  places = season.free_places()
   lead_in = if places > 0 { "Net up to {places} more. Then click" } else { "Click" }
   "{lead_in} in the side tank, to drop food in their path under the {hue.name} lamp."
 }
@@ -84,7 +83,7 @@ fn review(run: Run) -> Text {
 
 fn after_rehearsal(aquarium: Aquarium) -> Text {
   season = aquarium.season
-  if season.pupils.size < pupils_a_day { return "There's still time to teach more fish today." }
+  if season.free_places() > 0 { return "There's still time to teach more fish today." }
   if season.is_last_day() { return "Rehearse again, or start the parade." }
   is_fading = aquarium.show.hues().any(hue => report.leaders(season, hue).unrewarded > 0)
   if is_fading and season.treats > 0 {
@@ -96,7 +95,7 @@ fn after_rehearsal(aquarium: Aquarium) -> Text {
 
 fn between_lessons(aquarium: Aquarium) -> Text {
   season = aquarium.season
-  if season.pupils.size == pupils_a_day {
+  if season.free_places() == 0 {
     return "That's today's five. Rehearse, and see whether the school will follow them."
   }
 
@@ -108,6 +107,6 @@ fn between_lessons(aquarium: Aquarium) -> Text {
     return "No fish knows {hue.name} yet. Net some pupils, and choose {hue.label} under the side tank."
   }
 
-  places = pupils_a_day - season.pupils.size
+  places = season.free_places()
   "There's time for {places.with_noun("more pupil", "more pupils")} today. More leaders hold the school better."
 }

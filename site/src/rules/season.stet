@@ -45,6 +45,8 @@ pub fn Season.is_netted(self, id: Id) -> Bool {
   @pupils.any(pupil => pupil.id == id and pupil.is_in_side_tank)
 }
 
+pub fn Season.free_places(self) -> Int { pupils_a_day - @pupils.size }
+
 pub fn Season.has_place_for(self, id: Id) -> Bool {
   @pupils.size < pupils_a_day or @pupils.any(pupil => pupil.id == id)
 }

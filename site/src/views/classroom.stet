@@ -9,7 +9,7 @@ import ../rules/aquarium { Aquarium }
 import ../rules/lesson { Hue }
 import ../rules/names { name_of }
 import ../rules/sardine { Sardine, Temper, temper_of }
-import ../rules/season { Pupil, pupils_a_day }
+import ../rules/season { Pupil }
 import ../stage
 import ./button { Button }
 import ./canvas { animate, place_of }
@@ -22,7 +22,7 @@ fn paint(pen: Pen) {
 
 pub view Classroom(aquarium: Aquarium) {
   live is_in_use = not aquarium.netted().is_empty()
-  live places_left = pupils_a_day - aquarium.season.pupils.size
+  live free_places = aquarium.season.free_places()
 
   <section class="panel classroom" aria-label="Side tank">
     <div class="glass">
@@ -51,7 +51,7 @@ pub view Classroom(aquarium: Aquarium) {
       for pupil in aquarium.season.pupils key pupil.id {
         <PupilRow pupil={pupil} fish={aquarium.season.sardines[pupil.id]}/>
       }
-      for _ in 0..@places_left { <li class="vacant">"Free place"</li> }
+      for _ in 0..@free_places { <li class="vacant">"Free place"</li> }
     </ol>
     <div class="controls" role="group" aria-label="Net a fish">
       <span class="muted">"Net"</span>
@@ -60,7 +60,7 @@ pub view Classroom(aquarium: Aquarium) {
           class="small grow"
           aria-label="Net a {temper.name} fish"
           is_available={
-            game.can_prepare and @places_left > 0 and aquarium.season.newcomer(temper) is not none
+            game.can_prepare and @free_places > 0 and aquarium.season.newcomer(temper) is not none
           }
           on.press={game.net_newcomer(temper)}
         >

@@ -1,17 +1,16 @@
 // The keeper's own shows.
 import browser
 import icons { Icon }
-import widgets/dialog
 import widgets/toasts
 import ../designer
 import ../game
 import ../logbook
-import ../overlay
 import ../rules/link
 import ../rules/shelf { most_designs }
 import ../rules/show { Design }
 import ../session
 import ./button { Button }
+import ./overlay_dialog { OverlayDialog }
 import ./playbill { summary }
 import ./stars { Stars }
 
@@ -29,21 +28,14 @@ action copy_link(address: Text) {
 pub view Designs() {
   live designs = logbook.shelf.designs()
 
-  <dialog.Dialog class="designs" aria-label="Your shows" on.close={overlay.close()}>
-    <div class="controls">
-      <h2>"Your shows"</h2>
-      <p class="muted grow" role="status">"{@designs.size} of {most_designs}"</p>
-      <button class="ghost icon" aria-label="Close" on.click={overlay.close()}>
-        <Icon name={icons.x}/>
-      </button>
-    </div>
+  <OverlayDialog class="designs" title="Your shows" status="{@designs.size} of {most_designs}">
     <ul aria-label="Designs" tabindex="-1">
       for design in @designs key design.id { <Listing design={design}/> }
       if @designs.is_empty() {
         <li class="muted">"There are none yet. Try Design a show."</li>
       }
     </ul>
-  </dialog.Dialog>
+  </OverlayDialog>
 }
 
 view Listing(design: Design) {

@@ -1,22 +1,14 @@
-import icons { Icon }
-import widgets/dialog
 import widgets/shortcuts
 import ../keys
-import ../overlay
 import ../rules/course { fewest_lamps, glass_gap, hoop_gap, lamp_gap, most_lamps }
 import ../rules/lesson { gain_per_bite }
 import ../rules/report { star_totals }
 import ../rules/season { nightly_loss }
 import ../rules/shelf { most_designs }
+import ./overlay_dialog { OverlayDialog }
 
 pub view Help() {
-  <dialog.Dialog class="help" aria-label="How to play" on.close={overlay.close()}>
-    <div class="controls">
-      <h2 class="grow">"How to play"</h2>
-      <button class="ghost icon" aria-label="Close" on.click={overlay.close()}>
-        <Icon name={icons.x}/>
-      </button>
-    </div>
+  <OverlayDialog class="help" title="How to play">
     <dl class="topics">
       <dt>"Choose"</dt>
       <dd>
@@ -52,5 +44,5 @@ pub view Help() {
       </dd>
     </dl>
     <shortcuts.Sheet commands={keys.commands}/>
-  </dialog.Dialog>
+  </OverlayDialog>
 }

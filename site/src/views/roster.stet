@@ -1,15 +1,13 @@
 // Every fish in the school, to sort, search and choose pupils from.
 import fields
-import icons { Icon }
 import extra/data_table { Query }
-import widgets/dialog
 import ../game
-import ../overlay
 import ../rules/names { name_of }
 import ../rules/sardine { Id, temper_of }
-import ../rules/season { Season, pupils_a_day }
+import ../rules/season { Season }
 import ./button { Button }
 import ./meter { Meter }
+import ./overlay_dialog { OverlayDialog }
 
 data Entry { id: Int, name: Text, boldness: Int, lamp: Text, strength: Int }
 Entry is fields.Fields
@@ -43,17 +41,10 @@ pub view Roster(season: Season) {
     default_sort: "-boldness",
     on.query: @query = value,
   )
-  live places = pupils_a_day - season.pupils.size
+  live places = season.free_places().with_noun("place", "places")
 
-  <dialog.Dialog class="roster" aria-label="Roster" on.close={overlay.close()}>
+  <OverlayDialog class="roster" title="Roster" status="{@places} left today">
     <div class="roster-body">
-      <div class="controls">
-        <h2>"Roster"</h2>
-        <p class="muted grow" role="status">"{@places.with_noun("place", "places")} left today"</p>
-        <button class="ghost icon" aria-label="Close" on.click={overlay.close()}>
-          <Icon name={icons.x}/>
-        </button>
-      </div>
       <data_table.Search table={@table} label="Search by name or lamp"/>
       <data_table.Table table={@table} label="Sardines" cards={false}>
         view cell(entry, field) {
@@ -62,7 +53,7 @@ pub view Roster(season: Season) {
       </data_table.Table>
       <data_table.Footer table={@table}/>
     </div>
-  </dialog.Dialog>
+  </OverlayDialog>
 }
 
 view Cell(season: Season, id: Id, field: Str) {
