@@ -36,8 +36,8 @@ pub type Aquarium {
   pub readonly run: Run? = none,
   pub readonly ticks: Int = 0,
 
-  // Ticks since a run began, the lit lamps changed, or a fish was credited with the first one's
-  // hoop.
+  // The quiet spell: how long one lamp alone has been lit in a run, with no fish credited with that
+  // lamp's hoop. The advice gives up on the hoop once this is long enough.
   pub readonly quiet_ticks: Int = 0,
 }
   claim @swimmers.size == school_size
@@ -101,6 +101,9 @@ pub type Aquarium {
     }
   }
   claim every method except [sleep] { is_same_day(old @season, @season) }
+  // There's no quiet spell outside a run or in the dark, so none carries over to the next run.
+  claim @quiet_ticks == 0
+    or (@run is some(run) and not run.is_over() and @main.lamps.any(lamp => lamp.is_lit))
   // Between a run's ticks, its quiet spell starts again just when the lit lamps change.
   claim every method except [tick] {
     if old @is_running() {

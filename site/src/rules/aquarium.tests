@@ -4,6 +4,11 @@ import ./lesson { Lesson, strength_for }
 
 fn matinee() -> Aquarium { Aquarium(:matinee, new_season(:matinee, 1)) }
 
+// The quiet spell isn't saved, so this is all that a reload changes in a parade.
+pub fn with_no_quiet_spell(aquarium: Aquarium) -> Aquarium {
+  Aquarium { ..aquarium, quiet_ticks: 0 }
+}
+
 fn pass_seconds(edit aquarium: Aquarium, seconds: Int) {
   for _ in 0..seconds * ticks_a_second { _ = aquarium.tick() }
 }

@@ -23,7 +23,7 @@ pub fn next_lamp(aquarium: Aquarium) -> Int? {
 }
 
 // Whether the school has cleared the lit lamp's hoop, apart from a tail that's about to, and any
-// fish that have missed it.
+// fish that have missed it. With several lit, that's the furthest, which next_lamp goes on from.
 pub fn has_cleared_hoop(aquarium: Aquarium) -> Bool {
   run = aquarium.run else return false
   lit = aquarium.main.lamps.find_last_where(lamp => lamp.is_lit) else return false

@@ -1,4 +1,4 @@
-import ./aquarium { Aquarium, new_season }
+import ./aquarium { Aquarium, new_season, with_no_quiet_spell }
 import ./keeper
 import ./show { any_show }
 import ./vector { at }
@@ -19,12 +19,6 @@ fn moment_of(aquarium: Aquarium) -> Snapshot {
 fn reloaded(aquarium: Aquarium) -> Aquarium {
   moment = json.decode<Snapshot>(json.encode(moment_of(aquarium)))
   Aquarium.resumed(aquarium.show, aquarium.season, moment) else panic("a real parade was refused")
-}
-
-// A reload starts the advice's ten seconds again, and so does switching a lamp off and on.
-fn with_no_quiet_spell(take aquarium: Aquarium) -> Aquarium {
-  for _ in 0..2 { aquarium.switch_lamp(0) }
-  aquarium
 }
 
 test "a parade that's reloaded again and again goes just as one that's left alone" {

@@ -18,10 +18,15 @@ pub fn Aquarium.lamp_near(self, point: Vector, reach: F64) -> Int? {
     .min_by(index => @main.lamps[index].position.distance_to(point).ordered_bits())
 }
 
-pub fn Aquarium.switch_lamp(edit self, index: Int) {
-  edit lamp = @main.lamps.get(index) else return
-  lamp.is_lit = not lamp.is_lit
+// Every lamp is lit and put out here, since any such change ends the quiet spell.
+fn Aquarium.set_lit(edit self, index: Int, is_lit: Bool) {
+  if @main.lamps[index].is_lit == is_lit { return }
+  @main.lamps[index].is_lit = is_lit
   @quiet_ticks = 0
+}
+
+pub fn Aquarium.switch_lamp(edit self, index: Int) {
+  if @main.lamps.get(index)?.is_lit is some(is_lit) { @set_lit(index, not is_lit) }
 }
 
 // Lights one lamp and puts out the rest, or with none puts them all out.
@@ -37,12 +42,7 @@ pub fn Aquarium.light_only(edit self, index: Int?) {
     identical(lamp, Lamp { ..old @main.lamps[i], is_lit: index == some(i) })
   }
 
-  claim if index is none { not @main.lamps.any(lamp => lamp.is_lit) }
-
-  for i, edit lamp in @main.lamps {
-    if lamp.is_lit != (index == i) { @quiet_ticks = 0 }
-    lamp.is_lit = index == i
-  }
+  for i in 0..@main.lamps.size { @set_lit(i, index == i) }
 }
 
 // Hangs a lamp as near to a point as its cord and the glass allow.

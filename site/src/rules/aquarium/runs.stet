@@ -19,7 +19,6 @@ pub fn Aquarium.start(edit self, occasion: Occasion) {
   @swimmers = lined_up(@show)
   @light_only(0)
   @run = Run(@show, occasion)
-  @quiet_ticks = 0
 }
 
 // The school at the start of the route, facing the first hoop.
@@ -34,8 +33,8 @@ fn lined_up(show: Show) -> List<Swimmer> {
 pub fn Aquarium.finish(edit self) {
   claim not @is_running() and not @main.lamps.any(lamp => lamp.is_lit)
 
-  if edit @run is some(run) { run.finish() }
   @light_only(none)
+  if edit @run is some(run) { run.finish() }
 }
 
 pub fn Aquarium.sleep(edit self) {

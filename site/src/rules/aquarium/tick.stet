@@ -91,9 +91,10 @@ pub fn Aquarium.tick(edit self) -> List<Id> {
   }
 
   moved = @moved()
-  (was_running, through) = (@is_running(), @through_lit_hoop())
+  (was_running, through) = (@is_running(), through_lit_hoop(@run, @main.lamps))
   if edit @run is some(run) { run.watch(@swimmers, moved) }
-  @quiet_ticks = if @through_lit_hoop() == through { @quiet_ticks + 1 } else { 0 }
+  is_quiet = through is not none and through_lit_hoop(@run, @main.lamps) == through
+  @quiet_ticks = if is_quiet { @quiet_ticks + 1 } else { 0 }
   if was_running and not @is_running() { @light_only(none) }
   @swimmers = moved
   @ticks += 1
@@ -107,10 +108,12 @@ pub fn Aquarium.tick(edit self) -> List<Id> {
   @nibble()
 }
 
-// How many fish have been credited with the hoop of the first lamp that's lit.
-fn Aquarium.through_lit_hoop(self) -> Int? {
-  lit = try @main.lamps.find_where(lamp => lamp.is_lit)
-  @run?.tally.through(lit + 1)
+// How many fish have been credited with the lit lamp's hoop. It's none unless a run is on and just
+// one lamp is lit, since only then is there one hoop to wait at.
+fn through_lit_hoop(run: Run?, lamps: [Lamp]) -> Int? {
+  (current, lit) = (try run, try lamps.find_where(lamp => lamp.is_lit))
+  if current.is_over() or lamps.find_last_where(lamp => lamp.is_lit) != lit { return none }
+  current.tally.through(lit + 1)
 }
 
 // Every fish decides from where the others were, so the order of the list gives nobody an edge.
