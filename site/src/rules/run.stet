@@ -66,8 +66,9 @@ pub fn Run.watch(edit self, before: [Swimmer], after: [Swimmer]) {
 
   // So a hoop's count changes just when some fish is credited with it.
   claim every hoop in 0..@tally.hoops.size {
-    (@tally.through(hoop + 1) != old @tally.through(hoop + 1))
-      == any id in 0..school_size { old @tally.passed[id] == hoop and @tally.passed[id] == hoop + 1 }
+    (@tally.through(hoop + 1) != old @tally.through(hoop + 1)) == any id in 0..school_size {
+      old @tally.passed[id] == hoop and @tally.passed[id] == hoop + 1
+    }
   }
 
   // The clock loses one tick, and stops early only when the whole school is home.

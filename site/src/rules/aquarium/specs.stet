@@ -2,15 +2,14 @@
 // that they check, so that one slip can't change both.
 part of aquarium
 
-// allow(unread): the claims on every method use it.
-spec fn are_lit_alike(before: [Lamp], after: [Lamp]) -> Bool {
+// This and the next aren't private, or check would miss that the claims on every method use them.
+internal spec fn are_lit_alike(before: [Lamp], after: [Lamp]) -> Bool {
   before.size == after.size and every i, lamp in before { lamp.is_lit == after[i].is_lit }
 }
 
 // Within a day, no treat or used place comes back. Whoever takes up a new color uses a place, and
 // so does whoever gains anything in the side tank.
-// allow(unread): the claims on every method use it.
-spec fn is_same_day(before: Season, after: Season) -> Bool {
+internal spec fn is_same_day(before: Season, after: Season) -> Bool {
   after.day == before.day and after.treats <= before.treats and every id: Id {
     hue = after.sardines[id].lesson?.hue
     is_learner = hue is not none and hue != before.sardines[id].lesson?.hue
